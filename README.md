@@ -1,0 +1,3 @@
+# Snow Pit Field Sheet
+
+A full-screen terminal form for describing a wall of snow.
