@@ -1,0 +1,158 @@
+// Everything that was recorded in one pit. Layers are numbered from the surface down.
+import ./measure { Length, Span, Thickness }
+import ./snow { Snow }
+
+pub data Layer { span: Span, snow: Snow = Snow {} }
+
+pub type Pit { pub readonly depth: Thickness, pub readonly layers: List<Layer> }
+  // The layers run from the surface to the floor, and each begins where the one above it ends.
+  claim @layers.size > 0
+    and @layers[0].span.top == 0
+    and @layers[@layers.size - 1].span.bottom == @depth
+  claim every i in 1..@layers.size { @layers[i - 1].span.bottom == @layers[i].span.top }
+  claim every layer in @layers { layer.span.bottom <= @depth }
+
+// Why a change wasn't made. A number is an index into the pit's layers.
+pub type Conflict =
+  | below_floor
+  | crosses_boundary
+  | already_described(Size)
+  | gap_at_surface
+  | gap_at_floor
+  | erases_layer(Size)
+  | only_layer
+
+// A new pit is one blank layer, which the real ones are cut from. So it never has a gap, even when
+// it's half described.
+pub fn Pit.new(depth: Thickness) -> Pit {
+  Pit { depth, layers: [Layer { span: Span { top: 0, bottom: depth } }] }
+}
+
+// Returns the index of the layer that holds all of the span, if one does.
+pub fn Pit.layer_containing(self, span: Span) -> Size? {
+  claim if result is some(index) { index < @layers.size and @layers[index].span.contains(span) }
+  claim (result is none) == every layer in @layers { not layer.span.contains(span) }
+
+  @layers.find_where(layer => layer.span.contains(span))
+}
+
+// Cuts a new layer out of the one that it lies in, and returns its index. What's left of that one,
+// above and below, keeps its description.
+pub fn Pit.add_layer(edit self, layer: Layer) -> Size {
+  claim if succeeds { result < @layers.size and @layers[result] == layer }
+  claim if succeeds { @layers.size >= old @layers.size }
+  claim if fails { self == old self }
+
+  if layer.span.bottom > @depth { fail Conflict.below_floor }
+  var index = @layer_containing(layer.span) else fail Conflict.crosses_boundary
+  host = @layers[index]
+  if host.span == layer.span and not host.snow.is_blank() { fail Conflict.already_described(index) }
+
+  @layers[index] = layer
+  if layer.span.bottom < host.span.bottom {
+    below = Span { top: layer.span.bottom, bottom: host.span.bottom }
+    @layers.insert(index + 1, Layer { ..host, span: below })
+  }
+
+  if host.span.top < layer.span.top {
+    above = Span { top: host.span.top, bottom: layer.span.top }
+    @layers.insert(index, Layer { ..host, span: above })
+    index += 1
+  }
+
+  index
+}
+
+// Replaces a layer. Its neighbours stretch or shrink to meet it, but never vanish.
+pub fn Pit.change_layer(edit self, index: Size, layer: Layer) {
+  require index < @layers.size
+
+  claim @layers.size == old @layers.size
+  claim if succeeds { @layers[index] == layer }
+  claim every i in 0..@layers.size { i == index or @layers[i].snow == (old @layers)[i].snow }
+  claim if fails { self == old self }
+
+  is_first = index == 0
+  is_last = index == @layers.size - 1
+  if layer.span.bottom > @depth { fail Conflict.below_floor }
+  if is_first and layer.span.top > 0 { fail Conflict.gap_at_surface }
+  if is_last and layer.span.bottom < @depth { fail Conflict.gap_at_floor }
+  if not is_first and layer.span.top <= @layers[index - 1].span.top {
+    fail Conflict.erases_layer(index - 1)
+  }
+
+  if not is_last and layer.span.bottom >= @layers[index + 1].span.bottom {
+    fail Conflict.erases_layer(index + 1)
+  }
+
+  if not is_first { @layers[index - 1].span.bottom = layer.span.top }
+  if not is_last { @layers[index + 1].span.top = layer.span.bottom }
+  @layers[index] = layer
+}
+
+// Gives a layer's place to a neighbour, and returns that neighbour's new index. It's the one above,
+// unless there's none or the one below is blank.
+pub fn Pit.remove_layer(edit self, index: Size) -> Size {
+  require index < @layers.size
+
+  claim fails == (old @layers.size == 1)
+  claim if succeeds {
+    @layers.size == old @layers.size - 1 and result < @layers.size
+  }
+
+  claim if fails { self == old self }
+
+  if @layers.size == 1 { fail Conflict.only_layer }
+  freed = @layers[index].span
+  is_blank_below = index + 1 < @layers.size and @layers[index + 1].snow.is_blank()
+  _ = @layers.remove(index)
+  if index == 0 or is_blank_below {
+    @layers[index].span.top = freed.top
+    index
+  } else {
+    @layers[index - 1].span.bottom = freed.bottom
+    index - 1
+  }
+}
+
+// Moves the floor. Snow that's newly dug is blank, since nobody has looked at it yet.
+pub fn Pit.set_depth(edit self, depth: Thickness) {
+  claim if succeeds { @depth == depth and @layers.size >= old @layers.size }
+  claim if fails { self == old self }
+
+  last = @layers.size - 1
+  if depth <= @layers[last].span.top { fail Conflict.erases_layer(last) }
+  if depth > @depth and not @layers[last].snow.is_blank() {
+    @layers.push(Layer { span: Span { top: @depth, bottom: depth } })
+  } else {
+    @layers[last].span.bottom = depth
+  }
+
+  @depth = depth
+}
+
+// No two layers share any snow, however far apart they are in the list.
+pub proof fn layers_never_overlap(pit: Pit, upper: Size, lower: Size) {
+  require upper < lower < pit.layers.size
+
+  claim pit.layers[upper].span.bottom <= pit.layers[lower].span.top
+
+  if upper + 1 < lower { layers_never_overlap(pit, upper, lower - 1) }
+}
+
+// Every depth above the floor is in some layer.
+pub proof fn layers_leave_no_gap(pit: Pit, depth: Length) {
+  require depth < pit.depth
+
+  claim any layer in pit.layers { layer.span.top <= depth < layer.span.bottom }
+
+  covered_down_to(pit, depth, pit.layers.size - 1)
+}
+
+proof fn covered_down_to(pit: Pit, depth: Length, index: Size) {
+  require index < pit.layers.size, depth < pit.layers[index].span.bottom
+
+  claim any layer in pit.layers { layer.span.top <= depth < layer.span.bottom }
+
+  if depth < pit.layers[index].span.top { covered_down_to(pit, depth, index - 1) }
+}

@@ -1,0 +1,67 @@
+const rounded = Snow { grain: :rounded, hardness: :pencil }
+const crust = Snow { grain: :ice, hardness: :ice }
+const blank = Snow {}
+
+fn layer(top: Length, bottom: Length, snow: Snow) -> Layer {
+  Layer { span: Span { top, bottom }, snow }
+}
+
+// A crust between rounded grains and snow that's still to be described.
+fn three_layers() -> Pit {
+  var pit = Pit.new(100)
+  _ = pit.add_layer(layer(0, 30, rounded))
+  _ = pit.add_layer(layer(30, 31, crust))
+  pit
+}
+
+test "layers are cut from the blank snow" {
+  expect three_layers().layers
+    == [layer(0, 30, rounded), layer(30, 31, crust), layer(31, 100, blank)]
+}
+
+test "a crust that's found inside a layer leaves that layer on both sides" {
+  var pit = three_layers()
+  expect pit.add_layer(layer(10, 10.5, crust)) == 1
+  expect pit.layers[..3]
+    == [layer(0, 10, rounded), layer(10, 10.5, crust), layer(10.5, 30, rounded)]
+}
+
+test "a new layer can't overlap two, replace a described one or pass the floor" {
+  var pit = three_layers()
+  expect pit.add_layer(layer(29.9, 31, crust)) fails :crosses_boundary
+  expect pit.add_layer(layer(30, 31, rounded)) fails :already_described(1)
+  expect pit.add_layer(layer(31, 100.1, rounded)) fails :below_floor
+  expect pit.add_layer(layer(31, 100, rounded)) == 2 and pit.layers.size == 3
+}
+
+test "neighbours meet a layer that's changed" {
+  var pit = three_layers()
+  pit.change_layer(1, layer(40, 45, crust))
+  expect pit.layers == [layer(0, 40, rounded), layer(40, 45, crust), layer(45, 100, blank)]
+}
+
+test "a change can't leave a gap or erase a neighbour" {
+  var pit = three_layers()
+  expect pit.change_layer(0, layer(1, 30, rounded)) fails :gap_at_surface
+  expect pit.change_layer(2, layer(31, 99, rounded)) fails :gap_at_floor
+  expect pit.change_layer(0, layer(0, 31, rounded)) fails :erases_layer(1)
+  expect pit.change_layer(2, layer(30, 100, rounded)) fails :erases_layer(1)
+}
+
+test "a removed layer goes back to the blank snow, or else to the layer above" {
+  var pit = three_layers()
+  expect pit.remove_layer(1) == 1 and pit.layers == [layer(0, 30, rounded), layer(30, 100, blank)]
+  expect pit.remove_layer(1) == 0 and pit.layers == [layer(0, 100, rounded)]
+  expect pit.remove_layer(0) fails :only_layer
+}
+
+test "digging deeper adds blank snow, and the floor can't rise past a layer" {
+  var pit = Pit.new(50)
+  pit.set_depth(60)
+  _ = pit.add_layer(layer(0, 60, rounded))
+  pit.set_depth(80)
+  expect pit.layers == [layer(0, 60, rounded), layer(60, 80, blank)]
+  expect pit.set_depth(60) fails :erases_layer(1)
+  pit.set_depth(60.1)
+  expect pit.layers[1] == layer(60, 60.1, blank)
+}
