@@ -5,6 +5,9 @@ import ./app { App, Stage }
 import ./form { Form }
 import ./form_view
 import ./measure { plain }
+import ./pit { Pit }
+import ./sheet { Sheet }
+import ./tables
 
 // This runs again after every key or timer, so it changes the state only inside a handler.
 pub fn show(edit stage: Stage) {
@@ -24,7 +27,7 @@ fn ask_for_depth(edit form: Form) -> App? {
         return none
       }
 
-      return App { depth }
+      return App(Sheet { pit: Pit(depth) })
     }
   }
 
@@ -32,17 +35,51 @@ fn ask_for_depth(edit form: Form) -> App? {
 }
 
 fn show_sheet(edit app: App) {
-  heading(app)
-  ui.spacer()
-  if ui.is_pressed(:char('h'), help: "depth/height") { app.switch_datum() }
-  if ui.is_pressed(:char('q'), help: "quit") { ui.quit() }
+  // A notice lasts until the next key, which still does its own job.
+  ui.intercept_keys(_ => {
+    app.notice.clear()
+    false
+  })
+
+  heading(app.sheet)
+  app.select(tables.show(app))
+  ui.label(app.notice, style: Style { color: :cyan })
+  handle_keys(edit app)
   ui.key_help()
+  show_open_form(edit app)
 }
 
-fn heading(app: App) {
-  ui.row(padding: (1, 0), style: Style { reverse: true }, () => {
-    ui.label("Snow pit, {plain(app.depth)} cm deep", style: Style { reverse: true, bold: true })
+fn handle_keys(edit app: App) {
+  if ui.is_pressed(:char('a'), help: "add") { app.start_adding() }
+  if ui.is_pressed(:char('e'), help: "edit") or ui.is_pressed(:enter) { app.start_editing() }
+  if ui.is_pressed(:char('x'), help: "delete") or ui.is_pressed(:delete) { app.delete() }
+  if ui.is_pressed(:char('u'), help: "undo") { app.undo() }
+  if ui.is_pressed(:char('d'), help: "pit depth") { app.start_depth_change() }
+  if ui.is_pressed(:char('h'), help: "depth/height") { app.switch_datum() }
+  if ui.is_pressed(:char('q'), help: "quit") { ui.quit() }
+}
+
+fn show_open_form(edit app: App) {
+  edit open = app.open_form else return
+  match form_view.show(edit open.form) {
+    :editing => {}
+    :canceled => app.open_form = none
+    :submitted => {
+      submitted = copy open
+      app.submit(submitted.subject, submitted.form) catch refusal {
+        if edit app.open_form is some(refused) {
+          form_view.show_refusal(edit refused.form, refusal)
+        }
+      }
+    }
+  }
+}
+
+fn heading(sheet: Sheet) {
+  style = Style { reverse: true }
+  ui.row(padding: (1, 0), style: style, () => {
+    ui.label("Snow pit, {plain(sheet.pit.depth)} cm deep", style: Style { ..style, bold: true })
     ui.spacer()
-    ui.label("{app.datum.position_name} from the {app.datum.name}", style: Style { reverse: true })
+    ui.label("{sheet.datum.position_name} from the {sheet.datum.name}", style: style)
   })
 }

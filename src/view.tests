@@ -1,12 +1,29 @@
 // A Session runs the view with no terminal.
 
+const up = "\x1b[A"
+const escape = "\x1b"
+
+// A 100 cm pit, with 30 cm of rounded grains, a 1 cm crust and then depth hoar.
+const three_layers = "100\ra\r30\rrg\rp\ra\r1\rIF\ri\ra\r\rdh\r4f\r"
+
 type Driver { stage: Stage = Stage.new(), session: ui.Session = ui.Session.new((80, 24)) }
 
-// Types the keys, and returns the text on the screen.
+// Types the keys, and returns the text on the screen, with each run of spaces made into one.
 fn Driver.press(edit self, keys: Str) -> Text {
   @session.send_keys(keys, uses_alt: false)
   frame = @session.render((edit provider) => with ui.View = edit provider { show(edit @stage) })
-  frame.text()
+  frame.text().lines().map(line => line.words().list().join(" ")).join("\n")
+}
+
+fn Driver.sheet(self) -> Sheet {
+  :recording(app) = @stage else panic("the pit has no depth yet")
+  app.sheet
+}
+
+fn sheet_after(keys: Str) -> Sheet {
+  var driver = Driver {}
+  _ = driver.press(keys)
+  driver.sheet()
 }
 
 fn screen_after(keys: Str) -> Text {
@@ -23,4 +40,40 @@ test "a new sheet asks for the pit's depth" {
 test "h switches between depth and height" {
   expect screen_after("120\rh").contains("Height from the floor")
   expect screen_after("120\rhh").contains("Depth from the surface")
+}
+
+test "each new layer starts where the last one ended" {
+  screen = screen_after(three_layers)
+  expect ["1 0–30 30 RG P", "2 30–31 1 IF I", "3 31–100 69 DH 4F"].all(row => screen.contains(row))
+  expect screen_after("{three_layers}h").contains("1 70–100 30 RG P")
+}
+
+test "a wall that's entered from the floor up is the same pit" {
+  from_floor = sheet_after("100\rha\r69\rdh\r4f\ra\r1\rif\ri\ra\r\rrg\rp\r")
+  expect from_floor.pit == sheet_after(three_layers).pit
+}
+
+test "editing a layer moves its boundary, and keeps the answers that are left empty" {
+  screen = screen_after("{three_layers}{up}e\r2.5\r\r?\r")
+  expect screen.contains("2 30–32.5 2.5 IF ?") and screen.contains("3 32.5–100 67.5 DH 4F")
+}
+
+test "a refused entry changes nothing, and goes back to the field to correct" {
+  var driver = Driver {}
+  expect driver.press("{three_layers}a10\r5\rzz\rk\r").contains("Grain shape must be one of")
+  expect driver.sheet() == sheet_after(three_layers)
+  expect driver.press("\x7f\x7ffc\r\r").contains("2 10–15 5 FC K")
+  expect driver.press("a29\r2\r\r\r").contains("would overlap two layers")
+  expect driver.press("{escape}a99\r2\r\r\r").contains("Thickness can be at most 1 cm there.")
+}
+
+test "deleting says which layer took the place, and can be undone" {
+  expect screen_after("{three_layers}{up}x").contains("Layer 1 now covers 0–31 cm.")
+  expect sheet_after("{three_layers}xxxuu") == sheet_after(three_layers)
+  expect screen_after("100\ru").contains("nothing to undo")
+}
+
+test "d moves the floor" {
+  expect screen_after("{three_layers}d120\r").contains("4 100–120 20 ? ?")
+  expect screen_after("{three_layers}d31\r").contains("That would leave nothing of layer 3.")
 }

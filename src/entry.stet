@@ -1,0 +1,82 @@
+// The form for each kind of record: what it asks, and how its answers are read.
+import ./form { Field, Form, Refusal }
+import ./measure { Span, Thickness, plain }
+import ./pit { Conflict, Layer }
+import ./sheet { Sheet }
+import ./snow { Grain, Hardness, Snow }
+
+// Stands for a grain shape or a hardness that hasn't been recorded.
+pub const unrecorded = "?"
+
+pub fn depth_form(current: Thickness?) -> Form {
+  field = Field { label: "Pit depth", hint: "In cm, from the surface to the floor." }
+  depth = current else return Form { title: "New pit", fields: [field] }
+  hint = "{field.hint} The floor moves, so records keep their depths and their heights change."
+  Form { title: "Change the pit's depth", fields: [Field { ..field, hint, default: plain(depth) }] }
+}
+
+pub fn layer_form(sheet: Sheet, title: Str, layer: Layer) -> Form {
+  Form {
+    title,
+    fields: [
+      position_field(sheet, sheet.datum.near_edge_name, plain(sheet.near_edge(layer.span))),
+      Field { label: "Thickness", hint: "In cm.", default: plain(layer.span.thickness()) },
+      Field {
+        label: "Grain shape",
+        hint: Grain.all.map(grain => "{grain.code} {grain.title}").join(", "),
+        default: layer.snow.grain?.code else unrecorded,
+      },
+      Field {
+        label: "Hardness",
+        hint: Hardness.all.map(hardness => "{hardness.code} {hardness.title}").join(", "),
+        default: layer.snow.hardness?.code else unrecorded,
+      },
+    ],
+  }
+}
+
+pub fn read_layer(sheet: Sheet, form: Form) -> Layer {
+  span = read_span(sheet, form)
+  grain = read_code(form, 2, Grain.all, grain => grain.code)
+  hardness = read_code(form, 3, Hardness.all, hardness => hardness.code)
+  Layer { span, snow: Snow { grain, hardness } }
+}
+
+// Every conflict is about a position, which is in a form's first field.
+pub fn explain(conflict: Conflict) -> Refusal {
+  message = match conflict {
+    :below_floor => "That would be below the floor."
+    :crosses_boundary => "That would overlap two layers. Edit one to move the boundary."
+    :already_described(index) => "That's all of layer {index + 1}. Edit it instead."
+    :gap_at_surface => "The top layer has to reach the surface."
+    :gap_at_floor => "The bottom layer has to reach the floor."
+    :erases_layer(index) => "That would leave nothing of layer {index + 1}."
+    :only_layer => "A pit needs at least one layer."
+  }
+
+  Refusal { field: 0, message }
+}
+
+fn position_field(sheet: Sheet, label: Str, default: Str) -> Field {
+  hint = "{sheet.datum.position_name} in cm from the {sheet.datum.name}."
+  Field { label, hint, default }
+}
+
+// Reads a near edge and a thickness from the first two fields.
+fn read_span(sheet: Sheet, form: Form) -> Span {
+  near_edge = form.length(0)
+  if near_edge >= sheet.pit.depth {
+    fail form.refuse(0, "must be less than the pit's {plain(sheet.pit.depth)} cm")
+  }
+
+  sheet.datum.span_at(near_edge, form.thickness(1), sheet.pit.depth)
+    else fail form.refuse(1, "can be at most {plain(sheet.pit.depth - near_edge)} cm there")
+}
+
+fn read_code<T: Plain>(form: Form, field: Size, choices: [T], code: fn(T) -> Text) -> T? {
+  answer = form.answer(field)
+  if answer == unrecorded { return none }
+  index = choices.find_where(choice => code(choice).equals_no_case_ascii(answer))
+    else fail form.refuse(field, "must be one of the codes above, or {unrecorded}")
+  choices[index]
+}

@@ -1,0 +1,21 @@
+// A field sheet is a pit, and the ruler that its positions are typed and shown on.
+import ./measure { Datum, Length, Span, plain }
+import ./pit { Pit }
+
+pub data Sheet { datum: Datum = :surface, pit: Pit }
+
+pub fn Sheet.switch_datum(edit self) {
+  claim @pit == old @pit and @datum != old @datum
+
+  @datum = @datum.other()
+}
+
+pub fn Sheet.position(self, depth: Length) -> Length { @datum.position(depth, @pit.depth) }
+
+pub fn Sheet.near_edge(self, span: Span) -> Length { @datum.near_edge(span, @pit.depth) }
+
+// Writes a span as the ruler reads it, with the smaller number first.
+pub fn Sheet.span_text(self, span: Span) -> Text {
+  near_edge = @near_edge(span)
+  "{plain(near_edge)}–{plain(near_edge + span.thickness())}"
+}
