@@ -52,6 +52,8 @@ pub fn explain(conflict: Conflict) -> Refusal {
     :gap_at_floor => "The bottom layer has to reach the floor."
     :erases_layer(index) => "That would leave nothing of layer {index + 1}."
     :only_layer => "A pit needs at least one layer."
+    :second_reading => "There's already a temperature there. Edit it instead."
+    :strands_reading => "That would leave a temperature below the floor."
   }
 
   Refusal { field: 0, message }

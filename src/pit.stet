@@ -1,16 +1,24 @@
 // Everything that was recorded in one pit. Layers are numbered from the surface down.
 import ./measure { Length, Span, Thickness }
 import ./snow { Snow }
+import ./temperature { Reading }
 
 pub data Layer { span: Span, snow: Snow = Snow {} }
 
-pub type Pit { pub readonly depth: Thickness, pub readonly layers: List<Layer> }
+pub type Pit {
+  pub readonly depth: Thickness,
+  pub readonly layers: List<Layer>,
+  pub readonly readings: List<Reading> = [],
+}
   // The layers run from the surface to the floor, and each begins where the one above it ends.
   claim @layers.size > 0
     and @layers[0].span.top == 0
     and @layers[@layers.size - 1].span.bottom == @depth
   claim every i in 1..@layers.size { @layers[i - 1].span.bottom == @layers[i].span.top }
   claim every layer in @layers { layer.span.bottom <= @depth }
+  // There's at most one temperature for each depth, and all are inside the pit.
+  claim every i in 1..@readings.size { @readings[i - 1].depth < @readings[i].depth }
+  claim every reading in @readings { reading.depth <= @depth }
 
 // Why a change wasn't made. A number is an index into the pit's layers.
 pub type Conflict =
@@ -21,6 +29,8 @@ pub type Conflict =
   | gap_at_floor
   | erases_layer(Size)
   | only_layer
+  | second_reading
+  | strands_reading
 
 // A new pit is one blank layer, which the real ones are cut from. So it never has a gap, even when
 // it's half described.
@@ -122,6 +132,7 @@ pub fn Pit.set_depth(edit self, depth: Thickness) {
 
   last = @layers.size - 1
   if depth <= @layers[last].span.top { fail Conflict.erases_layer(last) }
+  if @readings.any(reading => reading.depth > depth) { fail Conflict.strands_reading }
   if depth > @depth and not @layers[last].snow.is_blank() {
     @layers.push(Layer { span: Span { top: @depth, bottom: depth } })
   } else {
@@ -129,6 +140,31 @@ pub fn Pit.set_depth(edit self, depth: Thickness) {
   }
 
   @depth = depth
+}
+
+// Returns the reading's index.
+pub fn Pit.add_reading(edit self, reading: Reading) -> Size {
+  claim succeeds
+    == (reading.depth <= @depth and every other in old @readings { other.depth != reading.depth })
+  claim if succeeds {
+    @readings == (old @readings)[..result] + [reading] + (old @readings)[result..]
+  }
+
+  claim if fails { self == old self }
+
+  if reading.depth > @depth { fail Conflict.below_floor }
+  if @readings.any(other => other.depth == reading.depth) { fail Conflict.second_reading }
+  index = @readings.find_where(other => other.depth > reading.depth) else @readings.size
+  @readings.insert(index, reading)
+  index
+}
+
+pub fn Pit.remove_reading(edit self, index: Size) {
+  require index < @readings.size
+
+  claim @readings == (old @readings)[..index] + (old @readings)[index + 1..]
+
+  _ = @readings.remove(index)
 }
 
 // No two layers share any snow, however far apart they are in the list.
