@@ -1,50 +1,87 @@
 // The state of the interface, and what the user can do to it.
 import ./entry
 import ./form { Form }
+import ./measure { Span }
 import ./pit { Conflict, Layer, Pit }
+import ./profile { Profile }
 import ./sheet { Sheet }
 
+pub table Tab  | title: Str {
+  layers       | "Layers"
+  temperatures | "Temps"
+}
+
 // What a form is for. A number is the index of the record that it edits.
-pub type Subject = pit_depth | new_layer | layer(Size)
+pub type Subject = pit_depth | new_layer | layer(Size) | new_reading | reading(Size)
 
 pub data OpenForm { subject: Subject, form: Form }
 
 pub type App {
   pub readonly sheet: Sheet,
-  pub readonly selected: Size = 0,
+  pub readonly profile: Profile,
+  pub tab: Tab = :layers,
+  selected_rows: Map<Tab, Size> = Map(),
   pub open_form: OpenForm? = none,
   // What the last key did, if that isn't plain from the screen.
   pub notice: Text = "",
   earlier_pits: List<Frozen<Pit>> = [],
 }
+  // What's shown is never left over from before a change.
+  claim @profile == Profile.new(@sheet.pit)
 
 // A new sheet begins by asking how deep the pit is.
 pub type Stage = opening(Form) | recording(App)
 
 pub fn Stage.new() -> Stage { :opening(entry.depth_form(none)) }
 
-pub fn App.new(take sheet: Sheet) -> App { App { sheet } }
+pub fn App.new(take sheet: Sheet) -> App { App { profile: Profile(sheet.pit), sheet } }
 
 pub fn App.switch_datum(edit self) { @sheet.switch_datum() }
 
-pub fn App.select(edit self, row: Size) { @selected = row }
+pub fn App.row_count(self) -> Size {
+  match @tab {
+    :layers => @sheet.pit.layers.size
+    :temperatures => @sheet.pit.readings.size
+  }
+}
+
+// When the selected row is deleted from the end of its table, the new last one is selected.
+pub fn App.selected(self) -> Size {
+  min(@selected_rows.get(@tab) else 0, max(@row_count() - 1, 0))
+}
+
+pub fn App.select(edit self, row: Size) { @selected_rows[@tab] = row }
 
 pub fn App.start_depth_change(edit self) {
   @open_form = OpenForm { subject: :pit_depth, form: entry.depth_form(@sheet.pit.depth) }
 }
 
-// Offers the layer after the selected one along the ruler, so that a wall can be entered in order.
 pub fn App.start_adding(edit self) {
+  (subject, form): (Subject, Form) = match @tab {
+    :layers =>
+      (:new_layer, entry.layer_form(@sheet, "New layer", Layer { span: @next_layer_span() }))
+    :temperatures => (:new_reading, entry.reading_form(@sheet, none))
+  }
+
+  @open_form = OpenForm { subject, form }
+}
+
+// A new layer is offered after the selected one along the ruler, so a wall can be entered in order.
+fn App.next_layer_span(self) -> Span {
   layers = @sheet.pit.layers
-  next = if @sheet.datum is :surface { @selected + 1 } else { @selected - 1 }
-  span = (layers.get(next) else layers[@selected]).span
-  form = entry.layer_form(@sheet, "New layer", Layer { span })
-  @open_form = OpenForm { subject: :new_layer, form }
+  next = if @sheet.datum is :surface { @selected() + 1 } else { @selected() - 1 }
+  (layers.get(next) else layers[@selected()]).span
 }
 
 pub fn App.start_editing(edit self) {
-  form = entry.layer_form(@sheet, "Layer {@selected + 1}", @sheet.pit.layers[@selected])
-  @open_form = OpenForm { subject: :layer(@selected), form }
+  if @row_count() == 0 { return }
+  row = @selected()
+  (subject, form): (Subject, Form) = match @tab {
+    :layers => (:layer(row), entry.layer_form(@sheet, "Layer {row + 1}", @sheet.pit.layers[row]))
+    :temperatures => (:reading(row), entry.reading_form(@sheet, @sheet.pit.readings[row]))
+  }
+
+  @open_form = OpenForm { subject, form }
 }
 
 // Records what a form says and closes it, or fails with a Refusal.
@@ -57,7 +94,7 @@ pub fn App.submit(edit self, subject: Subject, form: Form) {
   }
 
   @record(changed)
-  if row is some(index) { @selected = index }
+  if row is some(index) { @select(index) }
   @open_form = none
 }
 
@@ -73,20 +110,32 @@ fn apply(edit changed: Pit, sheet: Sheet, subject: Subject, form: Form) -> Size?
       changed.change_layer(index, entry.read_layer(sheet, form))
       index
     }
+    :new_reading => changed.add_reading(entry.read_reading(sheet, form))
+    :reading(index) => {
+      changed.remove_reading(index)
+      changed.add_reading(entry.read_reading(sheet, form))
+    }
   }
 }
 
 pub fn App.delete(edit self) {
+  if @row_count() == 0 { return }
   var changed = copy @sheet.pit
-  heir = changed.remove_layer(@selected) catch conflict {
-    @notice = entry.explain(conflict).message
-    return
+  @notice = "Deleted. Press u to undo."
+  match @tab {
+    :layers => {
+      heir = changed.remove_layer(@selected()) catch conflict {
+        @notice = entry.explain(conflict).message
+        return
+      }
+
+      @select(heir)
+      @notice.add(" Layer {heir + 1} now covers {@sheet.span_text(changed.layers[heir].span)} cm.")
+    }
+    :temperatures => changed.remove_reading(@selected())
   }
 
   @record(changed)
-  @selected = heir
-  @notice =
-    "Deleted. Layer {heir + 1} now covers {@sheet.span_text(@sheet.pit.layers[heir].span)} cm."
 }
 
 pub fn App.undo(edit self) {
@@ -107,5 +156,5 @@ fn App.record(edit self, take changed: Pit) {
 
 fn App.set_pit(edit self, take changed: Pit) {
   @sheet.pit = changed
-  @selected = min(@selected, @sheet.pit.layers.size - 1)
+  @profile = Profile(@sheet.pit)
 }

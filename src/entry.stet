@@ -4,6 +4,7 @@ import ./measure { Span, Thickness, plain }
 import ./pit { Conflict, Layer }
 import ./sheet { Sheet }
 import ./snow { Grain, Hardness, Snow }
+import ./temperature { Celsius, Reading, SnowTemperature }
 
 // Stands for a grain shape or a hardness that hasn't been recorded.
 pub const unrecorded = "?"
@@ -42,6 +43,33 @@ pub fn read_layer(sheet: Sheet, form: Form) -> Layer {
   Layer { span, snow: Snow { grain, hardness } }
 }
 
+pub fn reading_form(sheet: Sheet, current: Reading?) -> Form {
+  position = default_from(current.map(reading => sheet.position(reading.depth)))
+  Form {
+    title: if current is none { "New temperature" } else { "Temperature" },
+    fields: [
+      position_field(sheet, sheet.datum.position_name, position),
+      Field {
+        label: "Temperature",
+        hint: "In °C, such as -12.5.",
+        default: default_from(current?.celsius),
+      },
+    ],
+  }
+}
+
+pub fn read_reading(sheet: Sheet, form: Form) -> Reading {
+  depth = sheet.datum.depth_at(form.length(0), sheet.pit.depth)
+    else fail form.refuse(0, "can be at most the pit's {plain(sheet.pit.depth)} cm")
+  number = form.number<Celsius>(1)
+  if number > 0 {
+    fail form.refuse(1, "can't be above 0 °C in snow. Check the sign")
+  }
+
+  celsius = SnowTemperature.of(number) else fail form.refuse(1, "can't be below absolute zero")
+  Reading { depth, celsius }
+}
+
 // Every conflict is about a position, which is in a form's first field.
 pub fn explain(conflict: Conflict) -> Refusal {
   message = match conflict {
@@ -58,6 +86,8 @@ pub fn explain(conflict: Conflict) -> Refusal {
 
   Refusal { field: 0, message }
 }
+
+fn default_from<D: Decimal>(number: D?) -> Text { number.map(known => plain(known)) else "" }
 
 fn position_field(sheet: Sheet, label: Str, default: Str) -> Field {
   hint = "{sheet.datum.position_name} in cm from the {sheet.datum.name}."

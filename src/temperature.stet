@@ -8,6 +8,9 @@ pub type SnowTemperature = Celsius where -273.15 <= it <= 0
 
 pub data Reading { depth: Length, celsius: SnowTemperature }
 
+// For a temperature that was worked out, and not read.
+pub type RoughCelsius = Decimal(1)
+
 pub type CelsiusPerMetre = Decimal(1)
 
 // From this gradient up, vapour moves fast enough for rounded grains to grow facets.
@@ -57,18 +60,18 @@ pub fn gradients(readings: [Reading]) -> List<Gradient> {
 
 // Returns the temperature halfway down a span, on a straight line between the readings on either
 // side. It's none above the first reading and below the last, where it could only be a guess.
-pub fn at_middle(readings: [Reading], span: Span) -> Celsius? {
+pub fn at_middle(readings: [Reading], span: Span) -> RoughCelsius? {
   proved require is_top_down(readings)
 
   // Depths are doubled here, since the middle may fall on half a millimetre.
   middle = span.top.units + span.bottom.units
   index = readings.partition_point(reading => 2 * reading.depth.units < middle)
   lower = try readings.get(index)
-  if 2 * lower.depth.units == middle { return lower.celsius }
+  if 2 * lower.depth.units == middle { return RoughCelsius.from_decimal(lower.celsius, :half_up) }
 
   upper = try readings.get(index - 1)
   to_upper = middle - 2 * upper.depth.units
   to_lower = 2 * lower.depth.units - middle
   weighted = upper.celsius * to_lower + lower.celsius * to_upper
-  weighted.div(to_upper + to_lower, :half_even)
+  RoughCelsius.from_ratio(weighted.units, 100 * (to_upper + to_lower), :half_up)
 }

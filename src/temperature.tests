@@ -17,7 +17,7 @@ test "it takes two readings to make a gradient" {
 test "a temperature is interpolated between readings, and never beyond them" {
   readings = [reading(10, -20), reading(20, -10), reading(60, -6)]
   expect at_middle(readings, Span { top: 10, bottom: 15 }) == -17.5
-  expect at_middle(readings, Span { top: 10, bottom: 10.1 }) == -19.95
+  expect at_middle(readings, Span { top: 10, bottom: 10.3 }) == -19.9
   expect at_middle(readings, Span { top: 0, bottom: 100 }) == -7
   expect at_middle(readings, Span { top: 0, bottom: 20 }) == -20
   expect at_middle(readings, Span { top: 0, bottom: 19.9 }) is none

@@ -1,12 +1,13 @@
 // What the screen shows, and what each key does.
 import extra/term_ui as ui
 import extra/tui { Style }
-import ./app { App, Stage }
+import ./app { App, Stage, Tab }
 import ./form { Form }
 import ./form_view
 import ./measure { plain }
 import ./pit { Pit }
 import ./sheet { Sheet }
+import ./summary
 import ./tables
 
 // This runs again after every key or timer, so it changes the state only inside a handler.
@@ -42,14 +43,27 @@ fn show_sheet(edit app: App) {
   })
 
   heading(app.sheet)
-  app.select(tables.show(app))
+  records(edit app)
+  ui.separator()
+  summary.show(app)
   ui.label(app.notice, style: Style { color: :cyan })
   handle_keys(edit app)
   ui.key_help()
   show_open_form(edit app)
 }
 
+fn records(edit app: App) {
+  var tab = Size(Int(app.tab))
+  ui.tabs("tabs", Tab.all.map(each => each.title), edit tab, takes_focus: false)
+  app.tab = Tab.all[tab]
+  app.select(tables.show(app))
+}
+
 fn handle_keys(edit app: App) {
+  for index, tab in Tab.all {
+    if ui.is_pressed(:char(Char('1' + u8(index)))) { app.tab = tab }
+  }
+
   if ui.is_pressed(:char('a'), help: "add") { app.start_adding() }
   if ui.is_pressed(:char('e'), help: "edit") or ui.is_pressed(:enter) { app.start_editing() }
   if ui.is_pressed(:char('x'), help: "delete") or ui.is_pressed(:delete) { app.delete() }

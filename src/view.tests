@@ -6,6 +6,9 @@ const escape = "\x1b"
 // A 100 cm pit, with 30 cm of rounded grains, a 1 cm crust and then depth hoar.
 const three_layers = "100\ra\r30\rrg\rp\ra\r1\rIF\ri\ra\r\rdh\r4f\r"
 
+// Steep from the surface down to 30 cm, and gentle from there to 90 cm.
+const temperatures = "2a0\r-20\ra90\r-12\ra10\r-17.5\ra30\r-15.5\r"
+
 type Driver { stage: Stage = Stage.new(), session: ui.Session = ui.Session.new((80, 24)) }
 
 // Types the keys, and returns the text on the screen, with each run of spaces made into one.
@@ -76,4 +79,31 @@ test "deleting says which layer took the place, and can be undone" {
 test "d moves the floor" {
   expect screen_after("{three_layers}d120\r").contains("4 100–120 20 ? ?")
   expect screen_after("{three_layers}d31\r").contains("That would leave nothing of layer 3.")
+}
+
+test "temperatures are listed from the surface down, with the steep ones marked" {
+  screen = screen_after(three_layers + temperatures)
+  expect screen.contains("0 -20.00 25.0 ! steep") and screen.contains("10 -17.50 10.0 ! steep")
+  expect screen.contains("30 -15.50 5.8\n") and screen.contains("or more at 0–30 cm")
+  expect screen_after("{three_layers}{temperatures}h").contains("or more at 70–100 cm")
+}
+
+test "a layer has the temperature at its middle, and is marked only if a steep zone enters it" {
+  screen = screen_after("{three_layers}{temperatures}1")
+  expect screen.contains("1 0–30 30 RG P -17.0!")
+  expect screen.contains("2 30–31 1 IF I -15.5") and not screen.contains("-15.5!")
+}
+
+test "a temperature can be moved or deleted, but not put on top of another" {
+  start = three_layers + temperatures
+  expect screen_after("{start}e40\r\r").contains("40 -15.50 7.0")
+  expect sheet_after("{start}x").pit.readings.map(reading => reading.depth) == [0, 10, 90]
+  expect screen_after("{start}e10\r\r").contains("already a temperature there")
+  expect sheet_after("{start}e10\r\r") == sheet_after(start)
+}
+
+test "a temperature that snow can't have is refused" {
+  expect screen_after("100\r2a5\r12\r").contains("Check the sign")
+  expect screen_after("100\r2a5\r-300\r").contains("absolute zero")
+  expect screen_after("100\r2a101\r-3\r").contains("Depth can be at most the pit's 100 cm.")
 }

@@ -1,0 +1,26 @@
+// The sheet's findings, a line for each.
+import extra/term_ui as ui
+import extra/tui { Run, Style }
+import ./app { App }
+import ./measure { plain }
+import ./temperature { steep_gradient }
+
+pub fn show(app: App) { steep_line(app) }
+
+fn steep_line(app: App) {
+  zones = app.profile.steep_zones()
+  threshold = "{plain(steep_gradient)} °C/m or more"
+  if app.profile.gradients.is_empty() {
+    line("Steep", "not known until there are two temperatures")
+  } else if zones.is_empty() {
+    line("Steep", "no change of {threshold} between the readings")
+  } else {
+    spans = zones.map(zone => app.sheet.span_text(zone)).join(", ")
+    line("Steep", "! {threshold} at {spans} cm", Style { color: :red })
+  }
+}
+
+fn line(title: Str, finding: Str, style: Style = Style {}) {
+  title_run = Run { text: " {title.pad_end(10)}", style: Style { bold: true } }
+  ui.styled_text([title_run, Run { text: finding, style }], wraps: false)
+}
