@@ -82,6 +82,7 @@ pub fn explain(conflict: Conflict) -> Refusal {
     :only_layer => "A pit needs at least one layer."
     :second_reading => "There's already a temperature there. Edit it instead."
     :strands_reading => "That would leave a temperature below the floor."
+    :strands_sample => "That would leave a sample below the floor."
   }
 
   Refusal { field: 0, message }

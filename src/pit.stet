@@ -1,4 +1,5 @@
 // Everything that was recorded in one pit. Layers are numbered from the surface down.
+import ./density { Sample }
 import ./measure { Length, Span, Thickness }
 import ./snow { Snow }
 import ./temperature { Reading }
@@ -9,6 +10,7 @@ pub type Pit {
   pub readonly depth: Thickness,
   pub readonly layers: List<Layer>,
   pub readonly readings: List<Reading> = [],
+  pub readonly samples: List<Sample> = [],
 }
   // The layers run from the surface to the floor, and each begins where the one above it ends.
   claim @layers.size > 0
@@ -19,6 +21,7 @@ pub type Pit {
   // There's at most one temperature for each depth, and all are inside the pit.
   claim every i in 1..@readings.size { @readings[i - 1].depth < @readings[i].depth }
   claim every reading in @readings { reading.depth <= @depth }
+  claim every sample in @samples { sample.span.bottom <= @depth }
 
 // Why a change wasn't made. A number is an index into the pit's layers.
 pub type Conflict =
@@ -31,6 +34,7 @@ pub type Conflict =
   | only_layer
   | second_reading
   | strands_reading
+  | strands_sample
 
 // A new pit is one blank layer, which the real ones are cut from. So it never has a gap, even when
 // it's half described.
@@ -133,6 +137,7 @@ pub fn Pit.set_depth(edit self, depth: Thickness) {
   last = @layers.size - 1
   if depth <= @layers[last].span.top { fail Conflict.erases_layer(last) }
   if @readings.any(reading => reading.depth > depth) { fail Conflict.strands_reading }
+  if @samples.any(sample => sample.span.bottom > depth) { fail Conflict.strands_sample }
   if depth > @depth and not @layers[last].snow.is_blank() {
     @layers.push(Layer { span: Span { top: @depth, bottom: depth } })
   } else {
@@ -165,6 +170,68 @@ pub fn Pit.remove_reading(edit self, index: Size) {
   claim @readings == (old @readings)[..index] + (old @readings)[index + 1..]
 
   _ = @readings.remove(index)
+}
+
+// Returns the sample's index. Samples may overlap, since they can be cut side by side.
+pub fn Pit.add_sample(edit self, sample: Sample) -> Size {
+  claim succeeds == (sample.span.bottom <= @depth)
+  claim if succeeds {
+    @samples == (old @samples)[..result] + [sample] + (old @samples)[result..]
+  }
+
+  claim if fails { self == old self }
+
+  if sample.span.bottom > @depth { fail Conflict.below_floor }
+  index = @samples.find_where(other => other.span.top > sample.span.top) else @samples.size
+  @samples.insert(index, sample)
+  index
+}
+
+pub fn Pit.remove_sample(edit self, index: Size) {
+  require index < @samples.size
+
+  claim @samples == (old @samples)[..index] + (old @samples)[index + 1..]
+
+  _ = @samples.remove(index)
+}
+
+// The layers that a sample was cut from. It's never stored, since boundaries can move.
+pub type Origin = within(Size) | straddles(first: Size, last: Size)
+
+pub fn Pit.origin(self, sample: Sample) -> Origin {
+  require sample.span.bottom <= @depth
+
+  claim (result is :within(_)) == any layer in @layers { layer.span.contains(sample.span) }
+  claim if result is :within(index) {
+    index < @layers.size and @layers[index].span.contains(sample.span)
+  }
+
+  if @layer_containing(sample.span) is some(index) { return :within(index) }
+  first = @layers.count(layer => layer.span.bottom <= sample.span.top)
+  last = @layers.count(layer => layer.span.bottom < sample.span.bottom)
+  :straddles(first, last)
+}
+
+// A sample that has snow from two layers is inside none, so none can have it as its own.
+pub proof fn straddler_is_in_no_layer(
+  pit: Pit,
+  sample: Sample,
+  upper: Size,
+  lower: Size,
+  index: Size,
+) {
+  require upper < lower < pit.layers.size, index < pit.layers.size
+  require sample.span.top < pit.layers[upper].span.bottom
+  require sample.span.bottom > pit.layers[lower].span.top
+
+  claim sample.span.top < pit.layers[index].span.top
+    or sample.span.bottom > pit.layers[index].span.bottom
+
+  if index < lower {
+    layers_never_overlap(pit, index, lower)
+  } else {
+    layers_never_overlap(pit, upper, index)
+  }
 }
 
 // No two layers share any snow, however far apart they are in the list.

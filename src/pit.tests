@@ -78,3 +78,23 @@ test "readings are kept in order, with one for each depth" {
   pit.set_depth(50)
   expect pit.readings.map(reading => reading.celsius) == [-20, -9]
 }
+
+fn sample(top: Length, bottom: Length) -> Sample {
+  Sample { span: Span { top, bottom }, volume: 100, mass: 30 }
+}
+
+test "a sample may touch a boundary, but straddles it a millimetre further on" {
+  pit = three_layers()
+  expect pit.origin(sample(27, 30)) == :within(0) and pit.origin(sample(31, 34)) == :within(2)
+  expect pit.origin(sample(27, 30.1)) == :straddles(0, 1)
+  expect pit.origin(sample(30, 33)) == :straddles(1, 2)
+  expect pit.origin(sample(0, 100)) == :straddles(0, 2)
+}
+
+test "samples are kept in order, and inside the pit" {
+  var pit = three_layers()
+  expect pit.add_sample(sample(97, 100)) == 0 and pit.add_sample(sample(5, 8)) == 0
+  expect pit.add_sample(sample(5, 8)) == 1
+  expect pit.add_sample(sample(97, 100.1)) fails :below_floor
+  expect pit.set_depth(99.9) fails :strands_sample
+}

@@ -1,10 +1,11 @@
 // Joins a pit's series, which were taken at different depths, into one profile.
+import ./density { Density }
 import ./measure { Span }
 import ./pit { Pit }
 import ./temperature { Gradient, RoughCelsius }
 
 // What the other series say about one layer.
-pub data LayerFacts { celsius: RoughCelsius?, has_steep_gradient: Bool }
+pub data LayerFacts { celsius: RoughCelsius?, has_steep_gradient: Bool, density: Density? }
 
 // `layers` lines up with the pit's layers, and `gradients` with all but the last of its readings.
 pub data Profile { layers: List<LayerFacts>, gradients: List<Gradient> }
@@ -14,12 +15,14 @@ pub fn Profile.new(pit: Pit) -> Profile {
   claim result.gradients == temperature.gradients(pit.readings)
   claim every i, facts in result.layers {
     facts.has_steep_gradient == is_steep_within(result.gradients, pit.layers[i].span)
+      and facts.density == density.of_layer(pit.samples, pit.layers[i].span)
   }
 
   gradients = temperature.gradients(pit.readings)
   layers = pit.layers.map(layer => LayerFacts {
     celsius: temperature.at_middle(pit.readings, layer.span),
     has_steep_gradient: is_steep_within(gradients, layer.span),
+    density: density.of_layer(pit.samples, layer.span),
   })
 
   Profile { layers, gradients }
@@ -32,6 +35,29 @@ pub fn is_steep_within(gradients: [Gradient], span: Span) -> Bool {
   }
 
   gradients.any(gradient => gradient.is_steep() and gradient.span.overlaps(span))
+}
+
+// Returns the indexes of the layers that still need a sample.
+pub fn Profile.unsampled_layers(self) -> List<Size> {
+  claim every index in result { index < @layers.size }
+  claim every i in 0..@layers.size { result.has(i) == (@layers[i].density is none) }
+
+  var unsampled = List<Size>()
+  for index, facts in @layers {
+    if facts.density is none { unsampled.push(index) }
+  }
+
+  unsampled
+}
+
+// A layer stays on the list until a sample has been cut entirely inside it.
+pub proof fn only_own_sample_will_do(pit: Pit, index: Size) {
+  require index < pit.layers.size
+
+  claim Profile.new(pit).unsampled_layers().has(index) == every sample in pit.samples {
+    sample.span.top < pit.layers[index].span.top
+      or sample.span.bottom > pit.layers[index].span.bottom
+  }
 }
 
 // Returns the stretches of the wall that are steep, with those that touch joined into one.
