@@ -9,10 +9,19 @@ import ./sheet { Sheet }
 pub table Tab  | title: Str {
   layers       | "Layers"
   temperatures | "Temps"
+  samples      | "Samples"
+  to_sample    | "To sample"
 }
 
 // What a form is for. A number is the index of the record that it edits.
-pub type Subject = pit_depth | new_layer | layer(Size) | new_reading | reading(Size)
+pub type Subject =
+  | pit_depth
+  | new_layer
+  | layer(Size)
+  | new_reading
+  | reading(Size)
+  | new_sample
+  | sample(Size)
 
 pub data OpenForm { subject: Subject, form: Form }
 
@@ -42,6 +51,8 @@ pub fn App.row_count(self) -> Size {
   match @tab {
     :layers => @sheet.pit.layers.size
     :temperatures => @sheet.pit.readings.size
+    :samples => @sheet.pit.samples.size
+    :to_sample => @profile.unsampled_layers().size
   }
 }
 
@@ -52,6 +63,17 @@ pub fn App.selected(self) -> Size {
 
 pub fn App.select(edit self, row: Size) { @selected_rows[@tab] = row }
 
+// Returns the stretch of the wall that the selected row is about. A temperature has none.
+fn App.selected_span(self) -> Span? {
+  if @row_count() == 0 { return none }
+  match @tab {
+    :layers => @sheet.pit.layers[@selected()].span
+    :temperatures => none
+    :samples => @sheet.pit.samples[@selected()].span
+    :to_sample => @sheet.pit.layers[@profile.unsampled_layers()[@selected()]].span
+  }
+}
+
 pub fn App.start_depth_change(edit self) {
   @open_form = OpenForm { subject: :pit_depth, form: entry.depth_form(@sheet.pit.depth) }
 }
@@ -61,6 +83,8 @@ pub fn App.start_adding(edit self) {
     :layers =>
       (:new_layer, entry.layer_form(@sheet, "New layer", Layer { span: @next_layer_span() }))
     :temperatures => (:new_reading, entry.reading_form(@sheet, none))
+    :samples => (:new_sample, entry.new_sample_form(@sheet, none))
+    :to_sample => (:new_sample, entry.new_sample_form(@sheet, @selected_span()))
   }
 
   @open_form = OpenForm { subject, form }
@@ -79,6 +103,8 @@ pub fn App.start_editing(edit self) {
   (subject, form): (Subject, Form) = match @tab {
     :layers => (:layer(row), entry.layer_form(@sheet, "Layer {row + 1}", @sheet.pit.layers[row]))
     :temperatures => (:reading(row), entry.reading_form(@sheet, @sheet.pit.readings[row]))
+    :samples => (:sample(row), entry.edit_sample_form(@sheet, @sheet.pit.samples[row]))
+    :to_sample => return @start_adding()
   }
 
   @open_form = OpenForm { subject, form }
@@ -94,8 +120,21 @@ pub fn App.submit(edit self, subject: Subject, form: Form) {
   }
 
   @record(changed)
-  if row is some(index) { @select(index) }
   @open_form = none
+  index = row else return
+  if @tab is not :to_sample { @select(index) }
+  if subject is :new_sample | :sample(_) { @notice = sample_notice(@sheet.pit, index) }
+}
+
+fn sample_notice(pit: Pit, index: Size) -> Text {
+  sample = pit.samples[index]
+  source = match pit.origin(sample) {
+    :within(layer) => "from layer {layer + 1}"
+    :straddles(first, last) =>
+      "mixed from layers {first + 1}–{last + 1}, so it's no layer's density"
+  }
+
+  "{sample.density()} kg/m³, {source}."
 }
 
 // Returns the row of the record that was entered, if it has one.
@@ -115,6 +154,11 @@ fn apply(edit changed: Pit, sheet: Sheet, subject: Subject, form: Form) -> Size?
       changed.remove_reading(index)
       changed.add_reading(entry.read_reading(sheet, form))
     }
+    :new_sample => changed.add_sample(entry.read_sample(sheet, form))
+    :sample(index) => {
+      changed.remove_sample(index)
+      changed.add_sample(entry.read_sample(sheet, form))
+    }
   }
 }
 
@@ -133,6 +177,8 @@ pub fn App.delete(edit self) {
       @notice.add(" Layer {heir + 1} now covers {@sheet.span_text(changed.layers[heir].span)} cm.")
     }
     :temperatures => changed.remove_reading(@selected())
+    :samples => changed.remove_sample(@selected())
+    :to_sample => @notice = "A layer leaves this list once a sample is cut entirely inside it."
   }
 
   @record(changed)

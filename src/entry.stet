@@ -1,6 +1,7 @@
 // The form for each kind of record: what it asks, and how its answers are read.
+import ./density { CubicCm, Grams, Mass, Sample, Volume, max_volume }
 import ./form { Field, Form, Refusal }
-import ./measure { Span, Thickness, plain }
+import ./measure { Length, Span, Thickness, plain }
 import ./pit { Conflict, Layer }
 import ./sheet { Sheet }
 import ./snow { Grain, Hardness, Snow }
@@ -68,6 +69,65 @@ pub fn read_reading(sheet: Sheet, form: Form) -> Reading {
 
   celsius = SnowTemperature.of(number) else fail form.refuse(1, "can't be below absolute zero")
   Reading { depth, celsius }
+}
+
+// The answers that a sample's form offers.
+data SampleDefaults { near_edge: Length?, height: Thickness?, volume: Volume?, mass: Mass? = none }
+
+// Offers the cutter of the deepest sample, and a place in the middle of `layer` if there is one.
+pub fn new_sample_form(sheet: Sheet, layer: Span?) -> Form {
+  model = sheet.pit.samples.last()
+  height = model.map(sample => sample.span.thickness())
+  near_edge = layer.map(span => {
+    spare = max(span.thickness() - (height else span.thickness()), 0)
+    Length(sheet.near_edge(span) + spare.div(2, :down))
+  })
+
+  sample_form(sheet, "New sample", SampleDefaults { near_edge, height, volume: model?.volume })
+}
+
+pub fn edit_sample_form(sheet: Sheet, sample: Sample) -> Form {
+  defaults = SampleDefaults {
+    near_edge: sheet.near_edge(sample.span),
+    height: sample.span.thickness(),
+    volume: sample.volume,
+    mass: sample.mass,
+  }
+
+  sample_form(sheet, "Sample", defaults)
+}
+
+fn sample_form(sheet: Sheet, title: Str, defaults: SampleDefaults) -> Form {
+  Form {
+    title,
+    fields: [
+      position_field(sheet, sheet.datum.near_edge_name, default_from(defaults.near_edge)),
+      Field {
+        label: "Cutter height",
+        hint: "In cm: how much of the wall the sample takes in, from its top to its bottom.",
+        default: default_from(defaults.height),
+      },
+      Field { label: "Volume", hint: "In cm³.", default: default_from(defaults.volume) },
+      Field {
+        label: "Mass",
+        hint: "In grams, without the cutter.",
+        default: default_from(defaults.mass),
+      },
+    ],
+  }
+}
+
+pub fn read_sample(sheet: Sheet, form: Form) -> Sample {
+  span = read_span(sheet, form)
+  volume = Volume.of(form.number<CubicCm>(2))
+    else fail form.refuse(2, "must be 0.1 to {plain(max_volume)} cm³")
+  grams = form.number<Grams>(3)
+  if grams <= 0 { fail form.refuse(3, "must be more than 0") }
+  if Mass.of(grams) is some(mass) and density.is_no_denser_than_water(mass, volume) {
+    return Sample { span, volume, mass }
+  }
+
+  fail form.refuse(3, "over {plain(volume)} g would be denser than water")
 }
 
 // Every conflict is about a position, which is in a form's first field.

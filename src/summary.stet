@@ -5,7 +5,10 @@ import ./app { App }
 import ./measure { plain }
 import ./temperature { steep_gradient }
 
-pub fn show(app: App) { steep_line(app) }
+pub fn show(app: App) {
+  steep_line(app)
+  to_sample_line(app)
+}
 
 fn steep_line(app: App) {
   zones = app.profile.steep_zones()
@@ -18,6 +21,15 @@ fn steep_line(app: App) {
     spans = zones.map(zone => app.sheet.span_text(zone)).join(", ")
     line("Steep", "! {threshold} at {spans} cm", Style { color: :red })
   }
+}
+
+fn to_sample_line(app: App) {
+  layers = app.profile.unsampled_layers()
+  if layers.is_empty() { return line("To sample", "none") }
+  numbers = layers.map(index => "{index + 1}").join(", ")
+  line("To sample", "{layers.size.with_noun("layer", "layers")}: #{numbers}", Style {
+    color: :yellow,
+  })
 }
 
 fn line(title: Str, finding: Str, style: Style = Style {}) {

@@ -13,6 +13,7 @@ const layer_columns = [
   ui.TableColumn { title: "Thick", width: :fixed(5), align: :right },
   ui.TableColumn { title: "Snow", width: :fixed(5) },
   ui.TableColumn { title: "~°C", width: :fixed(6), align: :right },
+  ui.TableColumn { title: "kg/m³", width: :fixed(6), align: :right },
 ]
 
 const reading_columns = [
@@ -22,10 +23,30 @@ const reading_columns = [
   ui.TableColumn { title: "" },
 ]
 
+const sample_columns = [
+  ui.TableColumn { title: "cm" },
+  ui.TableColumn { title: "g/cm³", width: :fixed(11), align: :right },
+  ui.TableColumn { title: "kg/m³", width: :fixed(6), align: :right },
+  ui.TableColumn { title: "Layer", width: :fixed(13) },
+]
+
+const to_sample_columns = [
+  ui.TableColumn { title: "#", width: :fixed(3), align: :right },
+  ui.TableColumn { title: "cm" },
+  ui.TableColumn { title: "Thick", width: :fixed(5), align: :right },
+  ui.TableColumn { title: "So far", width: :fixed(18) },
+]
+
 // Returns the selected row.
 pub fn show(app: App) -> Size {
   if app.row_count() == 0 {
-    ui.text(" Nothing here yet. Press a to add one.", style: ui.theme().muted)
+    message = if app.tab is :to_sample {
+      "Every layer has a sample."
+    } else {
+      "Press a to add the first."
+    }
+
+    ui.text(" {message}", style: ui.theme().muted)
     ui.spacer()
     return 0
   }
@@ -33,6 +54,11 @@ pub fn show(app: App) -> Size {
   match app.tab {
     :layers => show_rows(app, layer_columns, index => layer_row(app, index))
     :temperatures => show_rows(app, reading_columns, index => reading_row(app, index))
+    :samples => show_rows(app, sample_columns, index => sample_row(app, index))
+    :to_sample => {
+      layers = app.profile.unsampled_layers()
+      show_rows(app, to_sample_columns, index => to_sample_row(app, layers[index]))
+    }
   }
 }
 
@@ -55,6 +81,7 @@ fn layer_row(app: App, index: Size) -> Row {
       plain(layer.span.thickness()),
       "{grain.pad_end(2)} {layer.snow.hardness?.code else unrecorded}",
       celsius + if facts.has_steep_gradient { "!" } else { " " },
+      if facts.density is some(known) { known.text() } else { "–" },
     ],
     color: if facts.has_steep_gradient { :red } else { :usual },
   }
@@ -73,4 +100,29 @@ fn reading_row(app: App, index: Size) -> Row {
     ],
     color: if is_steep { :red } else { :usual },
   }
+}
+
+fn sample_row(app: App, index: Size) -> Row {
+  sample = app.sheet.pit.samples[index]
+  origin = app.sheet.pit.origin(sample)
+  Row {
+    cells: [
+      app.sheet.span_text(sample.span),
+      "{plain(sample.mass)}/{plain(sample.volume)}",
+      sample.density().text(),
+      match origin {
+        :within(layer) => "{layer + 1}"
+        :straddles(first, last) => "mixed {first + 1}–{last + 1}"
+      },
+    ],
+    color: if origin is :within(_) { :usual } else { :yellow },
+  }
+}
+
+// The layer has no sample of its own, so any that reaches it is mixed.
+fn to_sample_row(app: App, index: Size) -> Row {
+  span = app.sheet.pit.layers[index].span
+  mixed = app.sheet.pit.samples.count(sample => sample.span.overlaps(span))
+  so_far = if mixed == 0 { "nothing" } else { mixed.with_noun("mixed sample", "mixed samples") }
+  Row { cells: ["{index + 1}", app.sheet.span_text(span), plain(span.thickness()), so_far] }
 }

@@ -1,6 +1,7 @@
 // A Session runs the view with no terminal.
 
 const up = "\x1b[A"
+const down = "\x1b[B"
 const escape = "\x1b"
 
 // A 100 cm pit, with 30 cm of rounded grains, a 1 cm crust and then depth hoar.
@@ -8,6 +9,9 @@ const three_layers = "100\ra\r30\rrg\rp\ra\r1\rIF\ri\ra\r\rdh\r4f\r"
 
 // Steep from the surface down to 30 cm, and gentle from there to 90 cm.
 const temperatures = "2a0\r-20\ra90\r-12\ra10\r-17.5\ra30\r-15.5\r"
+
+// One inside the top layer, and one through the crust.
+const samples = "3a10\r3\r100\r30\ra29\r\r\r50\r"
 
 type Driver { stage: Stage = Stage.new(), session: ui.Session = ui.Session.new((80, 24)) }
 
@@ -106,4 +110,44 @@ test "a temperature that snow can't have is refused" {
   expect screen_after("100\r2a5\r12\r").contains("Check the sign")
   expect screen_after("100\r2a5\r-300\r").contains("absolute zero")
   expect screen_after("100\r2a101\r-3\r").contains("Depth can be at most the pit's 100 cm.")
+}
+
+test "a straddling sample is called mixed, and gives no layer its density" {
+  var driver = Driver {}
+  screen = driver.press(three_layers + samples)
+  expect screen.contains("10–13 30/100 300.0 1") and screen.contains("29–32 50/100 500.0 mixed 1–3")
+  expect screen.contains("so it's no layer's density") and screen.contains("2 layers: #2, 3")
+
+  layers = driver.press("1")
+  expect layers.contains("1 0–30 30 RG P 300.0") and layers.contains("2 30–31 1 IF I –")
+  expect not layers.contains("500.0")
+  expect driver.press("4").contains("2 30–31 1 1 mixed sample")
+}
+
+test "moving a boundary through a sample puts its layer back on the list" {
+  var driver = Driver {}
+  screen = driver.press("{three_layers}{samples}1{up}{up}e\r12\r\r\r")
+  expect screen.contains("1 0–12 12 RG P –") and screen.contains("3 layers: #1, 2, 3")
+  expect driver.press("3").contains("10–13 30/100 300.0 mixed 1–2")
+}
+
+test "the list of layers to sample offers a place in the middle of each" {
+  var driver = Driver {}
+  screen = driver.press("{three_layers}{samples}{each("", "h")}4{down}\r\r\r\r25\r")
+  expect screen.contains("250.0 kg/m³, from layer 3.") and screen.contains("1 layer: #2")
+  expect driver.sheet().pit.samples[2].span.top == 64
+  expect driver.press("a\r1\r10\r9\r").contains("Every layer has a sample.")
+}
+
+test "a sample can be corrected or deleted" {
+  start = three_layers + samples
+  expect screen_after("{start}e31\r\r\r\r").contains("31–34 50/100 500.0 3")
+  expect sheet_after("{start}x").pit.samples.size == 1
+  expect sheet_after("{start}4x") == sheet_after(start)
+}
+
+test "a sample that can't be snow is refused" {
+  expect screen_after("100\r3a0\r3\r100\r100.01\r").contains("denser than water")
+  expect screen_after("100\r3a0\r3\r100\r0\r").contains("Mass must be more than 0.")
+  expect screen_after("100\r3a0\r3\r0\r30\r").contains("Volume must be")
 }
