@@ -3,12 +3,13 @@ import ./density { Density }
 import ./measure { Span }
 import ./pit { Pit }
 import ./temperature { Gradient, RoughCelsius }
+import ./water { Water }
 
 // What the other series say about one layer.
 pub data LayerFacts { celsius: RoughCelsius?, has_steep_gradient: Bool, density: Density? }
 
 // `layers` lines up with the pit's layers, and `gradients` with all but the last of its readings.
-pub data Profile { layers: List<LayerFacts>, gradients: List<Gradient> }
+pub data Profile { layers: List<LayerFacts>, gradients: List<Gradient>, water: Water }
 
 pub fn Profile.new(pit: Pit) -> Profile {
   claim result.layers.size == pit.layers.size
@@ -25,7 +26,7 @@ pub fn Profile.new(pit: Pit) -> Profile {
     density: density.of_layer(pit.samples, layer.span),
   })
 
-  Profile { layers, gradients }
+  Profile { layers, gradients, water: water.of_pit(pit) }
 }
 
 pub fn is_steep_within(gradients: [Gradient], span: Span) -> Bool {

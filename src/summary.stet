@@ -4,10 +4,21 @@ import extra/tui { Run, Style }
 import ./app { App }
 import ./measure { plain }
 import ./temperature { steep_gradient }
+import ./water { Water }
 
 pub fn show(app: App) {
+  water_line(app.profile.water)
   steep_line(app)
   to_sample_line(app)
+}
+
+fn water_line(water: Water) {
+  if water.sampled == 0 { return line("Water", "not known until there's a sample") }
+  amount = plain(water.amount.round(1, :half_up) else panic("a pit's water is far from overflow"))
+  parts = "{plain(water.sampled)} cm sampled, {plain(water.inferred)} cm inferred"
+  if water.unknown == 0 { return line("Water", "{amount} mm ({parts})") }
+  finding = "{amount} mm so far ({plain(water.unknown)} cm unknown, {parts})"
+  line("Water", finding, Style { color: :yellow })
 }
 
 fn steep_line(app: App) {

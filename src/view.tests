@@ -151,3 +151,11 @@ test "a sample that can't be snow is refused" {
   expect screen_after("100\r3a0\r3\r100\r0\r").contains("Mass must be more than 0.")
   expect screen_after("100\r3a0\r3\r0\r30\r").contains("Volume must be")
 }
+
+test "the water is called partial until all of the wall has a density" {
+  var driver = Driver {}
+  expect driver.press(three_layers).contains("Water not known until there's a sample")
+  expect driver.press(samples)
+    .contains("102 mm so far (68 cm unknown, 6 cm sampled, 26 cm inferred)")
+  expect driver.press("a60\r\r\r25.01\r").contains("Water 272.1 mm (9 cm sampled, 91 cm inferred)")
+}

@@ -1,0 +1,86 @@
+import ./density { Mass }
+import ./pit { Layer }
+
+fn pit_with(depth: Length, boundaries: [Length], samples: [(Length, Length, Mass)]) -> Pit {
+  var made = Pit.new(depth)
+  for top in boundaries {
+    _ = made.add_layer(Layer { span: Span { top, bottom: depth } })
+  }
+
+  for (top, bottom, mass) in samples {
+    _ = made.add_sample(Sample { span: Span { top, bottom }, volume: 100, mass })
+  }
+
+  made
+}
+
+test "a metre of snow at 300 kg/m³ holds 300 mm of water" {
+  expect of_pit(pit_with(100, [], [(40, 43, 30)]))
+    == Water { amount: 300, sampled: 3, inferred: 97 }
+}
+
+test "a layer with no density is left out, and doesn't borrow its neighbour's" {
+  expect of_pit(pit_with(100, [], [])) == Water { unknown: 100 }
+  expect of_pit(pit_with(100, [20], [(0, 5, 10)]))
+    == Water { amount: 20, sampled: 5, inferred: 15, unknown: 80 }
+}
+
+test "a straddling sample counts for just the snow that it took" {
+  expect of_pit(pit_with(100, [50], [(45, 55, 40)]))
+    == Water { amount: 40, sampled: 10, unknown: 90 }
+}
+
+test "a wall that's sampled at fixed steps has a total, whatever its layers" {
+  expect of_pit(pit_with(30, [7, 15, 22], [(0, 10, 10), (10, 20, 20), (20, 30, 30)]))
+    == Water { amount: 60, sampled: 30 }
+}
+
+test "snow that's sampled twice counts once" {
+  expect of_pit(pit_with(10, [], [(0, 10, 20), (0, 10, 40)])) == Water { amount: 30, sampled: 10 }
+}
+
+// The model's pit is 30 mm deep, so that boundaries and the edges of samples often meet.
+const model_depth = 30
+type Mark = Int where 0 <= it < model_depth
+type Tenths = Int where 1 <= it <= 10_000
+data Cut { first: Mark, last: Mark, tenths: Tenths }
+
+fn Cut.marks(self) -> (Mark, Mark) { (min(@first, @last), max(@first, @last)) }
+
+fn rounded_mean(cuts: [Cut]) -> Int {
+  (F64(cuts.sum(cut => cut.tenths)) / F64(cuts.size)).round().to_int() else panic("no cuts")
+}
+
+// Looks at each millimetre by itself.
+fn model(boundaries: [Mark], cuts: [Cut]) -> Water {
+  var water = Water {}
+  for mark in 0..model_depth {
+    here = cuts.filter(cut => cut.marks().0 <= mark <= cut.marks().1)
+    same_layer = cuts.filter(cut => {
+      not boundaries.any(top => min(mark, cut.marks().0) < top <= max(mark, cut.marks().1))
+    })
+
+    if not here.is_empty() {
+      water.sampled += 0.1
+      water.amount += Millimetres.units(rounded_mean(here))
+    } else if not same_layer.is_empty() {
+      water.inferred += 0.1
+      water.amount += Millimetres.units(rounded_mean(same_layer))
+    } else {
+      water.unknown += 0.1
+    }
+  }
+
+  water
+}
+
+test "the total agrees with counting each millimetre" (boundaries: List<Mark>, cuts: List<Cut>) {
+  // In a 100 cm³ cutter, each hundredth of a gram is a tenth of a kg/m³.
+  samples = cuts.map(cut => {
+    (first, last) = cut.marks()
+    (Length(Cm.units(first)), Length(Cm.units(last + 1)), Mass(density.Grams.units(cut.tenths)))
+  })
+
+  tops = boundaries.sorted().map(top => Length(Cm.units(top)))
+  expect of_pit(pit_with(Cm.units(model_depth), tops, samples)) == model(boundaries, cuts)
+}
