@@ -33,6 +33,8 @@ pub type App {
   pub open_form: OpenForm? = none,
   // What the last key did, if that isn't plain from the screen.
   pub notice: Text = "",
+  // Why the sheet isn't in its file, for as long as saving fails.
+  pub save_problem: Text = "",
   earlier_pits: List<Frozen<Pit>> = [],
 }
   // What's shown is never left over from before a change.

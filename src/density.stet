@@ -1,4 +1,5 @@
 // Density samples, and what they say about a stretch of the wall.
+import json { Json }
 import ./measure { Span }
 
 pub type Grams = Decimal(2)
@@ -15,6 +16,11 @@ pub type Density = KgPerCubicMetre where 0 <= it <= 1000
 // `span` is the stretch of the wall that the cutter took, and `mass` is that of the snow alone.
 pub data Sample { span: Span, volume: Volume, mass: Mass }
   where is_no_denser_than_water(mass, volume), "is denser than water"
+
+pub Sample is Json {
+  volume as "volume_cm3"
+  mass as "mass_g"
+}
 
 pub fn is_no_denser_than_water(mass: Mass, volume: Volume) -> Bool {
   mass.units <= 10 * volume.units

@@ -1,25 +1,44 @@
-// snowpit
+// snowpit FILE
 //
-// A field sheet for a snow pit.
+// A field sheet for a snow pit. It's saved in FILE as it changes, and if FILE is already there, the
+// sheet carries on from it.
 import cli
 import io
 import screen_io { ScreenIo }
 import terminal
 import extra/term_ui as ui
-import ./app { Stage }
+import ./app { App, Stage }
+import ./sheet_file { SheetFile }
 import ./view
 
-// Records the layers, temperatures and density samples of a snow pit.
-data Options is cli.Cli {}
+// Records the layers, temperatures and density samples of a snow pit, and keeps them in FILE.
+data Options { file: cli.File }
+
+Options is cli.Cli { file as "FILE" }
 
 // How long the program has to finish after a signal such as SIGTERM.
 const time_to_stop = 5s
+const save_delay = 100ms
+const retry_delay = 2s
+
+type State { stage: Stage, file: SheetFile }
+
+// Recording goes on after a failure, with a warning, and the save is tried again.
+fn autosave(edit app: App, edit file: SheetFile) {
+  has_failed = not app.save_problem.is_empty()
+  if file.holds(app.sheet) and not has_failed { return }
+  if ui.every("save", if has_failed { retry_delay } else { save_delay }) {
+    app.save_problem.clear()
+    file.save(app.sheet) catch e { app.save_problem = "{e}" }
+  }
+}
 
 // Takes over the terminal, runs the view until it ends, and then puts the terminal back.
-fn run_on_screen(edit stage: Stage) -> ui.Ending {
+fn run_on_screen(edit state: State) -> ui.Ending {
   (ending, received) = terminal.full_screen(time_to_stop, screen => with ScreenIo = screen.io() {
-    ui.run(edit stage, (edit draft, edit provider) => with ui.View = edit provider {
-      view.show(edit draft)
+    ui.run(edit state, (edit draft, edit provider) => with ui.View = edit provider {
+      view.show(edit draft.stage)
+      if edit draft.stage is :recording(app) { autosave(edit app, edit draft.file) }
     })
   })
 
@@ -29,14 +48,27 @@ fn run_on_screen(edit stage: Stage) -> ui.Ending {
 }
 
 fn main() -> u8 {
-  _ = cli.read<Options>("snowpit") catch e { return cli.report(e) }
-  var stage = Stage.new()
-  ending = run_on_screen(edit stage) catch e {
-    return io.report(1, "snowpit: can't use the terminal: {e}")
+  options = cli.read<Options>("snowpit") catch e { return cli.report(e) }
+  (file, saved) = sheet_file.open(options.file.path()) catch e {
+    return io.report(1, "snowpit: can't open the sheet: {e}")
   }
 
-  match ending {
+  stage = if saved is some(sheet) { Stage.recording(App(sheet)) } else { Stage.new() }
+  var state = State { stage, file }
+  exit_code: u8 = match run_on_screen(edit state) {
     :quit => 0
     :interrupted => 130  // as a shell reports Ctrl-C
+  } catch e {
+    io.report(1, "snowpit: can't use the terminal: {e}")
   }
+
+  // However it ended, the pit may be filled in by tomorrow, so the sheet has to go somewhere.
+  if state.stage is :recording(app) and not state.file.holds(app.sheet) {
+    state.file.save(app.sheet) catch e {
+      Console.print(sheet_file.to_json(app.sheet))
+      return io.report(1, "snowpit: can't save the sheet, so it's printed above: {e}")
+    }
+  }
+
+  exit_code
 }

@@ -1,38 +1,102 @@
-// These tests run the real main on a fake terminal. Time is simulated, so waiting takes no time.
-import sockets { FakeSignals }
-import system { FakeEnv, FakeLog, FakeStdin, FakeStdout }
-import unix { FakeTerminal }
+// These tests run the real main on a simulated machine, where waiting takes no time.
+import json
+import extra/tui
+import server/scenarios {
+  HostProcess, becomes_true, read_file, run_command, start_command, write_file,
+}
+import ./sheet { Sheet }
 
-with Env = FakeEnv.new(),
-  Log = FakeLog.new(),
-  Signals = FakeSignals.new(),
-  Stdin = FakeStdin { input: [], stays_open: true },
-  Stdout, Console = FakeStdout.new(),
-  Terminal = FakeTerminal.new()
-
-test "q quits, and the terminal is put back" {
-  // If the q were lost, the program would rightly keep running.
-  run_as_written()
-  Stdin.after(1s, "120\r")
-  Stdin.after(2s, "q")
-  expect main() == 0 and Terminal.mode is :normal
-  expect Stdout.out.contains("120 cm deep")
+fn screen(program: HostProcess) -> Text {
+  var pane = tui.Pane.new(80, 24, 0)
+  _ = pane.push(program.terminal_output().bytes)
+  pane.frame(0).text()
 }
 
-test "Ctrl-C isn't a success" {
-  run_as_written()
-  Stdin.after(1s, "\x03")
-  expect main() == 130
+// Types the keys, and waits for the screen to show the text.
+fn press(program: HostProcess, keys: Str, expected: Str) {
+  program.type_text(keys)
+  expect becomes_true(5s, () => screen(program).contains(expected))
 }
 
-test "the terminal is put back after SIGTERM" {
-  run_as_written()  // If the signal were lost, the program would rightly keep running.
-  Signals.after(1s, :term)
-  _ = main()
-  expect Terminal.mode is :normal and Signals.exit_signal == :term
+fn start() -> HostProcess { start_command("pit.json", has_terminal: true) }
+
+fn saved() -> Sheet? { json.try_decode<Sheet>(try read_file("pit.json")) }
+
+test "a sheet is saved as it changes, and carries on after a power cut" with scenarios {
+  scenarios.run(main, autostart: false, () => {
+    press(start(), "120\ra\r20\rrg\rp\rh", "100–120")
+    scenarios.wait(1s)
+    scenarios.power_loss()
+
+    resumed = start()
+    press(resumed, "", "100–120")
+    resumed.type_text("q")
+    expect resumed.wait_for_exit(1s) == 0
+  })
 }
 
-test "it says so if there's no terminal" {
-  Terminal.attached = false
-  expect main() == 1 and Log.lines.any(line => line.contains("can't use the terminal"))
+test "the last change is saved on quitting, and on Ctrl-C" with scenarios {
+  (key, exit_code) = each(("q", 0), ("\x03", 130))
+  scenarios.run(main, autostart: false, () => {
+    program = start()
+    program.type_text("120\r{key}")
+    expect program.wait_for_exit(1s) == exit_code and saved()?.pit.depth == 120
+  })
+}
+
+test "the last change is saved when the terminal hangs up or the program is stopped"
+    with scenarios {
+  is_hangup = each(false, true)
+  scenarios.run(main, autostart: false, () => {
+    program = start()
+    press(program, "", "Pit depth")
+    program.type_text("120\r")
+    scenarios.wait(10ms)
+    program.signal(if is_hangup { :hup } else { :term })
+    expect becomes_true(1s, () => saved()?.pit.depth == 120)
+  })
+}
+
+test "a full disk is reported until there's room again" with scenarios {
+  scenarios.run(main, autostart: false, () => {
+    program = start()
+    scenarios.set_disk_fault(:full)
+    press(program, "120\r", "NOT SAVED")
+    scenarios.set_disk_fault(:ok)
+    expect becomes_true(5s, () => not screen(program).contains("NOT SAVED"))
+    expect saved()?.pit.depth == 120
+  })
+}
+
+test "of two copies that change one file at once, one saves and the other prints" with scenarios {
+  scenarios.run(main, autostart: false, () => {
+    (first, second) = (start(), start())
+    press(first, "100", "Pit depth")
+    press(second, "200", "Pit depth")
+    first.type_text("\rq")
+    second.type_text("\rq")
+    first_code = first.wait_for_exit(5s)
+    second_code = second.wait_for_exit(5s)
+    (kept, printed, loser) = if first_code == 0 { (100, 200, second) } else { (200, 100, first) }
+    expect [(some(0), some(1)), (some(1), some(0))].has((first_code, second_code))
+    expect saved()?.pit.depth.units == kept * 10
+    expect loser.terminal_output().contains("\"depth_cm\": {printed}")
+  })
+}
+
+test "a file that isn't a sheet is left alone" with scenarios {
+  scenarios.run(main, autostart: false, () => {
+    write_file("pit.json", "shopping list")
+    result = run_command("pit.json")
+    expect result.exit_code == 1 and result.stderr.contains("can't open the sheet")
+    expect read_file("pit.json") == "shopping list"
+  })
+}
+
+test "it says so if there's no terminal" with scenarios {
+  scenarios.run(main, autostart: false, () => {
+    result = run_command("pit.json")
+    expect result.exit_code == 1 and result.stderr.contains("can't use the terminal")
+    expect read_file("pit.json") is none
+  })
 }

@@ -1,5 +1,6 @@
 // Positions on the pit's wall. Every position is kept as a depth from the surface, and a Datum
 // only converts what's typed or shown. Lengths are exact, so converting never rounds.
+import json { Json }
 
 // Centimetres, to the millimetre.
 pub type Cm = Decimal(1)
@@ -12,6 +13,11 @@ pub type Thickness = Cm where 0 < it <= max_length
 
 // A stretch of the wall, between two depths.
 pub data Span { top: Length, bottom: Length } where top < bottom
+
+pub Span is Json {
+  top as "top_depth_cm"
+  bottom as "bottom_depth_cm"
+}
 
 pub fn Span.thickness(self) -> Thickness { @bottom - @top }
 

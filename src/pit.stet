@@ -1,4 +1,5 @@
 // Everything that was recorded in one pit. Layers are numbered from the surface down.
+import json { Json }
 import ./density { Sample }
 import ./measure { Length, Span, Thickness }
 import ./snow { Snow }
@@ -22,6 +23,12 @@ pub type Pit {
   claim every i in 1..@readings.size { @readings[i - 1].depth < @readings[i].depth }
   claim every reading in @readings { reading.depth <= @depth }
   claim every sample in @samples { sample.span.bottom <= @depth }
+
+// A pit that's read from a file is tested against the claims above.
+pub Pit is Json {
+  depth as "depth_cm"
+  readings as "temperatures"
+}
 
 // Why a change wasn't made. A number is an index into the pit's layers.
 pub type Conflict =

@@ -1,8 +1,14 @@
 // A field sheet is a pit, and the ruler that its positions are typed and shown on.
+import json { Json }
 import ./measure { Datum, Length, Span, plain }
 import ./pit { Pit }
 
 pub data Sheet { datum: Datum = :surface, pit: Pit }
+
+pub Sheet is Json {
+  is_saved = true
+  datum as "shown_from"
+}
 
 pub fn Sheet.switch_datum(edit self) {
   claim @pit == old @pit and @datum != old @datum

@@ -1,4 +1,5 @@
 // Temperature readings, and what lies between them.
+import json { Json }
 import ./measure { Length, Span }
 
 pub type Celsius = Decimal(2)
@@ -7,6 +8,8 @@ pub type Celsius = Decimal(2)
 pub type SnowTemperature = Celsius where -273.15 <= it <= 0
 
 pub data Reading { depth: Length, celsius: SnowTemperature }
+
+pub Reading is Json { depth as "depth_cm" }
 
 // For a temperature that was worked out, and not read.
 pub type RoughCelsius = Decimal(1)

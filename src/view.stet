@@ -46,7 +46,7 @@ fn show_sheet(edit app: App) {
   records(edit app)
   ui.separator()
   summary.show(app)
-  ui.label(app.notice, style: Style { color: :cyan })
+  status_line(app)
   handle_keys(edit app)
   ui.key_help()
   show_open_form(edit app)
@@ -57,6 +57,14 @@ fn records(edit app: App) {
   ui.tabs("tabs", Tab.all.map(each => each.title), edit tab, takes_focus: false)
   app.tab = Tab.all[tab]
   app.select(tables.show(app))
+}
+
+fn status_line(app: App) {
+  if not app.save_problem.is_empty() {
+    ui.label(" NOT SAVED: {app.save_problem}", style: Style { color: :red, reverse: true })
+  }
+
+  ui.label(" {app.notice}", style: Style { color: :cyan })
 }
 
 fn handle_keys(edit app: App) {
@@ -90,10 +98,9 @@ fn show_open_form(edit app: App) {
 }
 
 fn heading(sheet: Sheet) {
-  style = Style { reverse: true }
-  ui.row(padding: (1, 0), style: style, () => {
-    ui.label("Snow pit, {plain(sheet.pit.depth)} cm deep", style: Style { ..style, bold: true })
+  ui.row(padding: (1, 0), style: Style { reverse: true }, () => {
+    ui.label("Snow pit, {plain(sheet.pit.depth)} cm deep", style: Style { bold: true })
     ui.spacer()
-    ui.label("{sheet.datum.position_name} from the {sheet.datum.name}", style: style)
+    ui.label("{sheet.datum.position_name} from the {sheet.datum.name}")
   })
 }

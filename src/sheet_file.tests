@@ -1,0 +1,62 @@
+import system { FakeDisk }
+import ./measure
+import ./pit { Pit }
+
+with Fs, Disk, FileInfo, FileControl = FakeDisk.new()
+
+const example = """
+  \{"shown_from": "floor", "pit": \{
+    "depth_cm": 50,
+    "layers": [
+      \{"span": \{"top_depth_cm": 0, "bottom_depth_cm": 20}, "snow": \{"grain": "rounded"}},
+      \{"span": \{"top_depth_cm": 20, "bottom_depth_cm": 50}, "snow": \{"hardness": "knife"}}
+    ],
+    "temperatures": [\{"depth_cm": 5, "celsius": -12.25}, \{"depth_cm": 15, "celsius": -9}],
+    "samples": [
+      \{"span": \{"top_depth_cm": 1, "bottom_depth_cm": 4}, "volume_cm3": 100, "mass_g": 31.5}
+    ]
+  }}
+  """
+
+test "a sheet is the same after it's saved and opened again" {
+  io.save("first.json", example)
+  sheet = open("first.json").1 else panic("it was just written")
+  expect sheet.datum == :floor and sheet.pit.samples[0].density() == 315
+
+  var file = open("second.json").0
+  file.save(sheet)
+  expect file.holds(sheet) and open("second.json").1 == sheet
+}
+
+test "a file that was edited to break a rule is refused" {
+  (right, wrong) = each(
+    (`"top_depth_cm": 20`, `"top_depth_cm": 20.1`),
+    (`"top_depth_cm": 20`, `"top_depth_cm": 19.9`),
+    (`"top_depth_cm": 0`, `"top_depth_cm": 1`),
+    (`"depth_cm": 50`, `"depth_cm": 51`),
+    (`"depth_cm": 15`, `"depth_cm": 5`),
+    (`"depth_cm": 15`, `"depth_cm": 51`),
+    (`"bottom_depth_cm": 4`, `"bottom_depth_cm": 51`),
+    (`"bottom_depth_cm": 4`, `"bottom_depth_cm": 1`),
+    (`"bottom_depth_cm": 4`, `"bottom_depth_cm": 4.05`),
+    ("-9", "9"),
+    ("31.5", "315"),
+    ("samples", "sample"),
+  )
+
+  io.save("pit.json", example.replace(right, wrong))
+  expect open("pit.json") fails json.Error { .. }
+}
+
+test "a save that fails is made good by the next, whether or not it reached the file" {
+  var file = open("pit.json").0
+  simulate(
+    () => for depth in 1..=3 {
+      file.save(Sheet { pit: Pit(measure.Cm(depth)) }) catch io.Error(_) {}
+    }
+  )
+
+  last = Sheet { pit: Pit(9) }
+  file.save(last)
+  expect open("pit.json").1 == last
+}
