@@ -1,16 +1,20 @@
 // The state of the interface, and what the user can do to it.
 import ./entry
 import ./form { Form }
-import ./measure { Span }
+import ./measure { Length, Span, Thickness }
 import ./pit { Conflict, Layer, Pit }
 import ./profile { Profile }
 import ./sheet { Sheet }
+import ./window
+
+// On a usual terminal, this much of the wall gives each millimetre a row of its own.
+const closest_view: Thickness = 0.7
 
 pub table Tab  | title: Str {
   layers       | "Layers"
   temperatures | "Temps"
   samples      | "Samples"
-  to_sample    | "To sample"
+  to_sample    | "Needed"
 }
 
 // What a form is for. A number is the index of the record that it edits.
@@ -30,6 +34,9 @@ pub type App {
   pub readonly profile: Profile,
   pub tab: Tab = :layers,
   selected_rows: Map<Tab, Size> = Map(),
+  magnification: Int = 1,
+  // Whether the drawing takes the place of the table.
+  pub is_chart_wide: Bool = false,
   pub open_form: OpenForm? = none,
   // What the last key did, if that isn't plain from the screen.
   pub notice: Text = "",
@@ -66,7 +73,7 @@ pub fn App.selected(self) -> Size {
 pub fn App.select(edit self, row: Size) { @selected_rows[@tab] = row }
 
 // Returns the stretch of the wall that the selected row is about. A temperature has none.
-fn App.selected_span(self) -> Span? {
+pub fn App.selected_span(self) -> Span? {
   if @row_count() == 0 { return none }
   match @tab {
     :layers => @sheet.pit.layers[@selected()].span
@@ -74,6 +81,25 @@ fn App.selected_span(self) -> Span? {
     :samples => @sheet.pit.samples[@selected()].span
     :to_sample => @sheet.pit.layers[@profile.unsampled_layers()[@selected()]].span
   }
+}
+
+// Returns the depth of the selected temperature, or of the middle of any other record.
+pub fn App.selected_depth(self) -> Length? {
+  if @selected_span() is some(span) { return Length((span.top + span.bottom).div(2, :down)) }
+  if @row_count() == 0 { none } else { @sheet.pit.readings[@selected()].depth }
+}
+
+// Returns the stretch of the wall to draw, which follows the selection.
+pub fn App.visible_span(self) -> Span {
+  window.around(@selected_depth() else 0, @magnification, @sheet.pit.depth)
+}
+
+pub fn App.zoom_in(edit self) {
+  if @visible_span().thickness() >= closest_view * 2 { @magnification *= 2 }
+}
+
+pub fn App.zoom_out(edit self) {
+  if @magnification > 1 { @magnification /= 2 }
 }
 
 pub fn App.start_depth_change(edit self) {

@@ -2,6 +2,7 @@
 import extra/term_ui as ui
 import extra/tui { Style }
 import ./app { App, Stage, Tab }
+import ./chart
 import ./form { Form }
 import ./form_view
 import ./measure { plain }
@@ -9,6 +10,12 @@ import ./pit { Pit }
 import ./sheet { Sheet }
 import ./summary
 import ./tables
+
+const min_table_width = 43
+const max_table_width = 56
+
+// A terminal that's narrower than this shows the drawing or a table, and not both.
+const side_by_side_width = 76
 
 // This runs again after every key or timer, so it changes the state only inside a handler.
 pub fn show(edit stage: Stage) {
@@ -43,7 +50,7 @@ fn show_sheet(edit app: App) {
   })
 
   heading(app.sheet)
-  records(edit app)
+  body(edit app)
   ui.separator()
   summary.show(app)
   status_line(app)
@@ -52,11 +59,39 @@ fn show_sheet(edit app: App) {
   show_open_form(edit app)
 }
 
+fn body(edit app: App) {
+  ui.with_size((columns, _) => {
+    if app.is_chart_wide {
+      tab_bar(edit app)
+      ui.canvas((edit frame) => chart.draw(edit frame, app))
+
+      // There's no table to take these keys.
+      if ui.is_pressed(:up) and app.selected() > 0 { app.select(app.selected() - 1) }
+      if ui.is_pressed(:down) {
+        app.select(min(app.selected() + 1, max(app.row_count() - 1, 0)))
+      }
+    } else if columns < side_by_side_width {
+      records(edit app)
+    } else {
+      table_width = (columns * 2 / 5).clamp(min_table_width, max_table_width)
+      ui.row(height: :fill, gap: 1, () => {
+        ui.canvas((edit frame) => chart.draw(edit frame, app))
+        ui.column(width: :fixed(table_width), () => records(edit app))
+      })
+    }
+  })
+}
+
 fn records(edit app: App) {
-  var tab = Size(Int(app.tab))
-  ui.tabs("tabs", Tab.all.map(each => each.title), edit tab, takes_focus: false)
-  app.tab = Tab.all[tab]
+  tab_bar(edit app)
   app.select(tables.show(app))
+}
+
+fn tab_bar(edit app: App) {
+  var index = Size(Int(app.tab))
+  titles = Tab.all.map(tab => "{Int(tab) + 1} {tab.title}")
+  ui.tabs("tabs", titles, edit index, takes_focus: false)
+  app.tab = Tab.all[index]
 }
 
 fn status_line(app: App) {
@@ -76,8 +111,12 @@ fn handle_keys(edit app: App) {
   if ui.is_pressed(:char('e'), help: "edit") or ui.is_pressed(:enter) { app.start_editing() }
   if ui.is_pressed(:char('x'), help: "delete") or ui.is_pressed(:delete) { app.delete() }
   if ui.is_pressed(:char('u'), help: "undo") { app.undo() }
-  if ui.is_pressed(:char('d'), help: "pit depth") { app.start_depth_change() }
-  if ui.is_pressed(:char('h'), help: "depth/height") { app.switch_datum() }
+  if ui.is_pressed(:char('d'), help: "dig") { app.start_depth_change() }
+  other_ruler = app.sheet.datum.other().position_name.lower_ascii()
+  if ui.is_pressed(:char('h'), help: other_ruler) { app.switch_datum() }
+  if ui.is_pressed(:char('p'), help: "profile") { app.is_chart_wide = not app.is_chart_wide }
+  if ui.is_pressed(:char('+'), help: "zoom") or ui.is_pressed(:char('=')) { app.zoom_in() }
+  if ui.is_pressed(:char('-')) { app.zoom_out() }
   if ui.is_pressed(:char('q'), help: "quit") { ui.quit() }
 }
 

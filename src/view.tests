@@ -159,3 +159,9 @@ test "the water is called partial until all of the wall has a density" {
     .contains("102 mm so far (68 cm unknown, 6 cm sampled, 26 cm inferred)")
   expect driver.press("a60\r\r\r25.01\r").contains("Water 272.1 mm (9 cm sampled, 91 cm inferred)")
 }
+
+test "p gives the drawing the whole width, and the arrows still select" {
+  screen = screen_after("{three_layers}p{up}")
+  expect screen.contains("▶2 IF") and not screen.contains("Thick")
+  expect screen_after("{three_layers}p{up}p").contains("Thick")
+}

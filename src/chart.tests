@@ -1,0 +1,51 @@
+import ./measure { Span }
+import ./pit { Layer, Pit }
+import ./snow { Snow }
+
+// Soft new snow, a 2 mm crust and depth hoar.
+fn crusted_pit() -> Pit {
+  var made = Pit.new(100)
+  for (top, bottom, grain, hardness) in [
+    (Length(0), Length(34), Grain.precipitation, Hardness.fist),
+    (34, 34.2, :ice, :ice),
+    (34.2, 100, :depth_hoar, :one_finger),
+  ] {
+    _ = made.add_layer(Layer { span: Span { top, bottom }, snow: Snow { grain, hardness } })
+  }
+
+  made
+}
+
+fn drawing(app: App) -> List<Text> {
+  var frame = Frame.new((36, 12))
+  draw(edit frame, app)
+  frame.text().lines().map(line => Text(line))
+}
+
+test "a thin crust gets a row, and bars are as long as their layers are hard" {
+  var app = App(Sheet { pit: crusted_pit() })
+  app.select(each(0..3))
+  lines = drawing(app)
+  expect lines[3].contains("1 PP") and lines[5].contains("2 IF") and lines[8].contains("3 DH")
+  expect lines[5].count("▒") == 6 * lines[3].count("█")
+  expect lines[8].count("█") == 3 * lines[3].count("█")
+}
+
+test "heights change the ruler, and the wall stays the right way up" {
+  depths = drawing(App(Sheet { pit: crusted_pit() }))
+  heights = drawing(App(Sheet { datum: :floor, pit: crusted_pit() }))
+  expect depths[2].starts_with("  0┤") and depths[11].starts_with("100┤")
+  expect heights[2].starts_with("100┤") and heights[11].starts_with("  0┤")
+  expect heights[5].contains("2 IF")
+}
+
+test "a row with several layers says so, and zooming in separates them" {
+  var crowded = crusted_pit()
+  _ = crowded.add_layer(Layer { span: Span { top: 34.2, bottom: 37 } })
+  var app = App(Sheet { pit: crowded })
+  expect drawing(app)[5].contains("2+IF")
+  app.select(2)
+  expect drawing(app)[5].contains("3+?")
+  for _ in 0..3 { app.zoom_in() }
+  expect drawing(app).any(line => line.contains("2 IF"))
+}
