@@ -1,4 +1,4 @@
-import ./measure { Span }
+import ./density { Sample }
 import ./pit { Layer, Pit }
 import ./snow { Snow }
 
@@ -17,7 +17,7 @@ fn crusted_pit() -> Pit {
 }
 
 fn drawing(app: App) -> List<Text> {
-  var frame = Frame.new((36, 12))
+  var frame = Frame.new((36, 13))
   draw(edit frame, app)
   frame.text().lines().map(line => Text(line))
 }
@@ -48,4 +48,35 @@ test "a row with several layers says so, and zooming in separates them" {
   expect drawing(app)[5].contains("3+?")
   for _ in 0..3 { app.zoom_in() }
   expect drawing(app).any(line => line.contains("2 IF"))
+}
+
+// Returns the rows of the drawing that have this text in them, leaving out the header and legend.
+fn rows_with(app: App, text: Str) -> List<Int> {
+  lines = drawing(app)
+  List.filled_by(10, row => row).filter(row => lines[header_rows + row].contains(text))
+}
+
+test "just the rows that a steep zone reaches are marked" {
+  var measured = crusted_pit()
+  for (depth, celsius) in [(0, -30), (20, -25), (70, -24), (75, -25)] {
+    _ = measured.add_reading(Reading { depth: Cm(depth), celsius: temperature.Celsius(celsius) })
+  }
+
+  expect rows_with(App(Sheet { pit: measured }), "!") == [0, 1, 7]
+}
+
+test "the line carries on to readings that are out of view" {
+  readings = [Reading { depth: 0, celsius: -20 }, Reading { depth: 100, celsius: -10 }]
+  expect points_within(readings, Span { top: 25, bottom: 50 }) == [(25, -17.5), (50, -15)]
+}
+
+test "a straddling sample is never drawn as one layer's" {
+  var sampled = crusted_pit()
+  for top in [5, 31, 33, 58] {
+    span = Span { top: Cm(top), bottom: Cm(top + 3) }
+    _ = sampled.add_sample(Sample { span, volume: 100, mass: 30 })
+  }
+
+  app = App(Sheet { pit: sampled })
+  expect rows_with(app, "■") == [0, 5, 6] and rows_with(app, "×") == [3]
 }

@@ -1,18 +1,25 @@
 // Joins a pit's series, which were taken at different depths, into one profile.
 import ./density { Density }
 import ./measure { Span }
-import ./pit { Pit }
+import ./pit { Origin, Pit }
 import ./temperature { Gradient, RoughCelsius }
 import ./water { Water }
 
 // What the other series say about one layer.
 pub data LayerFacts { celsius: RoughCelsius?, has_steep_gradient: Bool, density: Density? }
 
-// `layers` lines up with the pit's layers, and `gradients` with all but the last of its readings.
-pub data Profile { layers: List<LayerFacts>, gradients: List<Gradient>, water: Water }
+// `layers` lines up with the pit's layers, `origins` with its samples, and `gradients` with all but
+// the last of its readings.
+pub data Profile {
+  layers: List<LayerFacts>,
+  origins: List<Origin>,
+  gradients: List<Gradient>,
+  water: Water,
+}
 
 pub fn Profile.new(pit: Pit) -> Profile {
   claim result.layers.size == pit.layers.size
+  claim result.origins == pit.samples.map(sample => pit.origin(sample))
   claim result.gradients == temperature.gradients(pit.readings)
   claim every i, facts in result.layers {
     facts.has_steep_gradient == is_steep_within(result.gradients, pit.layers[i].span)
@@ -26,7 +33,8 @@ pub fn Profile.new(pit: Pit) -> Profile {
     density: density.of_layer(pit.samples, layer.span),
   })
 
-  Profile { layers, gradients, water: water.of_pit(pit) }
+  origins = pit.samples.map(sample => pit.origin(sample))
+  Profile { layers, origins, gradients, water: water.of_pit(pit) }
 }
 
 pub fn is_steep_within(gradients: [Gradient], span: Span) -> Bool {

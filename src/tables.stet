@@ -104,7 +104,7 @@ fn reading_row(app: App, index: Size) -> Row {
 
 fn sample_row(app: App, index: Size) -> Row {
   sample = app.sheet.pit.samples[index]
-  origin = app.sheet.pit.origin(sample)
+  origin = app.profile.origins[index]
   Row {
     cells: [
       app.sheet.span_text(sample.span),
