@@ -183,10 +183,7 @@ fn apply(edit changed: Pit, sheet: Sheet, subject: Subject, form: Form) -> Size?
       changed.add_reading(entry.read_reading(sheet, form))
     }
     :new_sample => changed.add_sample(entry.read_sample(sheet, form))
-    :sample(index) => {
-      changed.remove_sample(index)
-      changed.add_sample(entry.read_sample(sheet, form))
-    }
+    :sample(index) => changed.change_sample(index, entry.read_sample(sheet, form))
   }
 }
 

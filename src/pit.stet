@@ -194,6 +194,24 @@ pub fn Pit.add_sample(edit self, sample: Sample) -> Size {
   index
 }
 
+// Returns the sample's new index. Unless it has moved, it keeps its place among those beside it.
+pub fn Pit.change_sample(edit self, index: Size, sample: Sample) -> Size {
+  require index < @samples.size
+
+  claim @samples.size == old @samples.size
+  claim if succeeds { result < @samples.size and @samples[result] == sample }
+  claim if fails { self == old self }
+
+  if sample.span.bottom > @depth { fail Conflict.below_floor }
+  if sample.span.top == @samples[index].span.top {
+    @samples[index] = sample
+    return index
+  }
+
+  @remove_sample(index)
+  @add_sample(sample)
+}
+
 pub fn Pit.remove_sample(edit self, index: Size) {
   require index < @samples.size
 

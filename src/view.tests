@@ -165,3 +165,70 @@ test "p gives the drawing the whole width, and the arrows still select" {
   expect screen.contains("▶2 IF") and not screen.contains("Thick")
   expect screen_after("{three_layers}p{up}p").contains("Thick")
 }
+
+const full_sheet = three_layers + temperatures + samples + "a10\r\r\r31\r"
+
+test "accepting any record's form as it stands changes nothing, on either ruler" {
+  (tab, accept) = each(("1", "e\r\r\r\r"), ("2", "e\r\r"), ("3", "e\r\r\r\r"))
+  var driver = Driver {}
+  _ = driver.press("{full_sheet}{each("", "h")}{tab}{up.repeat(3)}{down.repeat(each(0..4))}")
+  before = driver.sheet()
+  expect not driver.press(accept).contains("Esc cancel") and driver.sheet() == before
+}
+
+// The answers are few and close together, so that records often meet.
+table Answer | text: Str {
+  offered    | ""
+  zero       | "0"
+  least      | "0.1"
+  small      | "3"
+  boundary   | "30"
+  floor      | "100"
+  most       | "500000"
+  cold       | "-9"
+  coldest    | "-273.15"
+  grain      | "fc"
+  hardness   | "k"
+}
+
+type Step = key(u8) | fill(opens: u8, Answer, Answer, Answer, Answer)
+
+fn Step.keys(self) -> Text {
+  singles = ["1", "2", "3", "4", up, down, "x", "u", "h", "p", "+", "-", "\t", "\x1b[C", "\x1b[F"]
+  match self {
+    :key(choice) => singles[choice % singles.size]
+    :fill(opens, _, _, _, _) => ["a", "e", "d"][opens % 3]
+  }
+}
+
+// Takes a step, and cancels any form that it leaves open.
+fn Driver.take_step(edit self, step: Step) -> Text {
+  var screen = @press(step.keys())
+  :fill(_, first, second, third, fourth) = step else return screen
+  for answer in [first, second, third, fourth] {
+    if screen.contains("Esc cancel") { screen = @press("{answer.text}\r") }
+  }
+
+  @press(escape)
+}
+
+// A panic in the view would fail this too.
+test "whatever is typed, undo leads back to the pit that it began with" (steps: List<Step>) {
+  var driver = Driver {}
+  _ = driver.press(full_sheet)
+  start = driver.sheet()
+  driver = Driver { stage: :recording(App(start)) }
+  taken = steps.first_items(25)
+  for step in taken { _ = driver.take_step(step) }
+
+  _ = driver.press("u".repeat(taken.size))
+  expect driver.sheet().pit == start.pit
+}
+
+test "a screen of any size can be drawn" (columns: u8, rows: u8, step: Step) {
+  var driver = Driver {}
+  _ = driver.press(each(full_sheet, "0.1\r", "500000\r2a500000\r0\r3a0\r0.1\r1000000\r0.01\r"))
+  driver.session.resize((Int(columns), Int(rows / 4)))
+  _ = driver.take_step(step)
+  _ = driver.press("p{"+".repeat(25)}")
+}
