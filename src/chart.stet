@@ -19,7 +19,7 @@ const mixed_sample = Run { text: "×", style: Style { color: :yellow } }
 // Each strip of the chart has a title and a scale above it.
 const header_rows = 2
 const legend_rows = 1
-const min_columns = 34
+pub const min_columns = 34
 
 // These follow the international classification's colours.
 table grain_color(grain: Grain) -> Color {

@@ -5,67 +5,75 @@ import ./app { App }
 import ./entry { unrecorded }
 import ./measure { plain }
 
+data Column { title: Text, align: ui.Align, width: Size }
 data Row { cells: List<Text>, color: tui.Color = :usual }
 
-const layer_columns = [
-  ui.TableColumn { title: "#", width: :fixed(3), align: :right },
-  ui.TableColumn { title: "cm" },
-  ui.TableColumn { title: "Thick", width: :fixed(5), align: :right },
-  ui.TableColumn { title: "Snow", width: :fixed(5) },
-  ui.TableColumn { title: "~°C", width: :fixed(6), align: :right },
-  ui.TableColumn { title: "kg/m³", width: :fixed(6), align: :right },
-]
+pub type Table { name: Text, columns: List<Column>, rows: List<Row>, if_empty: Text }
 
-const reading_columns = [
-  ui.TableColumn { title: "cm", width: :fixed(8), align: :right },
-  ui.TableColumn { title: "°C", width: :fixed(7), align: :right },
-  ui.TableColumn { title: "°C/m below", width: :fixed(11), align: :right },
-  ui.TableColumn { title: "" },
-]
+pub fn of_tab(app: App) -> Table {
+  count = app.row_count()
+  (titles, rows): (List<(Str, ui.Align)>, List<Row>) = match app.tab {
+    :layers => (
+      [
+        ("#", :right),
+        ("cm", :left),
+        ("Thick", :right),
+        ("Snow", :left),
+        ("~°C ", :right),
+        ("kg/m³", :right),
+      ],
+      List.filled_by(count, index => layer_row(app, index)),
+    )
+    :temperatures => (
+      [("cm", :right), ("°C", :right), ("°C/m below", :right), ("", :left)],
+      List.filled_by(count, index => reading_row(app, index)),
+    )
+    :samples => (
+      [("cm", :left), ("g/cm³", :right), ("kg/m³", :right), ("Layer", :left)],
+      List.filled_by(count, index => sample_row(app, index)),
+    )
+    :to_sample => (
+      [("#", :right), ("cm", :left), ("Thick", :right), ("So far", :left)],
+      app.profile.unsampled_layers().map(index => to_sample_row(app, index)),
+    )
+  }
 
-const sample_columns = [
-  ui.TableColumn { title: "cm" },
-  ui.TableColumn { title: "g/cm³", width: :fixed(11), align: :right },
-  ui.TableColumn { title: "kg/m³", width: :fixed(6), align: :right },
-  ui.TableColumn { title: "Layer", width: :fixed(13) },
-]
+  // Each column is as wide as its widest cell, so that no number is cut short.
+  columns = List.filled_by(titles.size, column => {
+    (title, align) = titles[column]
+    widest = rows.map(row => row.cells[column].char_count()).max() else 0
+    Column { title, align, width: max(widest, title.char_count()) }
+  })
 
-const to_sample_columns = [
-  ui.TableColumn { title: "#", width: :fixed(3), align: :right },
-  ui.TableColumn { title: "cm" },
-  ui.TableColumn { title: "Thick", width: :fixed(5), align: :right },
-  ui.TableColumn { title: "So far", width: :fixed(18) },
-]
+  if_empty = if app.tab is :to_sample {
+    "Every layer has a sample."
+  } else {
+    "Press a to add the first."
+  }
+
+  Table { name: app.tab.name, columns, rows, if_empty }
+}
+
+// This includes a gap after each column, the last of which holds the scrollbar.
+pub fn Table.width(self) -> Size { @columns.sum(column => column.width + 1) }
 
 // Returns the selected row.
-pub fn show(app: App) -> Size {
-  if app.row_count() == 0 {
-    message = if app.tab is :to_sample {
-      "Every layer has a sample."
-    } else {
-      "Press a to add the first."
-    }
-
-    ui.text(" {message}", style: ui.theme().muted)
+pub fn Table.show(self, selected: Size) -> Size {
+  if @rows.is_empty() {
+    ui.text(" {@if_empty}", style: ui.theme().muted)
     ui.spacer()
     return 0
   }
 
-  match app.tab {
-    :layers => show_rows(app, layer_columns, index => layer_row(app, index))
-    :temperatures => show_rows(app, reading_columns, index => reading_row(app, index))
-    :samples => show_rows(app, sample_columns, index => sample_row(app, index))
-    :to_sample => {
-      layers = app.profile.unsampled_layers()
-      show_rows(app, to_sample_columns, index => to_sample_row(app, layers[index]))
-    }
-  }
-}
+  columns = @columns.map(column => ui.TableColumn {
+    title: column.title,
+    width: :fixed(column.width),
+    align: column.align,
+  })
 
-fn show_rows(app: App, columns: [ui.TableColumn], row_at: fn(Size) -> Row) -> Size {
-  ui.table_list(app.tab.name, columns, app.row_count(), app.selected(), (index, column) => {
-    row = row_at(index)
-    ui.label(row.cells[column], style: Style { color: row.color }, align: columns[column].align)
+  ui.table_list(@name, columns, @rows.size, selected, (index, column) => {
+    row = @rows[index]
+    ui.label(row.cells[column], style: Style { color: row.color }, align: @columns[column].align)
   })
 }
 

@@ -11,11 +11,8 @@ import ./sheet { Sheet }
 import ./summary
 import ./tables
 
+// The tabs need this much.
 const min_table_width = 43
-const max_table_width = 56
-
-// A terminal that's narrower than this shows the drawing or a table, and not both.
-const side_by_side_width = 76
 
 // This runs again after every key or timer, so it changes the state only inside a handler.
 pub fn show(edit stage: Stage) {
@@ -59,32 +56,32 @@ fn show_sheet(edit app: App) {
   show_open_form(edit app)
 }
 
+// If there's no room for both the drawing and the table, p switches between them.
 fn body(edit app: App) {
-  ui.with_size((columns, _) => {
-    if app.is_chart_wide {
+  if app.is_chart_wide { return wide_chart(edit app) }
+  ui.with_size((columns, _) => ui.row(height: :fill, gap: 1, () => {
+    records = tables.of_tab(app)
+    table_width = max(records.width(), min_table_width)
+    has_chart = columns - table_width > chart.min_columns
+    if has_chart { ui.canvas((edit frame) => chart.draw(edit frame, app)) }
+    ui.column(width: if has_chart { :fixed(table_width) } else { :fill }, () => {
+      shown_tab = app.tab
       tab_bar(edit app)
-      ui.canvas((edit frame) => chart.draw(edit frame, app))
-
-      // There's no table to take these keys.
-      if ui.is_pressed(:up) and app.selected() > 0 { app.select(app.selected() - 1) }
-      if ui.is_pressed(:down) {
-        app.select(min(app.selected() + 1, max(app.row_count() - 1, 0)))
-      }
-    } else if columns < side_by_side_width {
-      records(edit app)
-    } else {
-      table_width = (columns * 2 / 5).clamp(min_table_width, max_table_width)
-      ui.row(height: :fill, gap: 1, () => {
-        ui.canvas((edit frame) => chart.draw(edit frame, app))
-        ui.column(width: :fixed(table_width), () => records(edit app))
-      })
-    }
-  })
+      row = records.show(app.selected())
+      if app.tab == shown_tab { app.select(row) }
+    })
+  }))
 }
 
-fn records(edit app: App) {
+fn wide_chart(edit app: App) {
   tab_bar(edit app)
-  app.select(tables.show(app))
+  ui.canvas((edit frame) => chart.draw(edit frame, app))
+
+  // There's no table to take these keys.
+  if ui.is_pressed(:up) and app.selected() > 0 { app.select(app.selected() - 1) }
+  if ui.is_pressed(:down) and app.selected() + 1 < app.row_count() {
+    app.select(app.selected() + 1)
+  }
 }
 
 fn tab_bar(edit app: App) {

@@ -232,3 +232,16 @@ test "a screen of any size can be drawn" (columns: u8, rows: u8, step: Step) {
   _ = driver.take_step(step)
   _ = driver.press("p{"+".repeat(25)}")
 }
+
+test "no number in a table is cut short, and a narrow screen leaves out the drawing" {
+  var driver = Driver {}
+  screen = driver.press("500000\r3a499990.5\r9.5\r999999.9\r312345.67\r")
+  expect screen.contains("499990.5–500000 312345.67/999999.9 312.3 1")
+  driver.session.resize((50, 24))
+  expect driver.press("1").contains("1 0–500000 500000 ? ? 312.3")
+  expect not driver.press("").contains("┤") and driver.press("p").contains("┤")
+}
+
+test "each tab keeps its own selection" {
+  expect screen_after("{full_sheet}1{up}\x1b[C{up}{up}\x1b[De").contains("Layer 2")
+}
