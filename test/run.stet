@@ -1,41 +1,16 @@
-// Types into the built program, PROGRAM, on a terminal of its own, and checks what it draws.
-//
-// Keep this to starting, a key or two and quitting. Test whole screens with a ui.Session.
-import exec
-import io
-import net
-import settings
-import tasks
-import extra/tui
-
-// Plays the program's output on `screen`, which is a terminal emulator, until that shows `text`.
-fn wait_for(terminal: net.Conn, edit screen: tui.Pane, text: Str) {
-  while not screen.frame(0).text().contains(text) {
-    output = tasks.limit_waits(10s, () => terminal.next()) catch _ { none }
-    _ = screen.push(output else panic("it didn't show {text}, but {screen.frame(0).text()}"))
-  }
-}
+// Records the small pit that README.md walks through, and then opens it again.
+import ./driver
 
 fn main() {
-  program = settings.program("PROGRAM") else panic("PROGRAM isn't set")
-  options = exec.Start {
-    input: :terminal,
-    output: :terminal,
-    rows: 24,
-    columns: 80,
-    input_permit: exec.any_input(),
-  }
+  driver.play([
+    ("", "Pit depth"),
+    ("100\r", "100 cm deep"),
+    ("a\r30\rrg\rp\ra\r\rdh\r4f\r", "DH 4F"),
+    ("2a0\r-25\ra20\r-21\r", "or more at 0–20 cm"),
+    ("3a10\r3\r100\r35\ra29\r\r\r30\r", "mixed 1–2"),
+    ("4a\r\r\r25\r", "280.5 mm ("),
+    ("h", "or more at 80–100 cm"),
+  ])
 
-  :started(child) = exec.start("{program} pit.json", options) else panic("it didn't start")
-  terminal = Exec.stream(child, :input) else panic("it has no terminal")
-  var screen = tui.Pane.new(80, 24, 0)
-  wait_for(terminal, edit screen, "Pit depth")
-  terminal.add("120\r".bytes)
-  wait_for(terminal, edit screen, "120 cm deep")
-  terminal.add("q".bytes)
-
-  // Read to the end, since it can't end while the terminal's buffer is full.
-  while tasks.limit_waits(10s, () => terminal.next()) is not none {}
-  if not exec.wait_for_end(child) is :exited(0) { panic("it didn't end cleanly") }
-  if not io.read_text("pit.json").contains(`"depth_cm": 120`) { panic("it didn't save the pit") }
+  driver.play([("", "280.5 mm ("), ("", "Height from the floor")])
 }

@@ -1,0 +1,38 @@
+// Opens and changes the deepest pit that's allowed, with far more records than anyone would type.
+import io
+import ./driver
+
+const count = 2000
+const layer_cm = 250
+
+fn span(top: Int, bottom: Int) -> Text {
+  "\"span\": \{\"top_depth_cm\": {top}, \"bottom_depth_cm\": {bottom}}"
+}
+
+fn main() {
+  var layers = List<Text>(), temperatures = List<Text>(), samples = List<Text>()
+  for index in 0..count {
+    top = index * layer_cm
+    layers.push("\{{span(top, top + layer_cm)}}")
+    temperatures.push("\{\"depth_cm\": {top}, \"celsius\": -{index % 2 * 30}}")
+    samples.push("\{{span(top, top + 10)}, \"volume_cm3\": 100, \"mass_g\": 40}")
+  }
+
+  pit = [
+    "\"depth_cm\": {count * layer_cm}",
+    "\"layers\": [{layers.join(",")}]",
+    "\"temperatures\": [{temperatures.join(",")}]",
+    "\"samples\": [{samples.join(",")}]",
+  ]
+
+  io.save("pit.json", "\{\"pit\": \{{pit.join(",")}}}")
+  driver.play([
+    ("", "2000000 mm ("),
+    ("\x1b[F", "499750–500000"),
+    ("3x", "1999000 mm so far"),
+    ("4a\r\r\r80\r", "2001000 mm ("),
+    ("p++++++++++++++++++++h", "Height from the floor"),
+  ])
+
+  driver.play([("", "2001000 mm (")])
+}
