@@ -54,7 +54,11 @@ pub fn Stage.new() -> Stage { :opening(entry.depth_form(none)) }
 
 pub fn App.new(take sheet: Sheet) -> App { App { profile: Profile(sheet.pit), sheet } }
 
-pub fn App.switch_datum(edit self) { @sheet.switch_datum() }
+pub fn App.switch_datum(edit self) {
+  claim @sheet.pit == old @sheet.pit
+
+  @sheet.switch_datum()
+}
 
 pub fn App.row_count(self) -> Size {
   match @tab {

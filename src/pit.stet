@@ -62,6 +62,15 @@ pub fn Pit.layer_containing(self, span: Span) -> Size? {
 pub fn Pit.add_layer(edit self, layer: Layer) -> Size {
   claim if succeeds { result < @layers.size and @layers[result] == layer }
   claim if succeeds { @layers.size >= old @layers.size }
+
+  // Every other layer is still there, at its old index or moved down past the new ones.
+  claim every i, other in old @layers {
+    other.span.contains(layer.span)
+      or @layers[i] == other
+      or @layers[i + @layers.size - old @layers.size] == other
+  }
+
+  claim @readings == old @readings and @samples == old @samples
   claim if fails { self == old self }
 
   if layer.span.bottom > @depth { fail Conflict.below_floor }
@@ -91,6 +100,7 @@ pub fn Pit.change_layer(edit self, index: Size, layer: Layer) {
   claim @layers.size == old @layers.size
   claim if succeeds { @layers[index] == layer }
   claim every i in 0..@layers.size { i == index or @layers[i].snow == (old @layers)[i].snow }
+  claim @readings == old @readings and @samples == old @samples
   claim if fails { self == old self }
 
   is_first = index == 0
@@ -117,6 +127,7 @@ pub fn Pit.remove_layer(edit self, index: Size) -> Size {
   require index < @layers.size
 
   claim fails == (old @layers.size == 1)
+  claim @readings == old @readings and @samples == old @samples
   claim if succeeds {
     @layers.size == old @layers.size - 1 and result < @layers.size
   }
@@ -139,6 +150,7 @@ pub fn Pit.remove_layer(edit self, index: Size) -> Size {
 // Moves the floor. Snow that's newly dug is blank, since nobody has looked at it yet.
 pub fn Pit.set_depth(edit self, depth: Thickness) {
   claim if succeeds { @depth == depth and @layers.size >= old @layers.size }
+  claim @readings == old @readings and @samples == old @samples
   claim if fails { self == old self }
 
   last = @layers.size - 1
