@@ -13,3 +13,20 @@
 5. Every steep temperature change is marked, and no other.
 6. An entry that's refused changes nothing, and no entry silently drops another record.
 7. What I've recorded is in my file when I come back, or I'm told that it isn't.
+
+## Other rules
+- Lengths are in steps of 0.1 cm, temperatures 0.01 °C, masses 0.01 g and volumes 0.1 cm³. A finer number is refused, and never rounded.
+- A pit is at most 5 km deep, and a cutter holds at most 1 m³. A temperature above 0 °C or below absolute zero is refused, and so is a sample that's denser than water.
+- Layers are numbered and listed from the surface down, on either ruler. A form asks for a layer's or a sample's top when depths are shown, and its bottom when heights are.
+- Grain shapes are the international classification's nine main classes, and hardness is the six steps of the hand test. Either may be `?`, for not yet recorded.
+- A new layer has to lie within one existing layer, and can't be the whole of one that's described.
+- Editing a layer stretches or shrinks its neighbours, and is refused if one would vanish.
+- A deleted layer's place goes to the layer above, or to the one below if that's blank or there's none above.
+- Digging deeper adds blank snow. The floor can't rise past a temperature, a sample's bottom or the last layer's top.
+- There's one temperature for each depth. None is estimated above the first reading or below the last.
+- A gradient is shown without its sign, and rounded down.
+- Samples may overlap, and snow that several took counts at their mean. A sample that only touches a boundary doesn't straddle it.
+- The file holds depths on either ruler, and remembers which ruler was shown. Undo lasts until you quit, and doesn't switch the ruler.
+- A file that isn't a valid sheet is left alone, and the program exits with 1.
+- A save that fails is shown as NOT SAVED and tried again. A file that another program has changed is never overwritten. If the sheet is still unsaved at the end, it's printed, and the program exits with 1.
+- If the terminal is too narrow for both the drawing and a table, `p` switches between them.
