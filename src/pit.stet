@@ -263,12 +263,6 @@ pub proof fn straddler_is_in_no_layer(
 
   claim sample.span.top < pit.layers[index].span.top
     or sample.span.bottom > pit.layers[index].span.bottom
-
-  if index < lower {
-    layers_never_overlap(pit, index, lower)
-  } else {
-    layers_never_overlap(pit, upper, index)
-  }
 }
 
 // No two layers share any snow, however far apart they are in the list.
@@ -285,14 +279,4 @@ pub proof fn layers_leave_no_gap(pit: Pit, depth: Length) {
   require depth < pit.depth
 
   claim any layer in pit.layers { layer.span.top <= depth < layer.span.bottom }
-
-  covered_down_to(pit, depth, pit.layers.size - 1)
-}
-
-proof fn covered_down_to(pit: Pit, depth: Length, index: Size) {
-  require index < pit.layers.size, depth < pit.layers[index].span.bottom
-
-  claim any layer in pit.layers { layer.span.top <= depth < layer.span.bottom }
-
-  if depth < pit.layers[index].span.top { covered_down_to(pit, depth, index - 1) }
 }

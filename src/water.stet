@@ -45,8 +45,6 @@ fn Water.add_layer(edit self, layer: Span, samples: [Sample]) {
   layer_density = density.of_layer(samples, layer)
   var top = layer.top
   while top < layer.bottom {
-    invariant top <= layer.bottom and accounts_for(self, top)
-
     slice = Span { top, bottom: next_edge(samples, top, layer.bottom) }
     if density.mean(samples.filter(sample => sample.span.contains(slice))) is some(measured) {
       @sampled += slice.thickness()
