@@ -60,8 +60,19 @@ pub fn Pit.layer_containing(self, span: Span) -> Size? {
 // Cuts a new layer out of the one that it lies in, and returns its index. What's left of that one,
 // above and below, keeps its description.
 pub fn Pit.add_layer(edit self, layer: Layer) -> Size {
+  claim succeeds == any host in old @layers {
+    host.span.top <= layer.span.top
+      and layer.span.bottom <= host.span.bottom
+      and (host.span != layer.span or host.snow == Snow {})
+  }
+
   claim if succeeds { result < @layers.size and @layers[result] == layer }
   claim if succeeds { @layers.size >= old @layers.size }
+  claim every i, host in old @layers {
+    if succeeds and host.span.contains(layer.span) {
+      @layers == (old @layers)[..i] + pieces(host, layer) + (old @layers)[i + 1..]
+    }
+  }
 
   // Every other layer is still there, at its old index or moved down past the new ones.
   claim every i, other in old @layers {
@@ -70,7 +81,7 @@ pub fn Pit.add_layer(edit self, layer: Layer) -> Size {
       or @layers[i + @layers.size - old @layers.size] == other
   }
 
-  claim @readings == old @readings and @samples == old @samples
+  claim @depth == old @depth and @readings == old @readings and @samples == old @samples
   claim if fails { self == old self }
 
   if layer.span.bottom > @depth { fail Conflict.below_floor }
@@ -93,14 +104,32 @@ pub fn Pit.add_layer(edit self, layer: Layer) -> Size {
   index
 }
 
+// What a layer becomes when another is cut from it.
+pub spec fn pieces(host: Layer, cut: Layer) -> [Layer] {
+  remnant(host, host.span.top, cut.span.top)
+    + [cut]
+    + remnant(host, cut.span.bottom, host.span.bottom)
+}
+
+pub spec fn remnant(host: Layer, top: Length, bottom: Length) -> [Layer] {
+  if top < bottom { [Layer { span: Span { top, bottom }, snow: host.snow }] } else { [] }
+}
+
 // Replaces a layer. Its neighbours stretch or shrink to meet it, but never vanish.
 pub fn Pit.change_layer(edit self, index: Size, layer: Layer) {
   require index < @layers.size
 
+  claim succeeds == (old self).has_room_for(index, layer.span)
   claim @layers.size == old @layers.size
   claim if succeeds { @layers[index] == layer }
   claim every i in 0..@layers.size { i == index or @layers[i].snow == (old @layers)[i].snow }
-  claim @readings == old @readings and @samples == old @samples
+
+  // No boundary moves but this layer's own two.
+  claim every i in 1..@layers.size {
+    i == index or i == index + 1 or @layers[i].span.top == (old @layers)[i].span.top
+  }
+
+  claim @depth == old @depth and @readings == old @readings and @samples == old @samples
   claim if fails { self == old self }
 
   is_first = index == 0
@@ -121,17 +150,41 @@ pub fn Pit.change_layer(edit self, index: Size, layer: Layer) {
   @layers[index] = layer
 }
 
+// Whether a layer could take this span, and leave no gap and something of each neighbour.
+pub spec fn Pit.has_room_for(self, index: Size, span: Span) -> Bool {
+  top_fits = if @layers.get(index - 1) is some(above) {
+    above.span.top < span.top
+  } else {
+    span.top == 0
+  }
+
+  bottom_fits = if @layers.get(index + 1) is some(below) {
+    span.bottom < below.span.bottom
+  } else {
+    span.bottom == @depth
+  }
+
+  top_fits and bottom_fits
+}
+
 // Gives a layer's place to a neighbour, and returns that neighbour's new index. It's the one above,
 // unless there's none or the one below is blank.
 pub fn Pit.remove_layer(edit self, index: Size) -> Size {
   require index < @layers.size
 
   claim fails == (old @layers.size == 1)
-  claim @readings == old @readings and @samples == old @samples
+  claim @depth == old @depth and @readings == old @readings and @samples == old @samples
   claim if succeeds {
     @layers.size == old @layers.size - 1 and result < @layers.size
   }
 
+  claim if succeeds {
+    goes_down = index == 0 or (old @layers).get(index + 1)?.snow == some(Snow {})
+    result == if goes_down { index } else { index - 1 }
+  }
+
+  claim if succeeds { @layers[result].span.contains((old @layers)[index].span) }
+  claim if succeeds { keeps_others(old @layers, index, @layers) }
   claim if fails { self == old self }
 
   if @layers.size == 1 { fail Conflict.only_layer }
@@ -147,9 +200,31 @@ pub fn Pit.remove_layer(edit self, index: Size) -> Size {
   }
 }
 
+// Every layer but the removed one is still there, with its description and all of its snow.
+pub spec fn keeps_others(before: [Layer], removed: Size, after: [Layer]) -> Bool {
+  after.size == before.size - 1 and every i, kept in after {
+    was = before[if i < removed { i } else { i + 1 }]
+    kept.snow == was.snow and kept.span.top <= was.span.top and was.span.bottom <= kept.span.bottom
+  }
+}
+
 // Moves the floor. Snow that's newly dug is blank, since nobody has looked at it yet.
 pub fn Pit.set_depth(edit self, depth: Thickness) {
+  claim succeeds
+    == ((every layer in old @layers { layer.span.top < depth })
+      and (every reading in @readings { reading.depth <= depth })
+      and (every sample in @samples { sample.span.bottom <= depth }))
+
   claim if succeeds { @depth == depth and @layers.size >= old @layers.size }
+  claim every i, was in old @layers {
+    @layers[i].snow == was.snow and @layers[i].span.top == was.span.top
+  }
+
+  claim every layer in @layers {
+    if layer.span.bottom > old @depth { layer.snow == Snow {} }
+  }
+
+  claim @layers.size <= old @layers.size + 1
   claim @readings == old @readings and @samples == old @samples
   claim if fails { self == old self }
 

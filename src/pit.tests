@@ -44,6 +44,7 @@ test "a change can't leave a gap or erase a neighbour" {
   var pit = three_layers()
   expect pit.change_layer(0, layer(1, 30, rounded)) fails :gap_at_surface
   expect pit.change_layer(2, layer(31, 99, rounded)) fails :gap_at_floor
+  expect pit.change_layer(2, layer(31, 100.1, rounded)) fails :below_floor
   expect pit.change_layer(0, layer(0, 31, rounded)) fails :erases_layer(1)
   expect pit.change_layer(2, layer(30, 100, rounded)) fails :erases_layer(1)
 }
@@ -53,6 +54,11 @@ test "a removed layer goes back to the blank snow, or else to the layer above" {
   expect pit.remove_layer(1) == 1 and pit.layers == [layer(0, 30, rounded), layer(30, 100, blank)]
   expect pit.remove_layer(1) == 0 and pit.layers == [layer(0, 100, rounded)]
   expect pit.remove_layer(0) fails :only_layer
+}
+
+test "the layer that takes the top one's place keeps its description" {
+  var pit = three_layers()
+  expect pit.remove_layer(0) == 0 and pit.layers == [layer(0, 31, crust), layer(31, 100, blank)]
 }
 
 test "digging deeper adds blank snow, and the floor can't rise past a layer" {
