@@ -74,7 +74,11 @@ pub fn App.selected(self) -> Size {
   min(@selected_rows.get(@tab) else 0, max(@row_count() - 1, 0))
 }
 
-pub fn App.select(edit self, row: Size) { @selected_rows[@tab] = row }
+pub fn App.select(edit self, row: Size) {
+  claim if row < @row_count() { @selected() == row }
+
+  @selected_rows[@tab] = row
+}
 
 // Returns the stretch of the wall that the selected row is about. A temperature has none.
 pub fn App.selected_span(self) -> Span? {
@@ -192,6 +196,10 @@ fn apply(edit changed: Pit, sheet: Sheet, subject: Subject, form: Form) -> Size?
 }
 
 pub fn App.delete(edit self) {
+  claim is_deleted(old @sheet.pit, @tab, (old self).selected(), @sheet.pit)
+  claim @sheet.datum == old @sheet.datum and @tab == old @tab
+  claim @can_undo_to(old self)
+
   if @row_count() == 0 { return }
   var changed = copy @sheet.pit
   @notice = "Deleted. Press u to undo."
@@ -213,7 +221,47 @@ pub fn App.delete(edit self) {
   @record(changed)
 }
 
+// The record in this row is gone, and no other. The only layer stays, and so does a needed one.
+pub spec fn is_deleted(before: Pit, tab: Tab, row: Size, after: Pit) -> Bool {
+  layers_are_right = if tab is :layers and before.layers.size > 1 {
+    pit.keeps_others(before.layers, row, after.layers)
+  } else {
+    after.layers == before.layers
+  }
+
+  readings_are_right = if tab is :temperatures and row < before.readings.size {
+    after.readings == before.readings.without(row)
+  } else {
+    after.readings == before.readings
+  }
+
+  samples_are_right = if tab is :samples and row < before.samples.size {
+    after.samples == before.samples.without(row)
+  } else {
+    after.samples == before.samples
+  }
+
+  after.depth == before.depth and layers_are_right and readings_are_right and samples_are_right
+}
+
+// If the pit has changed since `before`, that's one more step to undo, and otherwise it's none.
+pub spec fn App.can_undo_to(self, before: App) -> Bool {
+  if @sheet.pit == before.sheet.pit { return @history() == before.history() }
+  @history() == before.history() + [before.sheet.pit]
+}
+
+// The pits that undo goes back through, oldest first.
+pub spec fn App.history(self) -> [Pit] { @earlier_pits.map(earlier => earlier.value) }
+
 pub fn App.undo(edit self) {
+  claim if (old self).history().is_empty() {
+    @sheet == old @sheet
+  } else {
+    @history() + [@sheet.pit] == (old self).history()
+  }
+
+  claim @sheet.datum == old @sheet.datum
+
   earlier = @earlier_pits.pop() else {
     @notice = "There's nothing to undo."
     return

@@ -249,6 +249,7 @@ pub fn Pit.add_reading(edit self, reading: Reading) -> Size {
     @readings == (old @readings)[..result] + [reading] + (old @readings)[result..]
   }
 
+  claim @depth == old @depth and @layers == old @layers and @samples == old @samples
   claim if fails { self == old self }
 
   if reading.depth > @depth { fail Conflict.below_floor }
@@ -262,6 +263,7 @@ pub fn Pit.remove_reading(edit self, index: Size) {
   require index < @readings.size
 
   claim @readings == (old @readings)[..index] + (old @readings)[index + 1..]
+  claim @depth == old @depth and @layers == old @layers and @samples == old @samples
 
   _ = @readings.remove(index)
 }
@@ -273,6 +275,7 @@ pub fn Pit.add_sample(edit self, sample: Sample) -> Size {
     @samples == (old @samples)[..result] + [sample] + (old @samples)[result..]
   }
 
+  claim @depth == old @depth and @layers == old @layers and @readings == old @readings
   claim if fails { self == old self }
 
   if sample.span.bottom > @depth { fail Conflict.below_floor }
@@ -285,8 +288,11 @@ pub fn Pit.add_sample(edit self, sample: Sample) -> Size {
 pub fn Pit.change_sample(edit self, index: Size, sample: Sample) -> Size {
   require index < @samples.size
 
+  claim succeeds == (sample.span.bottom <= @depth)
   claim @samples.size == old @samples.size
   claim if succeeds { result < @samples.size and @samples[result] == sample }
+  claim if succeeds { @samples.without(result) == (old @samples).without(index) }
+  claim @depth == old @depth and @layers == old @layers and @readings == old @readings
   claim if fails { self == old self }
 
   if sample.span.bottom > @depth { fail Conflict.below_floor }
@@ -303,6 +309,7 @@ pub fn Pit.remove_sample(edit self, index: Size) {
   require index < @samples.size
 
   claim @samples == (old @samples)[..index] + (old @samples)[index + 1..]
+  claim @depth == old @depth and @layers == old @layers and @readings == old @readings
 
   _ = @samples.remove(index)
 }

@@ -176,6 +176,41 @@ test "accepting any record's form as it stands changes nothing, on either ruler"
   expect not driver.press(accept).contains("Esc cancel") and driver.sheet() == before
 }
 
+// Selects a row of a table, counting from 0.
+fn select_row(tab: Int, row: Int) -> Text { "{tab}{up.repeat(3)}{down.repeat(row)}" }
+
+test "x deletes the selected temperature or sample, and no other record" {
+  row = each(0..3)
+  start = full_sheet + each("", "h")
+  before = sheet_after(start).pit
+  var readings = copy before.readings, cuts = copy before.samples
+  _ = readings.remove(row)
+  _ = cuts.remove(row)
+
+  fewer_readings = sheet_after("{start}{select_row(2, row)}x").pit
+  expect fewer_readings.readings == readings and fewer_readings.samples == before.samples
+  fewer_samples = sheet_after("{start}{select_row(3, row)}x").pit
+  expect fewer_samples.samples == cuts and fewer_samples.readings == before.readings
+}
+
+test "x on the top layer gives its place to the next, which keeps its description" {
+  screen = screen_after("{three_layers}{select_row(1, 0)}x")
+  expect screen.contains("1 0–31 31 IF I") and screen.contains("2 31–100 69 DH 4F")
+}
+
+test "moving a sample replaces the selected one" {
+  (row, masses) = each((0, "31 50 30"), (1, "30 50 31"), (2, "30 31 50"))
+  moved = sheet_after("{full_sheet}{select_row(3, row)}e60\r\r\r\r").pit.samples
+  expect moved.map(sample => plain(sample.mass)).join(" ") == masses and moved[2].span.top == 60
+}
+
+test "e and x do nothing in an empty table" {
+  var driver = Driver {}
+  screen = driver.press("{three_layers}{each("2", "3")}{each("e", "x")}")
+  expect driver.sheet() == sheet_after(three_layers)
+  expect not screen.contains("Esc cancel") and not screen.contains("Deleted")
+}
+
 // The answers are few and close together, so that records often meet.
 table Answer | text: Str {
   offered    | ""
