@@ -1,4 +1,5 @@
 // The state of the interface, and what the user can do to it.
+import ./changes { is_deleted, is_entered }
 import ./entry
 import ./form { Form }
 import ./measure { Length, Span, Thickness }
@@ -134,6 +135,15 @@ fn App.next_layer_span(self) -> Span {
 }
 
 pub fn App.start_editing(edit self) {
+  claim if @row_count() > 0 {
+    @open_form?.subject == some(match @tab {
+      :layers => Subject.layer(@selected())
+      :temperatures => :reading(@selected())
+      :samples => :sample(@selected())
+      :to_sample => :new_sample
+    })
+  }
+
   if @row_count() == 0 { return }
   row = @selected()
   (subject, form): (Subject, Form) = match @tab {
@@ -149,6 +159,9 @@ pub fn App.start_editing(edit self) {
 // Records what a form says and closes it, or fails with a Refusal.
 pub fn App.submit(edit self, subject: Subject, form: Form) {
   claim if fails { @sheet == old @sheet }
+  claim if succeeds { is_entered(old @sheet, subject, form, @sheet.pit) }
+  claim @sheet.datum == old @sheet.datum
+  claim @can_undo_to(old self)
 
   var changed = copy @sheet.pit
   row = apply(edit changed, @sheet, subject, form) catch Conflict(conflict) {
@@ -175,6 +188,10 @@ fn sample_notice(pit: Pit, index: Size) -> Text {
 
 // Returns the row of the record that was entered, if it has one.
 fn apply(edit changed: Pit, sheet: Sheet, subject: Subject, form: Form) -> Size? {
+  proved require changed == sheet.pit
+
+  claim if succeeds { is_entered(sheet, subject, form, changed) }
+
   match subject {
     :pit_depth => {
       changed.set_depth(form.thickness(0))
@@ -221,29 +238,6 @@ pub fn App.delete(edit self) {
   @record(changed)
 }
 
-// The record in this row is gone, and no other. The only layer stays, and so does a needed one.
-pub spec fn is_deleted(before: Pit, tab: Tab, row: Size, after: Pit) -> Bool {
-  layers_are_right = if tab is :layers and before.layers.size > 1 {
-    pit.keeps_others(before.layers, row, after.layers)
-  } else {
-    after.layers == before.layers
-  }
-
-  readings_are_right = if tab is :temperatures and row < before.readings.size {
-    after.readings == before.readings.without(row)
-  } else {
-    after.readings == before.readings
-  }
-
-  samples_are_right = if tab is :samples and row < before.samples.size {
-    after.samples == before.samples.without(row)
-  } else {
-    after.samples == before.samples
-  }
-
-  after.depth == before.depth and layers_are_right and readings_are_right and samples_are_right
-}
-
 // If the pit has changed since `before`, that's one more step to undo, and otherwise it's none.
 pub spec fn App.can_undo_to(self, before: App) -> Bool {
   if @sheet.pit == before.sheet.pit { return @history() == before.history() }
@@ -272,6 +266,9 @@ pub fn App.undo(edit self) {
 }
 
 fn App.record(edit self, take changed: Pit) {
+  claim @sheet.pit == changed and @sheet.datum == old @sheet.datum
+  claim @can_undo_to(old self)
+
   if changed == @sheet.pit { return }
   @earlier_pits.push(Frozen.of(@sheet.pit))
   @set_pit(changed)

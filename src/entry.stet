@@ -38,6 +38,8 @@ pub fn layer_form(sheet: Sheet, title: Str, layer: Layer) -> Form {
 }
 
 pub fn read_layer(sheet: Sheet, form: Form) -> Layer {
+  claim if succeeds { is_where_typed(sheet, form, result.span) }
+
   span = read_span(sheet, form)
   grain = read_code(form, 2, Grain.all, grain => grain.code)
   hardness = read_code(form, 3, Hardness.all, hardness => hardness.code)
@@ -60,6 +62,12 @@ pub fn reading_form(sheet: Sheet, current: Reading?) -> Form {
 }
 
 pub fn read_reading(sheet: Sheet, form: Form) -> Reading {
+  claim if succeeds {
+    result.depth <= sheet.pit.depth and sheet.position(result.depth) == form.length(0)
+  }
+
+  claim if succeeds { result.celsius == form.number<Celsius>(1) }
+
   depth = sheet.datum.depth_at(form.length(0), sheet.pit.depth)
     else fail form.refuse(0, "can be at most the pit's {plain(sheet.pit.depth)} cm")
   number = form.number<Celsius>(1)
@@ -118,6 +126,11 @@ fn sample_form(sheet: Sheet, title: Str, defaults: SampleDefaults) -> Form {
 }
 
 pub fn read_sample(sheet: Sheet, form: Form) -> Sample {
+  claim if succeeds { is_where_typed(sheet, form, result.span) }
+  claim if succeeds {
+    result.volume == form.number<CubicCm>(2) and result.mass == form.number<Grams>(3)
+  }
+
   span = read_span(sheet, form)
   volume = Volume.of(form.number<CubicCm>(2))
     else fail form.refuse(2, "must be 0.1 to {plain(max_volume)} cm³")
@@ -153,6 +166,15 @@ fn default_from<D: Decimal>(number: D?) -> Text { number.map(known => plain(know
 fn position_field(sheet: Sheet, label: Str, default: Str) -> Field {
   hint = "{sheet.datum.position_name} in cm from the {sheet.datum.name}."
   Field { label, hint, default }
+}
+
+// The ruler that's in use reads this span as the form's first two fields give it.
+pub spec fn is_where_typed(sheet: Sheet, form: Form, span: Span) -> Bool {
+  span.bottom <= sheet.pit.depth
+    and form.length(0) returns near_edge
+    and near_edge == sheet.near_edge(span)
+    and form.thickness(1) returns thickness
+    and thickness == span.bottom - span.top
 }
 
 // Reads a near edge and a thickness from the first two fields.

@@ -27,9 +27,13 @@ pub fn Form.number<D: Decimal>(self, field: Size) -> D {
 }
 
 pub fn Form.length(self, field: Size) -> Length {
+  claim if succeeds { result == @number<Cm>(field) }
+
   Length.of(@number<Cm>(field)) else fail @refuse(field, "must be 0 to {plain(max_length)} cm")
 }
 
 pub fn Form.thickness(self, field: Size) -> Thickness {
+  claim if succeeds { result == @number<Cm>(field) }
+
   Thickness.of(@number<Cm>(field)) else fail @refuse(field, "must be 0.1 to {plain(max_length)} cm")
 }

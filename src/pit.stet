@@ -120,9 +120,8 @@ pub fn Pit.change_layer(edit self, index: Size, layer: Layer) {
   require index < @layers.size
 
   claim succeeds == (old self).has_room_for(index, layer.span)
-  claim @layers.size == old @layers.size
-  claim if succeeds { @layers[index] == layer }
-  claim every i in 0..@layers.size { i == index or @layers[i].snow == (old @layers)[i].snow }
+  claim if succeeds { @layers.get(index) == some(layer) }
+  claim keeps_descriptions(old @layers, index, @layers)
 
   // No boundary moves but this layer's own two.
   claim every i in 1..@layers.size {
@@ -148,6 +147,11 @@ pub fn Pit.change_layer(edit self, index: Size, layer: Layer) {
   if not is_first { @layers[index - 1].span.bottom = layer.span.top }
   if not is_last { @layers[index + 1].span.top = layer.span.bottom }
   @layers[index] = layer
+}
+
+// Every layer is still there, and only the changed one may be described differently.
+pub spec fn keeps_descriptions(before: [Layer], changed: Size, after: [Layer]) -> Bool {
+  after.size == before.size and every i, was in before { i == changed or after[i].snow == was.snow }
 }
 
 // Whether a layer could take this span, and leave no gap and something of each neighbour.
@@ -216,10 +220,7 @@ pub fn Pit.set_depth(edit self, depth: Thickness) {
       and (every sample in @samples { sample.span.bottom <= depth }))
 
   claim if succeeds { @depth == depth and @layers.size >= old @layers.size }
-  claim every i, was in old @layers {
-    @layers[i].snow == was.snow and @layers[i].span.top == was.span.top
-  }
-
+  claim keeps_tops(old @layers, @layers)
   claim every layer in @layers {
     if layer.span.bottom > old @depth { layer.snow == Snow {} }
   }
@@ -239,6 +240,13 @@ pub fn Pit.set_depth(edit self, depth: Thickness) {
   }
 
   @depth = depth
+}
+
+// Every layer is still there, with its description, and begins where it did.
+pub spec fn keeps_tops(before: [Layer], after: [Layer]) -> Bool {
+  after.size >= before.size and every i, was in before {
+    after[i].snow == was.snow and after[i].span.top == was.span.top
+  }
 }
 
 // Returns the reading's index.

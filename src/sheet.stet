@@ -16,9 +16,17 @@ pub fn Sheet.switch_datum(edit self) {
   @datum = @datum.other()
 }
 
-pub fn Sheet.position(self, depth: Length) -> Length { @datum.position(depth, @pit.depth) }
+pub fn Sheet.position(self, depth: Length) -> Length {
+  claim result == if @datum is :surface { depth } else { @pit.depth - depth }
 
-pub fn Sheet.near_edge(self, span: Span) -> Length { @datum.near_edge(span, @pit.depth) }
+  @datum.position(depth, @pit.depth)
+}
+
+pub fn Sheet.near_edge(self, span: Span) -> Length {
+  claim result == if @datum is :surface { span.top } else { @pit.depth - span.bottom }
+
+  @datum.near_edge(span, @pit.depth)
+}
 
 // Writes a span as the ruler reads it, with the smaller number first.
 pub fn Sheet.span_text(self, span: Span) -> Text {
