@@ -36,10 +36,31 @@ pub fn Sample.density(self) -> Density {
 // Every sample counts equally, whatever the size of its cutter.
 pub fn mean(samples: [Sample]) -> Density? {
   claim (result is none) == samples.is_empty()
+  claim if result is some(known) { known.units == mean_tenths(samples) }
 
   if samples.is_empty() { return none }
   total = samples.sum(sample => sample.density().units)
   KgPerCubicMetre.units((2 * total + samples.size) / (2 * samples.size))
+}
+
+// The mean in tenths of a kg/m³. It's the nearest one, and a tie goes up.
+pub spec fn mean_tenths(samples: [Sample]) -> Int {
+  claim 0 <= result <= 10_000
+  claim if samples.size > 0 {
+    -samples.size < 2 * (result * samples.size - total_tenths(samples)) <= samples.size
+  }
+
+  if samples.size == 0 {
+    0
+  } else {
+    (2 * total_tenths(samples) + samples.size) / (2 * samples.size)
+  }
+}
+
+pub spec fn total_tenths(samples: [Sample]) -> Int { samples.sum(sample => sample.density().units) }
+
+pub spec fn cut_inside(samples: [Sample], layer: Span) -> [Sample] {
+  samples.filter(sample => layer.top <= sample.span.top and sample.span.bottom <= layer.bottom)
 }
 
 // Returns the density of a layer, from just the samples that were cut entirely inside it.
@@ -47,6 +68,8 @@ pub fn of_layer(samples: [Sample], layer: Span) -> Density? {
   claim (result is not none) == any sample in samples {
     layer.top <= sample.span.top and sample.span.bottom <= layer.bottom
   }
+
+  claim if result is some(known) { known.units == mean_tenths(cut_inside(samples, layer)) }
 
   mean(samples.filter(sample => layer.contains(sample.span)))
 }
@@ -57,4 +80,18 @@ pub proof fn outside_sample_is_ignored(samples: [Sample], index: Size, layer: Sp
   require samples[index].span.top < layer.top or samples[index].span.bottom > layer.bottom
 
   claim of_layer(samples, layer) == of_layer(samples[..index] + samples[index + 1..], layer)
+}
+
+// A layer is never given a density that's lighter or heavier than all of its own samples.
+pub proof fn layer_is_like_its_samples(
+  samples: [Sample],
+  layer: Span,
+  low: Density,
+  high: Density,
+) {
+  require every sample in cut_inside(samples, layer) { low <= sample.density() <= high }
+
+  claim if of_layer(samples, layer) is some(known) { low <= known <= high }
+
+  sum_bounds(cut_inside(samples, layer), sample => sample.density().units, low.units, high.units)
 }

@@ -26,6 +26,18 @@ pub fn Span.contains(self, inner: Span) -> Bool { @top <= inner.top and inner.bo
 // Spans that only touch don't overlap.
 pub fn Span.overlaps(self, other: Span) -> Bool { @top < other.bottom and other.top < @bottom }
 
+// Whether the span has the millimetre of snow that begins this many millimetres down.
+pub spec fn Span.has(self, mark: Int) -> Bool { @top.units <= mark < @bottom.units }
+
+// Many claims are worded with these three, so this says what they mean.
+pub proof fn spans_are_their_millimetres(span: Span, other: Span) {
+  claim span.thickness().units == span.bottom.units - span.top.units
+  claim span.contains(other) == every mark in other.top.units..other.bottom.units { span.has(mark) }
+  claim span.overlaps(other) == any mark in other.top.units..other.bottom.units { span.has(mark) }
+
+  prove if span.overlaps(other) { span.has(max(span.top.units, other.top.units)) }
+}
+
 // Where the ruler's zero is. A span's near edge is the one that's closer to that zero.
 pub table Datum | position_name: Str | near_edge_name: Str {
   surface       | "Depth"            | "Top"

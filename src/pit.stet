@@ -333,10 +333,35 @@ pub fn Pit.origin(self, sample: Sample) -> Origin {
     index < @layers.size and @layers[index].span.contains(sample.span)
   }
 
+  // A mixed sample is listed under every layer that it has snow from, and no other.
+  claim if result is :straddles(first, last) {
+    first < last < @layers.size and every i, layer in @layers {
+      (first <= i <= last)
+        == (layer.span.top < sample.span.bottom and sample.span.top < layer.span.bottom)
+    }
+  }
+
   if @layer_containing(sample.span) is some(index) { return :within(index) }
   first = @layers.count(layer => layer.span.bottom <= sample.span.top)
   last = @layers.count(layer => layer.span.bottom < sample.span.bottom)
+  proof layers_are_in_order(self)
+  proof counted_layers_come_first(@layers, sample.span)
   :straddles(first, last)
+}
+
+// Layers are in order, so those that end above an edge are the first so many.
+proof fn counted_layers_come_first(layers: [Layer], span: Span) {
+  require is_in_order(layers)
+
+  claim every i, one in layers {
+    (i < layers.count(layer => layer.span.bottom <= span.top)) == (one.span.bottom <= span.top)
+  }
+
+  claim every i, one in layers {
+    (i < layers.count(layer => layer.span.bottom < span.bottom)) == (one.span.bottom < span.bottom)
+  }
+
+  if layers.size > 0 { counted_layers_come_first(layers[..layers.size - 1], span) }
 }
 
 // A sample that has snow from two layers is inside none, so none can have it as its own.
@@ -362,6 +387,24 @@ pub proof fn layers_never_overlap(pit: Pit, upper: Size, lower: Size) {
   claim pit.layers[upper].span.bottom <= pit.layers[lower].span.top
 
   if upper + 1 < lower { layers_never_overlap(pit, upper, lower - 1) }
+}
+
+pub spec fn is_in_order(layers: [Layer]) -> Bool {
+  every upper in 0..layers.size {
+    every lower in upper + 1..layers.size { layers[upper].span.bottom <= layers[lower].span.top }
+  }
+}
+
+pub proof fn layers_are_in_order(pit: Pit) {
+  claim is_in_order(pit.layers)
+
+  prove every upper in 0..pit.layers.size {
+    every lower in upper + 1..pit.layers.size {
+      pit.layers[upper].span.bottom <= pit.layers[lower].span.top
+    }
+  } by {
+    layers_never_overlap(pit, upper, lower)
+  }
 }
 
 // Every depth above the floor is in some layer.
