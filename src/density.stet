@@ -93,5 +93,13 @@ pub proof fn layer_is_like_its_samples(
 
   claim if of_layer(samples, layer) is some(known) { low <= known <= high }
 
-  sum_bounds(cut_inside(samples, layer), sample => sample.density().units, low.units, high.units)
+  mean_is_like_its_samples(cut_inside(samples, layer), low, high)
+}
+
+pub proof fn mean_is_like_its_samples(samples: [Sample], low: Density, high: Density) {
+  require every sample in samples { low <= sample.density() <= high }
+
+  claim if samples.size > 0 { low.units <= mean_tenths(samples) <= high.units }
+
+  sum_bounds(samples, sample => sample.density().units, low.units, high.units)
 }

@@ -20,6 +20,7 @@ pub data Profile {
 pub fn Profile.new(pit: Pit) -> Profile {
   claim result.layers.size == pit.layers.size
   claim result.origins == pit.samples.map(sample => pit.origin(sample))
+  claim result.water == water.of_pit(pit)
   claim result.gradients == temperature.gradients(pit.readings)
   claim every i, facts in result.layers {
     facts.has_steep_gradient == is_steep_within(result.gradients, pit.layers[i].span)

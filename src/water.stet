@@ -5,7 +5,9 @@
 // none, it's left out and reported as unknown.
 import ./density { Density, Sample }
 import ./measure { Cm, Length, Span }
-import ./pit { Pit }
+import ./pit { Pit, layers_are_in_order }
+
+part proofs/water
 
 // A millimetre of water is a kilogram on each square metre. Four places make every sum exact.
 pub type Millimetres = Decimal(4)
@@ -15,12 +17,18 @@ pub data Water { amount: Millimetres = 0, sampled: Cm = 0, inferred: Cm = 0, unk
 
 pub fn of_pit(pit: Pit) -> Water {
   claim accounts_for(result, pit.depth)
+  claim is_total(result, pit, pit.depth.units)
 
   var water = Water {}
-  for index, layer in pit.layers {
+  for index in 0..pit.layers.size {
     invariant accounts_for(water, if index == 0 { 0 } else { pit.layers[index - 1].span.bottom })
+    invariant is_total(
+      water,
+      pit,
+      if index == 0 { 0 } else { pit.layers[index - 1].span.bottom.units },
+    )
 
-    water.add_layer(layer.span, pit.samples.filter(sample => sample.span.overlaps(layer.span)))
+    water.add_layer(pit, index)
   }
 
   water
@@ -36,16 +44,65 @@ spec fn accounts_for(water: Water, depth: Cm) -> Bool {
     and 0 <= water.amount.units <= 10_000 * (water.sampled.units + water.inferred.units)
 }
 
+// It's what you get by counting each millimetre of the wall by itself, down to `end`.
+spec fn is_total(water: Water, pit: Pit, end: Int) -> Bool {
+  marks = range_list(0, end)
+  water.amount.units == marks.sum(mark => tenths_at(pit, mark))
+    and water.sampled.units == marks.count(mark => basis_at(pit, mark) is :sampled)
+    and water.inferred.units == marks.count(mark => basis_at(pit, mark) is :inferred)
+    and water.unknown.units == marks.count(mark => basis_at(pit, mark) is :unknown)
+}
+
+type Basis = sampled | inferred | unknown
+
+spec fn basis_at(pit: Pit, mark: Int) -> Basis {
+  if takers(pit, mark).size > 0 { return :sampled }
+  if from_same_layer(pit, mark).size > 0 { :inferred } else { :unknown }
+}
+
+// The density that a millimetre counts at, in tenths of a kg/m³.
+spec fn tenths_at(pit: Pit, mark: Int) -> Int {
+  match basis_at(pit, mark) {
+    :sampled => density.mean_tenths(takers(pit, mark))
+    :inferred => density.mean_tenths(from_same_layer(pit, mark))
+    :unknown => 0
+  }
+}
+
+// The samples that took this millimetre.
+spec fn takers(pit: Pit, mark: Int) -> [Sample] {
+  pit.samples.filter(sample => sample.span.has(mark))
+}
+
+// The samples that were cut entirely inside this millimetre's layer.
+spec fn from_same_layer(pit: Pit, mark: Int) -> [Sample] {
+  pit.samples.filter(sample => shares_layer(pit, sample, mark))
+}
+
+spec fn shares_layer(pit: Pit, sample: Sample, mark: Int) -> Bool {
+  any layer in pit.layers { layer.span.has(mark) and layer.span.contains(sample.span) }
+}
+
 // Goes down the layer in slices that no sample begins or ends inside.
-fn Water.add_layer(edit self, layer: Span, samples: [Sample]) {
-  proved require accounts_for(self, layer.top)
+fn Water.add_layer(edit self, pit: Pit, index: Size) {
+  require index < pit.layers.size
+  proved require accounts_for(self, pit.layers[index].span.top)
+  proved require is_total(self, pit, pit.layers[index].span.top.units)
 
-  claim accounts_for(self, layer.bottom)
+  claim accounts_for(self, pit.layers[index].span.bottom)
+  claim is_total(self, pit, pit.layers[index].span.bottom.units)
 
+  layer = pit.layers[index].span
+  samples = pit.samples.filter(sample => sample.span.overlaps(layer))
   layer_density = density.of_layer(samples, layer)
   var top = layer.top
   while top < layer.bottom {
+    invariant layer.top <= top <= layer.bottom and accounts_for(self, top)
+    invariant is_total(self, pit, top.units)
+
     slice = Span { top, bottom: next_edge(samples, top, layer.bottom) }
+    spec before = self
+    proof slice_is_uniform(pit, index, samples, slice)
     if density.mean(samples.filter(sample => sample.span.contains(slice))) is some(measured) {
       @sampled += slice.thickness()
       @amount += held_by(slice, measured)
@@ -56,6 +113,7 @@ fn Water.add_layer(edit self, layer: Span, samples: [Sample]) {
       @unknown += slice.thickness()
     }
 
+    proof total_grows(before, self, pit, slice.top.units, slice.bottom.units)
     top = slice.bottom
   }
 }
@@ -65,9 +123,12 @@ fn next_edge(samples: [Sample], depth: Length, limit: Length) -> Length {
   require depth < limit
 
   claim depth < result <= limit
+  claim has_no_edge(samples, depth, result)
 
   var nearest = limit
-  for sample in samples {
+  for index, sample in samples {
+    invariant has_no_edge(samples[..index], depth, nearest)
+
     edge = if sample.span.top > depth { sample.span.top } else { sample.span.bottom }
     if depth < edge < nearest { nearest = edge }
   }
@@ -78,4 +139,30 @@ fn next_edge(samples: [Sample], depth: Length, limit: Length) -> Length {
 // A tenth of a kg/m³ over a millimetre is a ten-thousandth of a kilogram on a square metre.
 fn held_by(slice: Span, snow_density: Density) -> Millimetres {
   Millimetres.units(snow_density.units * slice.thickness().units)
+}
+
+spec fn has_no_edge(samples: [Sample], top: Length, bottom: Length) -> Bool {
+  every sample in samples {
+    not top < sample.span.top < bottom and not top < sample.span.bottom < bottom
+  }
+}
+
+// Water is neither made up nor lost. The snow that has a density holds no less than it would at the
+// lightest sample's, and no more than at the heaviest's.
+pub proof fn total_is_like_the_samples(pit: Pit, low: Density, high: Density) {
+  require every sample in pit.samples { low <= sample.density() <= high }
+
+  claim {
+    water = of_pit(pit)
+    known = water.sampled.units + water.inferred.units
+    low.units * known <= water.amount.units <= high.units * known
+  }
+
+  sum_is_like_the_samples(pit, low, high, pit.depth.units)
+}
+
+pub proof fn no_samples_give_no_water(pit: Pit) {
+  require pit.samples.is_empty()
+
+  claim of_pit(pit) == Water { unknown: pit.depth }
 }
