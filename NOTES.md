@@ -24,7 +24,8 @@
 - A deleted layer's place goes to the layer above, or to the one below if that's blank or there's none above.
 - Digging deeper adds blank snow. The floor can't rise past a temperature, a sample's bottom or the last layer's top.
 - There's one temperature for each depth. None is estimated above the first reading or below the last.
-- A gradient is shown without its sign, and rounded down.
+- A gradient is shown without its sign, and rounded down. Steep stretches that touch are listed as one zone.
+- A line of findings that's too long for the terminal ends in `…`. The tables still have every steep change and every layer to sample.
 - Samples may overlap, and snow that several took counts at their mean. A sample that only touches a boundary doesn't straddle it.
 - The file holds depths on either ruler, and remembers which ruler was shown. Undo lasts until you quit, and doesn't switch the ruler.
 - A file that isn't a valid sheet is left alone, and the program exits with 1.

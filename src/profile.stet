@@ -72,8 +72,15 @@ pub proof fn only_own_sample_will_do(pit: Pit, index: Size) {
 
 // Returns the stretches of the wall that are steep, with those that touch joined into one.
 pub fn Profile.steep_zones(self) -> List<Span> {
+  claim every mark: Int { is_in_zone(result, mark) == is_steep_at(@gradients, mark) }
+  claim every i in 1..result.size { result[i - 1].bottom != result[i].top }
+
   var zones = List<Span>()
-  for gradient in @gradients {
+  for index, gradient in @gradients {
+    invariant every mark: Int {
+      is_in_zone(zones, mark) == is_steep_at(@gradients[..index], mark)
+    }
+
     if not gradient.is_steep() { continue }
     if zones.last()?.bottom == some(gradient.span.top) {
       zones[zones.size - 1].bottom = gradient.span.bottom
@@ -83,4 +90,20 @@ pub fn Profile.steep_zones(self) -> List<Span> {
   }
 
   zones
+}
+
+pub spec fn is_in_zone(zones: [Span], mark: Int) -> Bool {
+  any zone in zones { zone.has(mark) }
+}
+
+pub spec fn is_steep_at(gradients: [Gradient], mark: Int) -> Bool {
+  any gradient in gradients { gradient.is_steep() and gradient.span.has(mark) }
+}
+
+// A millimetre is in a steep zone exactly when the readings on either side of it differ steeply.
+pub proof fn zones_are_the_steep_snow(pit: Pit, mark: Int) {
+  claim is_in_zone(Profile.new(pit).steep_zones(), mark) == any i in 1..pit.readings.size {
+    pit.readings[i - 1].depth.units <= mark < pit.readings[i].depth.units
+      and temperature.changes_steeply(pit.readings[i - 1], pit.readings[i])
+  }
 }

@@ -30,6 +30,11 @@ pub fn Gradient.between(upper: Reading, lower: Reading) -> Gradient {
 
   claim result.span.top == upper.depth and result.span.bottom == lower.depth
   claim result.is_steep() == changes_steeply(upper, lower)
+  claim {
+    millimetres = lower.depth.units - upper.depth.units
+    change = 100 * (lower.celsius.units - upper.celsius.units).abs()
+    result.size.units * millimetres <= change < (result.size.units + 1) * millimetres
+  }
 
   span = Span { top: upper.depth, bottom: lower.depth }
   hundredths = (lower.celsius.units - upper.celsius.units).abs()
@@ -52,6 +57,7 @@ pub fn gradients(readings: [Reading]) -> List<Gradient> {
   proved require is_top_down(readings)
 
   claim result.size == max(readings.size - 1, 0)
+  claim every i, gradient in result { gradient == Gradient.between(readings[i], readings[i + 1]) }
   claim every i, gradient in result {
     gradient.span.top == readings[i].depth
       and gradient.span.bottom == readings[i + 1].depth

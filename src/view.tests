@@ -92,6 +92,19 @@ test "temperatures are listed from the surface down, with the steep ones marked"
   expect screen_after("{three_layers}{temperatures}h").contains("or more at 70–100 cm")
 }
 
+test "every steep zone is listed, on either ruler" {
+  start = "{three_layers}{temperatures}a40\r-15\ra45\r-14\ra100\r-13\r"
+  expect screen_after(start).contains("or more at 0–30, 40–45, 90–100 cm\n")
+  expect screen_after("{start}h").contains("or more at 70–100, 55–60, 0–10 cm\n")
+}
+
+test "a Steep line that has no room for every zone shows that it's cut short" {
+  zigzag = List.filled_by(20, i => "a{5 * i}\r-{1 + i / 2}\r").join("")
+  expect screen_after("100\r2{zigzag}")
+    .lines()
+    .any(line => line.starts_with("Steep !") and line.ends_with("…"))
+}
+
 test "a layer has the temperature at its middle, and is marked only if a steep zone enters it" {
   screen = screen_after("{three_layers}{temperatures}1")
   expect screen.contains("1 0–30 30 RG P -17.0!")
