@@ -181,6 +181,18 @@ test "p gives the drawing the whole width, and the arrows still select" {
 
 const full_sheet = three_layers + temperatures + samples + "a10\r\r\r31\r"
 
+test "every table gives heights once they're selected" {
+  (tab, depths, heights) = each(
+    ("1", "1 0–30 30 RG P", "1 70–100 30 RG P"),
+    ("2", "10 -17.50", "90 -17.50"),
+    ("3", "29–32 50/100", "68–71 50/100"),
+    ("4", "3 31–100 69 1 mixed", "3 0–69 69 1 mixed"),
+  )
+
+  expect screen_after("{full_sheet}{tab}").contains(depths)
+  expect screen_after("{full_sheet}{tab}h").contains(heights)
+}
+
 test "accepting any record's form as it stands changes nothing, on either ruler" {
   (tab, accept) = each(("1", "e\r\r\r\r"), ("2", "e\r\r"), ("3", "e\r\r\r\r"))
   var driver = Driver {}

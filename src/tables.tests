@@ -1,0 +1,76 @@
+// Each table is compared with the plain model, on either ruler.
+import ./app { Tab }
+import ./wall { Stretch, Wall, cm_text }
+
+fn rows_of(model: Wall, tab: Tab) -> List<Row> {
+  var shown = model.app()
+  shown.tab = tab
+  of_tab(shown).rows
+}
+
+// The first three cells of a layer's row, in both tables that list layers.
+fn layer_cells(model: Wall, number: Int) -> List<Text> {
+  layer = model.layers()[number - 1]
+  ["{number}", model.range(layer), cm_text(layer.bottom - layer.top)]
+}
+
+test "a layer's row has its place, its own samples' density, and a mark if it's steep" (
+  model: Wall,
+) {
+  rows = rows_of(model, :layers)
+  expect rows.size == model.layers().size
+  for index, row in rows {
+    own = model.own_samples(index + 1)
+    mean = if own.is_empty() {
+      "–"
+    } else {
+      ((F64(10 * own.sum(cut => cut.kg)) / F64(own.size)).round() / 10.0).to_fixed(1)
+    }
+
+    is_steep = model.layers()[index].steps().any(step => model.is_steep(step))
+    expect row.cells[..3] == layer_cells(model, index + 1) and row.cells[5] == mean
+    expect row.cells[4].ends_with("!") == is_steep and (row.color == :red) == is_steep
+  }
+}
+
+test "a temperature's row has its place, and a mark if the snow below is steep" (model: Wall) {
+  rows = rows_of(model, :temperatures)
+  expect rows.size == model.readings().size
+  for index, (edge, chill) in model.readings() {
+    row = rows[index]
+    celsius = if chill == 0 { "0.00" } else { "-0.{chill.zero_pad(2)}" }
+    is_steep = model.is_steep(edge)
+    expect row.cells[0] == model.position(edge) and row.cells[1] == celsius
+    expect row.cells[3] == if is_steep { "! steep" } else { "" }
+    expect (row.color == :red) == is_steep
+  }
+}
+
+test "a sample's row has its place, and every layer that it has snow from" (model: Wall) {
+  expect rows_of(model, :samples) == model.samples().map(cut => {
+    sources = model.sources(cut)
+    is_mixed = sources.size > 1
+    source = if is_mixed {
+      "mixed {sources[0]}–{sources[sources.size - 1]}"
+    } else {
+      "{sources[0]}"
+    }
+
+    Row {
+      cells: [model.range(cut.stretch()), "{cut.kg}/1000", "{cut.kg}.0", source],
+      color: if is_mixed { :yellow } else { :usual },
+    }
+  })
+}
+
+test "the layers to sample are those with none of their own, with their places" (model: Wall) {
+  expect rows_of(model, :to_sample).map(row => row.cells) == model.unsampled().map(number => {
+    so_far = match model.cuts.count(cut => model.sources(cut).has(number)) {
+      0 => "nothing"
+      1 => "1 mixed sample"
+      count => "{count} mixed samples"
+    }
+
+    layer_cells(model, number) + [so_far]
+  })
+}

@@ -1,0 +1,116 @@
+// A small pit for tests to generate, and a plain model of what the sheet should say about it. The
+// model works in whole steps down the wall, and calls none of the program's own calculations.
+import ./app { App }
+import ./density { Grams, Sample }
+import ./measure { Cm, Datum, Length, Span }
+import ./pit { Layer, Pit }
+import ./sheet { Sheet }
+import ./temperature { Celsius, Reading }
+
+// A step is 0.5 cm. There are few of them, so that records often meet.
+pub const steps = 20
+
+pub type Edge = Int where 0 <= it <= steps
+type Step = Int where 0 <= it < steps
+
+// Hundredths of a degree below zero. Five in one step is just steep.
+type Chill = Int where 0 <= it <= 40
+
+// `kg` is the sample's density in kg/m³.
+pub data Cut { first: Step, last: Step, kg: Int } where 1 <= kg <= 1000
+
+pub data Stretch { top: Int, bottom: Int }
+
+pub data Wall { datum: Datum, boundaries: List<Edge>, chills: List<(Edge, Chill)>, cuts: List<Cut> }
+
+pub fn Cut.stretch(self) -> Stretch {
+  Stretch { top: min(@first, @last), bottom: max(@first, @last) + 1 }
+}
+
+pub fn Stretch.has(self, step: Int) -> Bool { @top <= step < @bottom }
+
+pub fn Stretch.steps(self) -> List<Int> { every_step().filter(step => @has(step)) }
+
+pub fn every_step() -> List<Int> { List.filled_by(steps, step => step) }
+
+pub fn Wall.layers(self) -> List<Stretch> {
+  edges = List
+    .filled_by(steps + 1, edge => edge)
+    .filter(edge => edge == 0 or edge == steps or @boundaries.any(boundary => boundary == edge))
+  List.filled_by(edges.size - 1, i => Stretch { top: edges[i], bottom: edges[i + 1] })
+}
+
+// From the surface down, with the first one given for each depth.
+pub fn Wall.readings(self) -> List<(Edge, Chill)> {
+  var readings = @chills.sorted_by(reading => reading.0)
+  readings.dedup_by(reading => reading.0)
+  readings
+}
+
+pub fn Wall.samples(self) -> List<Cut> { @cuts.sorted_by(cut => cut.stretch().top) }
+
+// Returns the number, from 1, of each layer that the sample has snow from.
+pub fn Wall.sources(self, cut: Cut) -> List<Int> {
+  var numbers = List<Int>()
+  for index, layer in @layers() {
+    if cut.stretch().steps().any(step => layer.has(step)) { numbers.push(index + 1) }
+  }
+
+  numbers
+}
+
+pub fn Wall.own_samples(self, number: Int) -> List<Cut> {
+  @cuts.filter(cut => @sources(cut) == [number])
+}
+
+pub fn Wall.unsampled(self) -> List<Int> {
+  List
+    .filled_by(@layers().size, index => index + 1)
+    .filter(number => @own_samples(number).is_empty())
+}
+
+pub fn Wall.is_steep(self, step: Int) -> Bool {
+  readings = @readings()
+  upper = readings.last_where(reading => reading.0 <= step) else return false
+  lower = readings.first_where(reading => reading.0 > step) else return false
+  (upper.1 - lower.1).abs() >= 5 * (lower.0 - upper.0)
+}
+
+pub fn cm_text(length: Int) -> Text {
+  if length % 2 == 0 { "{length / 2}" } else { "{length / 2}.5" }
+}
+
+// What the ruler reads at an edge.
+pub fn Wall.position(self, edge: Int) -> Text {
+  cm_text(if @datum is :surface { edge } else { steps - edge })
+}
+
+pub fn Wall.range(self, stretch: Stretch) -> Text {
+  (top, bottom) = (@position(stretch.top), @position(stretch.bottom))
+  if @datum is :surface { "{top}–{bottom}" } else { "{bottom}–{top}" }
+}
+
+// Enters the wall in the real program.
+pub fn Wall.app(self) -> App {
+  var entered = Pit.new(depth_of(steps))
+  for layer in @layers() { _ = entered.add_layer(Layer { span: span_of(layer) }) }
+  for (edge, chill) in @readings().reversed() {
+    _ = entered.add_reading(Reading { depth: depth_of(edge), celsius: Celsius.units(-chill) })
+  }
+
+  for cut in @cuts {
+    _ = entered.add_sample(Sample {
+      span: span_of(cut.stretch()),
+      volume: 1000,
+      mass: Grams(cut.kg),
+    })
+  }
+
+  App(Sheet { datum: @datum, pit: entered })
+}
+
+fn depth_of(edge: Int) -> Length { Cm.units(5 * edge) }
+
+fn span_of(stretch: Stretch) -> Span {
+  Span { top: depth_of(stretch.top), bottom: depth_of(stretch.bottom) }
+}
