@@ -1,6 +1,7 @@
 import ./density { Sample }
 import ./pit { Layer, Pit }
 import ./snow { Snow }
+import ./wall { Cut, Wall, steps }
 
 // Soft new snow, a 2 mm crust and depth hoar.
 fn crusted_pit() -> Pit {
@@ -79,4 +80,40 @@ test "a straddling sample is never drawn as one layer's" {
 
   app = App(Sheet { pit: sampled })
   expect rows_with(app, "■") == [0, 5, 6] and rows_with(app, "×") == [3]
+}
+
+// Returns the drawing without its header and legend, with a row for each step of the wall.
+fn step_rows(model: Wall) -> List<Text> {
+  var frame = Frame.new((60, header_rows + steps + legend_rows))
+  draw(edit frame, model.app())
+  frame.text().lines()[header_rows..header_rows + steps].map(line => Text(line))
+}
+
+test "any wall's steep snow and samples are marked in their own rows" (model: Wall) {
+  for step, row in step_rows(model) {
+    takers = model.cuts.filter(cut => cut.stretch().has(step))
+    has_mixed = takers.any(cut => model.sources(cut).size > 1)
+    has_own = takers.any(cut => model.sources(cut).size == 1)
+    expect row.contains("!") == model.is_steep(step) and row.contains("×") == has_mixed
+
+    // A mixed sample's mark may cover a layer's own.
+    expect row.contains("■") == has_own or (has_own and has_mixed)
+  }
+}
+
+test "each number on the ruler is at its own place" {
+  model = Wall { datum: each(measure.Datum.all), boundaries: [], chills: [], cuts: [] }
+  rows = step_rows(model)
+  for step in 0..steps - 1 by 2 {
+    expect rows[step].trim().starts_with("{model.position(step)}┤")
+  }
+
+  expect rows[steps - 1].trim().starts_with("{model.position(steps)}┤")
+}
+
+test "a mixed sample that shares a cell with a layer's own is the one that's drawn" {
+  (own, mixed) = (Cut { first: 3, last: 4, kg: 300 }, Cut { first: 3, last: 5, kg: 300 })
+  cuts: List<Cut> = each([own, mixed], [mixed, own])
+  rows = step_rows(Wall { datum: :surface, boundaries: [5], chills: [], cuts })
+  expect rows[3..6].all(row => row.contains("×") and not row.contains("■"))
 }

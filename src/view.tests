@@ -302,6 +302,12 @@ test "no number in a table is cut short, and a narrow screen leaves out the draw
   expect not driver.press("").contains("┤") and driver.press("p").contains("┤")
 }
 
+test "- zooms back out, and no further than the whole pit" {
+  whole = screen_after("{three_layers}p")
+  expect screen_after("{three_layers}p++-") == screen_after("{three_layers}p+")
+  expect screen_after("{three_layers}p+") != whole and screen_after("{three_layers}p+--") == whole
+}
+
 test "each tab keeps its own selection" {
   expect screen_after("{full_sheet}1{up}\x1b[C{up}{up}\x1b[De").contains("Layer 2")
 }

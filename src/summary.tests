@@ -1,0 +1,51 @@
+// The findings are compared with the plain model, on a screen that's wide enough for any of them.
+import ./wall { Stretch, Wall, every_step, steps }
+
+fn finding(model: Wall, title: Str) -> Text {
+  shown = model.app()
+  var session = ui.Session.new((200, 3))
+  frame = session.render((edit provider) => with ui.View = edit provider { show(shown) })
+  screen = frame.text()
+  found = screen.lines().filter_map(row => row.trim().strip_prefix(title))
+  found[0].trim()
+}
+
+test "the Steep line has every run of steep snow, and no other" (model: Wall) {
+  tops = every_step().filter(step => model.is_steep(step) and not model.is_steep(step - 1))
+  lasts = every_step().filter(step => model.is_steep(step) and not model.is_steep(step + 1))
+  zones =
+    List.filled_by(tops.size, i => model.range(Stretch { top: tops[i], bottom: lasts[i] + 1 }))
+  expect finding(model, "Steep")
+    == if model.readings().size < 2 {
+      "not known until there are two temperatures"
+    } else if zones.is_empty() {
+      "no change of 10 °C/m or more between the readings"
+    } else {
+      "! 10 °C/m or more at {zones.join(", ")} cm"
+    }
+}
+
+test "the To sample line has every layer with no sample of its own" (model: Wall) {
+  numbers = model.unsampled().map(number => "{number}")
+  expect finding(model, "To sample") == match numbers.size {
+    0 => "none"
+    1 => "1 layer: #{numbers[0]}"
+    count => "{count} layers: #{numbers.join(", ")}"
+  }
+}
+
+test "the Water line says how much snow was counted in each way" (model: Wall) {
+  untaken = every_step().filter(step => not model.cuts.any(cut => cut.stretch().has(step)))
+  layers = model.layers()
+  unknown = untaken.count(step => model.unsampled().any(number => layers[number - 1].has(step)))
+  sampled = wall.cm_text(steps - untaken.size)
+  parts = "{sampled} cm sampled, {wall.cm_text(untaken.size - unknown)} cm inferred"
+  found = finding(model, "Water")
+  if model.cuts.is_empty() {
+    expect found == "not known until there's a sample"
+  } else if unknown == 0 {
+    expect found.ends_with(" mm ({parts})")
+  } else {
+    expect found.ends_with(" mm so far ({wall.cm_text(unknown)} cm unknown, {parts})")
+  }
+}
