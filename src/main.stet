@@ -63,8 +63,8 @@ fn main() -> u8 {
   }
 
   // However it ended, the pit may be filled in by tomorrow, so the sheet has to go somewhere.
-  if state.stage is :recording(app) and not state.file.holds(app.sheet) {
-    state.file.save(app.sheet) catch e {
+  if state.stage is :recording(app) {
+    state.file.finish(app.sheet) catch e {
       Console.print(sheet_file.to_json(app.sheet))
       return io.report(1, "snowpit: can't save the sheet, so it's printed above: {e}")
     }

@@ -4,6 +4,8 @@ import extra/tui
 import server/scenarios {
   HostProcess, becomes_true, read_file, run_command, start_command, write_file,
 }
+import ./measure { Thickness }
+import ./pit { Pit }
 import ./sheet { Sheet }
 
 fn screen(program: HostProcess) -> Text {
@@ -81,6 +83,58 @@ test "of two copies that change one file at once, one saves and the other prints
     expect [(some(0), some(1)), (some(1), some(0))].has((first_code, second_code))
     expect saved()?.pit.depth.units == kept * 10
     expect loser.terminal_output().contains("\"depth_cm\": {printed}")
+  })
+}
+
+fn write_sheet(depth: Thickness) {
+  write_file("pit.json", sheet_file.to_json(Sheet { pit: Pit(depth) }))
+}
+
+test "quitting prints a sheet that another program has replaced since it was saved" with scenarios {
+  scenarios.run(main, autostart: false, () => {
+    program = start()
+    press(program, "120\r", "120 cm deep")
+    expect becomes_true(1s, () => saved()?.pit.depth == 120)
+    write_sheet(50)
+    program.type_text("q")
+    expect program.wait_for_exit(5s) == 1 and saved()?.pit.depth == 50
+    expect program.terminal_output().contains("\"depth_cm\": 120")
+  })
+}
+
+test "quitting puts back a file that was removed after it was saved" with scenarios {
+  scenarios.run(main, autostart: false, () => {
+    program = start()
+    press(program, "120\r", "120 cm deep")
+    expect becomes_true(1s, () => saved()?.pit.depth == 120)
+    scenarios.remove_file("pit.json")
+    program.type_text("q")
+    expect program.wait_for_exit(5s) == 0 and saved()?.pit.depth == 120
+  })
+}
+
+test "undoing a change that couldn't be saved doesn't make the sheet count as saved"
+    with scenarios {
+  scenarios.run(main, autostart: false, () => {
+    write_sheet(120)
+    program = start()
+    press(program, "", "120 cm deep")
+    write_sheet(50)
+    press(program, "d130\r", "NOT SAVED")
+    program.type_text("uq")
+    expect program.wait_for_exit(5s) == 1 and saved()?.pit.depth == 50
+    expect program.terminal_output().contains("\"depth_cm\": 120")
+  })
+}
+
+test "a copy that only looked at the sheet quits quietly after another changes it" with scenarios {
+  scenarios.run(main, autostart: false, () => {
+    write_sheet(120)
+    program = start()
+    press(program, "", "120 cm deep")
+    write_sheet(50)
+    program.type_text("2q")
+    expect program.wait_for_exit(5s) == 0 and saved()?.pit.depth == 50
   })
 }
 

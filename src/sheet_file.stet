@@ -9,6 +9,8 @@ pub type SheetFile {
   held: Sheet?,
   // A save that failed may still have reached the file.
   attempted: Sheet? = none,
+  // False for as long as the sheet has only been looked at.
+  has_tried_to_save: Bool = false,
 }
 
 pub type ChangedElsewhere {}
@@ -34,6 +36,7 @@ pub fn SheetFile.holds(self, sheet: Sheet) -> Bool {
 
 // Replaces the whole file or none of it, and fails if that would overwrite someone else's work.
 pub fn SheetFile.save(edit self, sheet: Sheet) {
+  @has_tried_to_save = true
   path = copy @path
   io.update(path, wait: 1s, contents => {
     if contents is some(bytes) {
@@ -48,6 +51,19 @@ pub fn SheetFile.save(edit self, sheet: Sheet) {
 
   @held = sheet
   @attempted = none
+}
+
+// Leaves the sheet in the file, or fails. Another program may have replaced or removed the file
+// since the last save, so it's read again, unless the sheet was only looked at.
+pub fn SheetFile.finish(edit self, sheet: Sheet) {
+  if @holds(sheet) and (not @has_tried_to_save or reads_as(@path, sheet)) { return }
+  @save(sheet)
+}
+
+// If the file can't be read, the save that follows says why.
+fn reads_as(path: Path, sheet: Sheet) -> Bool {
+  (_, found) = open(path) catch _ { return false }
+  found == some(sheet)
 }
 
 pub fn to_json(sheet: Sheet) -> Text { json.pretty(json.encode(sheet)) + "\n" }
