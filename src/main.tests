@@ -1,5 +1,6 @@
 // These tests run the real main on a simulated machine, where waiting takes no time.
 import json
+import sim
 import extra/tui
 import server/scenarios {
   HostProcess, becomes_true, read_file, run_command, start_command, write_file,
@@ -88,6 +89,53 @@ test "of two copies that change one file at once, one saves and the other prints
 
 fn write_sheet(depth: Thickness) {
   write_file("pit.json", sheet_file.to_json(Sheet { pit: Pit(depth) }))
+}
+
+test "whichever sync fails, the sheet survives a power cut or is printed" with scenarios {
+  good_syncs = each(0..4)
+  scenarios.run(main, autostart: false, () => {
+    write_sheet(120)
+    program = start()
+    press(program, "", "120 cm deep")
+    scenarios.set_disk_fault(:error_after(good_syncs), optional: good_syncs >= 2)
+    program.type_text("d130\rq")
+    exit_code = program.wait_for_exit(5s)
+    scenarios.power_loss()
+    if good_syncs >= 2 {
+      expect exit_code == 0 and saved()?.pit.depth == 130
+    } else {
+      expect exit_code == 1 and program.terminal_output().contains("\"depth_cm\": 130")
+      expect saved()?.pit.depth == 120 or saved()?.pit.depth == 130
+    }
+  })
+}
+
+test "a power cut at any point in a save leaves the old sheet or the new one" with scenarios {
+  last_operation = 40
+  operation = each(1..=last_operation)
+  scenarios.run(main, autostart: false, () => {
+    write_sheet(120)
+    program = start()
+    press(program, "", "120 cm deep")
+    (_, cut) = sim.pause_at_file_operation(
+      operation,
+      1m,
+      () => {
+        program.type_text("d130\r")
+        scenarios.wait(1s)
+      },
+      _ => scenarios.power_loss(),
+    )
+
+    // So no operation was left out.
+    if operation == last_operation { expect cut is none }
+    if cut is none { scenarios.power_loss() }
+    expect saved()?.pit.depth == 130 or (cut is not none and saved()?.pit.depth == 120)
+
+    resumed = start()
+    resumed.type_text("d140\rq")
+    expect resumed.wait_for_exit(5s) == 0 and saved()?.pit.depth == 140
+  })
 }
 
 test "quitting prints a sheet that another program has replaced since it was saved" with scenarios {

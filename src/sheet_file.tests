@@ -1,6 +1,8 @@
 import system { FakeDisk }
 import ./measure
-import ./pit { Pit }
+import ./pit { Layer, Pit }
+import ./snow { Snow }
+import ./wall { Wall }
 
 with Fs, Disk, FileInfo, FileControl = FakeDisk.new()
 
@@ -26,6 +28,25 @@ test "a sheet is the same after it's saved and opened again" {
   var file = open("second.json").0
   file.save(sheet)
   expect file.holds(sheet) and open("second.json").1 == sheet
+}
+
+test "any sheet is the same after it's saved and opened again" (model: Wall, described: Snow) {
+  var sheet = copy model.app().sheet
+  sheet.pit.change_layer(0, Layer { ..sheet.pit.layers[0], snow: described })
+  var file = open("pit.json").0
+  file.save(sheet)
+  expect open("pit.json").1 == sheet
+}
+
+test "a file that another program has filled with something else is left alone" {
+  var file = open("pit.json").0
+  sheet = Sheet { pit: Pit(9) }
+  file.save(sheet)
+  other = each("", "shopping list", example)
+  io.save("pit.json", other)
+  expect file.save(Sheet { pit: Pit(10) }) fails ChangedElsewhere {}
+  expect file.finish(sheet) fails ChangedElsewhere {}
+  expect io.read_text("pit.json") == other
 }
 
 test "a file that was edited to break a rule is refused" {
