@@ -229,6 +229,36 @@ test "moving a sample replaces the selected one" {
   expect moved.map(sample => plain(sample.mass)).join(" ") == masses and moved[2].span.top == 60
 }
 
+test "each refusal says why, and leaves nothing to undo" {
+  (keys, reason) = each(
+    ("1a30\r1\rfc\rk\r", "That's all of layer 2. Edit it instead."),
+    ("1a29\r2\r\r\r", "That would overlap two layers."),
+    ("1a100\r1\r\r\r", "Top must be less than the pit's 100 cm."),
+    ("1a40\r1\rfc\rzz\r", "Hardness must be one of"),
+    ("{select_row(1, 0)}e1\r29\r\r\r", "The top layer has to reach the surface."),
+    ("{select_row(1, 0)}e\r31\r\r\r", "That would leave nothing of layer 2."),
+    ("{select_row(1, 2)}e\r68\r\r\r", "The bottom layer has to reach the floor."),
+    ("{select_row(2, 0)}e90\r\r", "There's already a temperature there."),
+    ("{select_row(2, 0)}e5\r1\r", "Temperature can't be above 0 °C"),
+    ("{select_row(3, 0)}e98\r\r\r\r", "Cutter height can be at most 2 cm there."),
+    ("d89.9\r", "That would leave a temperature below the floor."),
+    ("d97.9\r", "That would leave a sample below the floor."),
+  )
+
+  start = sheet_after("{full_sheet}a95\r\r\r30\r")
+  var driver = Driver { stage: :recording(App(start)) }
+  expect driver.press(keys).contains(reason) and driver.sheet() == start
+  _ = driver.press(escape)
+  expect driver.press("u").contains("nothing to undo")
+}
+
+test "what's typed in a form that's canceled is dropped" {
+  var driver = Driver {}
+  _ = driver.press("{full_sheet}{each("1e", "2e", "3e", "4a", "d")}50xuh")
+  expect not driver.press(escape).contains("Esc cancel")
+    and driver.sheet() == sheet_after(full_sheet)
+}
+
 test "e and x do nothing in an empty table" {
   var driver = Driver {}
   screen = driver.press("{three_layers}{each("2", "3")}{each("e", "x")}")
