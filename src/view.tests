@@ -129,7 +129,8 @@ test "a straddling sample is called mixed, and gives no layer its density" {
   var driver = Driver {}
   screen = driver.press(three_layers + samples)
   expect screen.contains("10–13 30/100 300.0 1") and screen.contains("29–32 50/100 500.0 mixed 1–3")
-  expect screen.contains("so it's no layer's density") and screen.contains("2 layers: #2, 3")
+  expect screen.contains("500.0 kg/m³, mixed from layers 1–3, so it's no layer's density.")
+  expect screen.contains("2 layers: #2, 3")
 
   layers = driver.press("1")
   expect layers.contains("1 0–30 30 RG P 300.0") and layers.contains("2 30–31 1 IF I –")
@@ -257,6 +258,10 @@ test "what's typed in a form that's canceled is dropped" {
   _ = driver.press("{full_sheet}{each("1e", "2e", "3e", "4a", "d")}50xuh")
   expect not driver.press(escape).contains("Esc cancel")
     and driver.sheet() == sheet_after(full_sheet)
+}
+
+test "Delete does what x does" {
+  expect sheet_after("{full_sheet}\x1b[3~") == sheet_after("{full_sheet}x")
 }
 
 test "e and x do nothing in an empty table" {
