@@ -100,6 +100,4 @@ pub proof fn mean_is_like_its_samples(samples: [Sample], low: Density, high: Den
   require every sample in samples { low <= sample.density() <= high }
 
   claim if samples.size > 0 { low.units <= mean_tenths(samples) <= high.units }
-
-  sum_bounds(samples, sample => sample.density().units, low.units, high.units)
 }

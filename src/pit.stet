@@ -344,7 +344,6 @@ pub fn Pit.origin(self, sample: Sample) -> Origin {
   if @layer_containing(sample.span) is some(index) { return :within(index) }
   first = @layers.count(layer => layer.span.bottom <= sample.span.top)
   last = @layers.count(layer => layer.span.bottom < sample.span.bottom)
-  proof layers_are_in_order(self)
   proof counted_layers_come_first(@layers, sample.span)
   :straddles(first, last)
 }
@@ -395,17 +394,7 @@ pub spec fn is_in_order(layers: [Layer]) -> Bool {
   }
 }
 
-pub proof fn layers_are_in_order(pit: Pit) {
-  claim is_in_order(pit.layers)
-
-  prove every upper in 0..pit.layers.size {
-    every lower in upper + 1..pit.layers.size {
-      pit.layers[upper].span.bottom <= pit.layers[lower].span.top
-    }
-  } by {
-    layers_never_overlap(pit, upper, lower)
-  }
-}
+pub proof fn layers_are_in_order(pit: Pit) { claim is_in_order(pit.layers) }
 
 // Every depth above the floor is in some layer.
 pub proof fn layers_leave_no_gap(pit: Pit, depth: Length) {

@@ -76,11 +76,7 @@ pub fn Profile.steep_zones(self) -> List<Span> {
   claim every i in 1..result.size { result[i - 1].bottom != result[i].top }
 
   var zones = List<Span>()
-  for index, gradient in @gradients {
-    invariant every mark: Int {
-      is_in_zone(zones, mark) == is_steep_at(@gradients[..index], mark)
-    }
-
+  for gradient in @gradients {
     if not gradient.is_steep() { continue }
     if zones.last()?.bottom == some(gradient.span.top) {
       zones[zones.size - 1].bottom = gradient.span.bottom

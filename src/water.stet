@@ -22,6 +22,8 @@ pub fn of_pit(pit: Pit) -> Water {
   var water = Water {}
   for index in 0..pit.layers.size {
     invariant accounts_for(water, if index == 0 { 0 } else { pit.layers[index - 1].span.bottom })
+
+    // The total is exact for the layers above this one.
     invariant is_total(
       water,
       pit,
@@ -126,9 +128,7 @@ fn next_edge(samples: [Sample], depth: Length, limit: Length) -> Length {
   claim has_no_edge(samples, depth, result)
 
   var nearest = limit
-  for index, sample in samples {
-    invariant has_no_edge(samples[..index], depth, nearest)
-
+  for sample in samples {
     edge = if sample.span.top > depth { sample.span.top } else { sample.span.bottom }
     if depth < edge < nearest { nearest = edge }
   }

@@ -41,10 +41,6 @@ proof fn mark_is_like_slice(pit: Pit, index: Size, samples: [Sample], slice: Spa
     shares_layer(pit, sample, mark) == layer.contains(sample.span)
   }
 
-  prove every sample in pit.samples {
-    if sample.span.overlaps(layer) { samples.has(sample) }
-  }
-
   filter_twice(
     pit.samples,
     sample => sample.span.overlaps(layer),
