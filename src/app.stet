@@ -56,7 +56,8 @@ pub fn Stage.new() -> Stage { :opening(entry.depth_form(none)) }
 pub fn App.new(take sheet: Sheet) -> App { App { profile: Profile(sheet.pit), sheet } }
 
 pub fn App.switch_datum(edit self) {
-  claim @sheet.pit == old @sheet.pit
+  claim @sheet.pit == old @sheet.pit and @sheet.datum != old @sheet.datum
+  claim @history() == (old self).history()
 
   @sheet.switch_datum()
 }
