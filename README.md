@@ -58,16 +58,27 @@ In a form, Enter goes to the next field and accepts from the last, and Esc cance
 - **Water** is in mm, which is kg/m². *Sampled* snow counts at the density of the samples that took it, mixed or not. *Inferred* snow counts at its layer's density. *Unknown* snow has neither, and is left out.
 
 ## What's proved
-- The layers cover the pit with no gap or overlap, and every temperature and sample is inside it. A file is checked for the same when it's opened.
-- Switching between depth and height changes no record, and a position on either ruler converts back to exactly the same snow.
-- A sample that straddles two layers is classed as mixed and has no effect on any layer's density. A layer needs a sample exactly when none lies entirely inside it.
-- A sample's density is its mass over its volume, to the nearest 0.1 kg/m³.
-- The change between neighbouring readings is classed as steep exactly when it's 10 °C/m or more, and so is each layer that such a change reaches.
-- The sampled, inferred and unknown thicknesses add up to the pit's depth, and the water is never more than would fill the first two.
-- A refused entry leaves the sheet as it was. Adding or editing a layer never reduces their number, and no change to the layers touches a temperature or a sample. The profile is never left over from before a change.
+The proofs are about the records and what's worked out from them. They start once your typing has been read as numbers and codes, and stop before anything is turned into text, drawn or saved.
+
+- **Layers** cover the pit with no gap or overlap, and every temperature and sample is inside it.
+- **Depth and height.** Switching changes no record, and a position on either ruler converts back to exactly the same snow. An accepted layer, temperature or sample is at the position that was typed, on the ruler that's in use.
+- **Mixed samples.** A sample that straddles layers is classed as mixed from just those that it has snow from, and has no effect on any layer's density. A layer needs a sample exactly when none lies entirely inside it.
+- **Density.** A sample's is its mass over its volume, and a layer's is the mean of those inside it, each to the nearest 0.1 kg/m³. A layer is never lighter or heavier than all of its own samples.
+- **Water.** The amount, and the sampled, inferred and unknown thicknesses, are exactly what counting each millimetre once gives, as "Reading the sheet" describes. Unknown snow adds nothing, and the rest averages between the lightest sample and the heaviest.
+- **Steep changes.** A gradient is the change between neighbouring readings over their distance, rounded down. It's classed as steep exactly when it's 10 °C/m or more, and so is each layer that it reaches. The steep zones take in all such snow, and no other.
+- **Entries.** A refused entry leaves the sheet as it was. An accepted one adds or replaces one record, or moves the floor, and keeps every other temperature, sample and layer description. Editing is aimed at the selected row. Which changes a pit accepts is proved too, but that a form lets a good answer through is only tested.
+- **Deleting** removes the selected record and no other. The layer that takes a deleted one's place keeps its description.
+- **Undo.** Each entry or deletion that changes the pit adds one step, and undoing it brings back exactly the pit before. The profile is never left over from before a change.
+
+## What's checked at run time
+A file is checked when it's opened: its layers have to cover the pit, and its records have to be inside it and within their limits. Indexes and arithmetic that aren't proved safe are checked as they run, so it isn't proved that the program never panics.
 
 ## What's only tested
-The amount of water is compared with a model that counts each millimetre. Means of densities, interpolated temperatures, reading what you type, which layer changes are accepted, undo, saving, and everything that turns the profile into text and drawing are tested too. That includes random keys, any screen size, a full disk, a power cut, two copies on one file, and a 5 km pit with 6,000 records. Indexes and arithmetic that aren't proved safe are checked at run time.
+- **The screen.** The four tables, the Steep and To sample lines, the Water line's thicknesses, and the drawing's marks for steep snow and samples are compared with a plain model, on generated pits and both rulers. The rest of the screen has examples, random keys and random screen sizes.
+- **Typing.** That covers what each key does, reading numbers and codes, the wording of refusals, and that any record reads back from its own form.
+- **Interpolated temperatures** have examples.
+- **Saving.** That covers generated sheets, a full or failing disk, a power cut at each point in a save, two copies on one file, and a file that's replaced or removed while the sheet is open.
+- **The built program** is run through a whole session, and on a 5 km pit with 6,000 records.
 
 ## Files in src/
 | Files | What they have |
@@ -77,3 +88,5 @@ The amount of water is compared with a model that counts each millimetre. Means 
 | form, entry, app | Forms, and what the user can do |
 | view, form_view, tables, summary, chart, window, dots | The screen and its keys |
 | sheet_file, main | Opening and saving |
+| changes, proofs/ | What the claims allow an entry or a deletion to do, and the steps of the water's proof |
+| wall.tests | Generated pits, and the plain model that the screen is compared with |
