@@ -60,6 +60,17 @@ test "the last change is saved when the terminal hangs up or the program is stop
   })
 }
 
+test "Esc cancels a form even if the next key arrives with it" with scenarios {
+  scenarios.run(main, autostart: false, () => {
+    program = start()
+    press(program, "100\r3a10\r3\r100\r30\re", "Esc cancel")
+    program.type_text("\x1ba50\r\r\r25\rq")
+    expect program.wait_for_exit(1s) == 0
+    sheet = saved() else panic("it exited with 0")
+    expect sheet.pit.samples.map(sample => sample.mass) == [30, 25]
+  })
+}
+
 test "a full disk is reported until there's room again" with scenarios {
   scenarios.run(main, autostart: false, () => {
     program = start()
