@@ -32,3 +32,4 @@
 - A save that fails is shown as NOT SAVED and tried again. A file that another program has changed is never overwritten. If the sheet is still unsaved at the end, it's printed, and the program exits with 1.
 - At the end, a sheet that was changed is looked for in its file again. If the file is gone it's written anew, and if another program has changed it, the sheet counts as unsaved. A sheet that was only looked at isn't checked.
 - If the terminal is too narrow for both the drawing and a table, `p` switches between them.
+- Esc cancels a form however soon the next key follows. So Alt with a key counts as Esc and then that key.

@@ -21,6 +21,9 @@ const time_to_stop = 5s
 const save_delay = 100ms
 const retry_delay = 2s
 
+// Keys can arrive together, as over a slow link, and an Esc among them still has to cancel a form.
+const ui_options = ui.Options { uses_alt: false }
+
 type State { stage: Stage, file: SheetFile }
 
 // Recording goes on after a failure, with a warning, and the save is tried again.
@@ -36,7 +39,7 @@ fn autosave(edit app: App, edit file: SheetFile) {
 // Takes over the terminal, runs the view until it ends, and then puts the terminal back.
 fn run_on_screen(edit state: State) -> ui.Ending {
   (ending, received) = terminal.full_screen(time_to_stop, screen => with ScreenIo = screen.io() {
-    ui.run(edit state, (edit draft, edit provider) => with ui.View = edit provider {
+    ui.run(edit state, ui_options, (edit draft, edit provider) => with ui.View = edit provider {
       view.show(edit draft.stage)
       if edit draft.stage is :recording(app) { autosave(edit app, edit draft.file) }
     })
