@@ -85,6 +85,12 @@ test "d moves the floor" {
   expect screen_after("{three_layers}d31\r").contains("That would leave nothing of layer 3.")
 }
 
+test "newly dug snow needs a sample, even below a sampled layer that isn't described yet" {
+  screen = screen_after("100\r3a10\r3\r100\r30\rd200\r")
+  expect screen.contains("Water 300 mm so far (100 cm unknown, 3 cm sampled, 97 cm inferred)")
+  expect screen.contains("To sample 1 layer: #2")
+}
+
 test "temperatures are listed from the surface down, with the steep ones marked" {
   screen = screen_after(three_layers + temperatures)
   expect screen.contains("0 -20.00 25.0 ! steep") and screen.contains("10 -17.50 10.0 ! steep")
