@@ -225,6 +225,11 @@ pub fn Pit.set_depth(edit self, depth: Thickness) {
     if layer.span.bottom > old @depth { layer.snow == Snow {} }
   }
 
+  // Nobody has weighed the new snow either, so its layer has no sample to give it a density.
+  claim every layer in @layers {
+    if layer.span.bottom > old @depth { density.of_layer(@samples, layer.span) is none }
+  }
+
   claim @layers.size <= old @layers.size + 1
   claim @readings == old @readings and @samples == old @samples
   claim if fails { self == old self }

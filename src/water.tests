@@ -1,5 +1,7 @@
 import ./density { Mass }
 import ./pit { Layer }
+import ./snow { Snow }
+import ./wall { Wall }
 
 fn pit_with(depth: Length, boundaries: [Length], samples: [(Length, Length, Mass)]) -> Pit {
   var made = Pit.new(depth)
@@ -37,6 +39,16 @@ test "a wall that's sampled at fixed steps has a total, whatever its layers" {
 
 test "snow that's sampled twice counts once" {
   expect of_pit(pit_with(10, [], [(0, 10, 20), (0, 10, 40)])) == Water { amount: 30, sampled: 10 }
+}
+
+test "digging adds no water, and all the new snow is unknown" (dug: Wall, lowest: Snow) {
+  var made = copy dug.app().sheet.pit
+  last = made.layers.size - 1
+  made.change_layer(last, Layer { ..made.layers[last], snow: lowest })
+  before = of_pit(made)
+  extra: Cm = each(0.1, 100)
+  made.set_depth(made.depth + extra)
+  expect of_pit(made) == Water { ..before, unknown: before.unknown + extra }
 }
 
 // The model's pit is 30 mm deep, so that boundaries and the edges of samples often meet.
