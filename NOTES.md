@@ -22,7 +22,8 @@
 - A new layer has to lie within one existing layer, and can't be the whole of one that's described.
 - Editing a layer stretches or shrinks its neighbours, and is refused if one would vanish.
 - A deleted layer's place goes to the layer above, or to the one below if that's blank or there's none above.
-- Digging deeper adds blank snow. The floor can't rise past a temperature, a sample's bottom or the last layer's top.
+- Digging deeper adds blank snow that has no density. It's a layer of its own, unless the bottom layer has neither a description nor a sample of its own.
+- The floor can't rise past a temperature, a sample's bottom or the last layer's top.
 - There's one temperature for each depth. None is estimated above the first reading or below the last.
 - A gradient is shown without its sign, and rounded down. Steep stretches that touch are listed as one zone.
 - A line of findings that's too long for the terminal ends in `…`. The tables still have every steep change and every layer to sample.

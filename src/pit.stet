@@ -238,7 +238,10 @@ pub fn Pit.set_depth(edit self, depth: Thickness) {
   if depth <= @layers[last].span.top { fail Conflict.erases_layer(last) }
   if @readings.any(reading => reading.depth > depth) { fail Conflict.strands_reading }
   if @samples.any(sample => sample.span.bottom > depth) { fail Conflict.strands_sample }
-  if depth > @depth and not @layers[last].snow.is_blank() {
+
+  lowest = @layers[last]
+  is_untouched = lowest.snow.is_blank() and density.of_layer(@samples, lowest.span) is none
+  if depth > @depth and not is_untouched {
     @layers.push(Layer { span: Span { top: @depth, bottom: depth } })
   } else {
     @layers[last].span.bottom = depth
