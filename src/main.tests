@@ -197,6 +197,24 @@ test "a copy that only looked at the sheet quits quietly after another changes i
   })
 }
 
+test "recording is still saved after a second copy looks at the heights" with scenarios {
+  scenarios.run(main, autostart: false, () => {
+    recorder = start()
+    press(recorder, "120\r", "120 cm deep")
+    expect becomes_true(1s, () => saved()?.pit.depth == 120)
+    looker = start()
+    press(looker, "h", "Height from the floor")
+    expect becomes_true(1s, () => saved()?.datum == some(:floor))
+
+    recorder.type_text("d130\r")
+    expect becomes_true(1s, () => saved()?.pit.depth == 130)
+    for program in [looker, recorder] {
+      program.type_text("q")
+      expect program.wait_for_exit(5s) == 0 and saved()?.pit.depth == 130
+    }
+  })
+}
+
 test "a file that isn't a sheet is left alone" with scenarios {
   scenarios.run(main, autostart: false, () => {
     write_file("pit.json", "shopping list")
