@@ -81,3 +81,38 @@ test "a save that fails is made good by the next, whether or not it reached the 
   file.save(last)
   expect open("pit.json").1 == last
 }
+
+// What two copies on one file may do, if only one of them records anything.
+type Turn = dig | switch_ruler | recorder_quits | looker_opens | looker_switches | looker_quits
+
+fn reopen() -> (SheetFile, Sheet) {
+  (file, sheet) = open("pit.json")
+  (file, sheet else panic("it's never removed"))
+}
+
+test "a copy that records nothing never costs either copy a save" (turns: List<Turn>) {
+  io.save("pit.json", example)
+  var (recorder, recorded) = reopen()
+  var (looker, seen) = reopen()
+  for turn in turns {
+    match turn {
+      :dig => {
+        recorded.pit.set_depth(recorded.pit.depth + 1)
+        recorder.save(recorded)
+      }
+      :switch_ruler => {
+        recorded.switch_datum()
+        recorder.save(recorded)
+      }
+      :recorder_quits => recorder.finish(recorded)
+      :looker_opens => { (looker, seen) = reopen() }
+      :looker_switches => {
+        seen.switch_datum()
+        looker.save(seen)
+      }
+      :looker_quits => looker.finish(seen)
+    }
+
+    expect reopen().1.pit == recorded.pit
+  }
+}
