@@ -1,16 +1,17 @@
 // Keeps a sheet in a JSON file.
 import io
 import json
+import ./pit { Pit }
 import ./sheet { Sheet }
 
 pub type SheetFile {
   path: Path,
-  // What the file held when this program last read or wrote it.
+  // The sheet as it was when it was last opened or saved.
   held: Sheet?,
   // A save that failed may still have reached the file.
-  attempted: Sheet? = none,
-  // False for as long as the sheet has only been looked at.
-  has_tried_to_save: Bool = false,
+  attempted: Pit? = none,
+  // False for as long as the sheet has only been looked at, on either ruler.
+  has_recorded: Bool = false,
 }
 
 pub type ChangedElsewhere {}
@@ -34,36 +35,45 @@ pub fn SheetFile.holds(self, sheet: Sheet) -> Bool {
   @attempted is none and @held is some(held) and held == sheet
 }
 
-// Replaces the whole file or none of it, and fails if that would overwrite someone else's work.
+// Replaces the whole file or none of it, and never overwrites someone else's records. That's a
+// failure, unless the ruler is all that there is to save.
 pub fn SheetFile.save(edit self, sheet: Sheet) {
-  @has_tried_to_save = true
-  path = copy @path
-  io.update(path, wait: 1s, contents => {
-    if contents is some(bytes) {
-      found = json.decode_saved<Sheet>(bytes) catch _ { fail ChangedElsewhere {} }
-      if @held != some(found) and @attempted != some(found) { fail ChangedElsewhere {} }
-      @held = found
-    }
-
-    @attempted = sheet
-    to_json(sheet).into_bytes()
-  })
+  if @held?.pit != some(sheet.pit) { @has_recorded = true }
+  @overwrite(sheet) catch ChangedElsewhere(changed) {
+    if @has_recorded { fail changed }
+  }
 
   @held = sheet
   @attempted = none
 }
 
+// Only the pits are compared, since another copy that has switched the ruler has recorded nothing.
+fn SheetFile.overwrite(edit self, sheet: Sheet) {
+  path = copy @path
+  io.update(path, wait: 1s, contents => {
+    if contents is some(bytes) {
+      found = json.decode_saved<Sheet>(bytes) catch _ { fail ChangedElsewhere {} }
+      is_ours = @held?.pit == some(found.pit) or @attempted == some(found.pit)
+      if not is_ours { fail ChangedElsewhere {} }
+      @held = found
+    }
+
+    @attempted = sheet.pit
+    to_json(sheet).into_bytes()
+  })
+}
+
 // Leaves the sheet in the file, or fails. Another program may have replaced or removed the file
 // since the last save, so it's read again, unless the sheet was only looked at.
 pub fn SheetFile.finish(edit self, sheet: Sheet) {
-  if @holds(sheet) and (not @has_tried_to_save or reads_as(@path, sheet)) { return }
+  if @holds(sheet) and (not @has_recorded or has_pit(@path, sheet.pit)) { return }
   @save(sheet)
 }
 
 // If the file can't be read, the save that follows says why.
-fn reads_as(path: Path, sheet: Sheet) -> Bool {
+fn has_pit(path: Path, recorded: Pit) -> Bool {
   (_, found) = open(path) catch _ { return false }
-  found == some(sheet)
+  found?.pit == some(recorded)
 }
 
 pub fn to_json(sheet: Sheet) -> Text { json.pretty(json.encode(sheet)) + "\n" }

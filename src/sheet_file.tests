@@ -116,3 +116,16 @@ test "a copy that records nothing never costs either copy a save" (turns: List<T
     expect reopen().1.pit == recorded.pit
   }
 }
+
+test "a copy that looked at an old sheet can't record over a newer one" {
+  io.save("pit.json", example)
+  var (looker, seen) = reopen()
+  newer = to_json(Sheet { pit: Pit(9) })
+  io.save("pit.json", newer)
+  seen.switch_datum()
+  looker.save(seen)
+  seen.pit.set_depth(60)
+  expect looker.save(seen) fails ChangedElsewhere {}
+  expect looker.finish(seen) fails ChangedElsewhere {}
+  expect io.read_text("pit.json") == newer
+}
