@@ -172,6 +172,30 @@ test "quitting puts back a file that was removed after it was saved" with scenar
   })
 }
 
+test "a file that's replaced while the sheet is idle is reported before the terminal closes"
+    with scenarios {
+  scenarios.run(main, autostart: false, () => {
+    program = start()
+    press(program, "120\r", "120 cm deep")
+    expect becomes_true(1s, () => saved()?.pit.depth == 120)
+    write_sheet(50)
+    press(program, "", "NOT SAVED")
+    expect saved()?.pit.depth == 50
+  })
+}
+
+test "a file that's removed while the sheet is idle is back before the battery dies"
+    with scenarios {
+  scenarios.run(main, autostart: false, () => {
+    press(start(), "120\r", "120 cm deep")
+    expect becomes_true(1s, () => saved()?.pit.depth == 120)
+    scenarios.remove_file("pit.json")
+    scenarios.wait(5s)
+    scenarios.power_loss()
+    expect saved()?.pit.depth == 120
+  })
+}
+
 test "undoing a change that couldn't be saved doesn't make the sheet count as saved"
     with scenarios {
   scenarios.run(main, autostart: false, () => {
