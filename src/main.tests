@@ -196,6 +196,55 @@ test "a file that's removed while the sheet is idle is back before the battery d
   })
 }
 
+// What may happen to an open sheet, and to its file.
+type Event = dig | undo | switch_ruler | pause(tenths: u8) | remove | replace | cut_short
+
+test "whatever happens, an open sheet is soon in its file or shown as NOT SAVED" (
+  events: List<Event>,
+) with scenarios {
+  scenarios.run(main, autostart: false, () => {
+    program = start()
+    press(program, "120\r", "120 cm deep")
+    expect becomes_true(1s, () => saved()?.pit.depth == 120)
+
+    // `foreign` is what another program last left in the file, if that's still there.
+    var depth = 120, foreign: Text? = none
+    for event in events.first_items(8) {
+      match event {
+        :dig => {
+          depth += 1
+          press(program, "d{depth}\r", "{depth} cm deep")
+        }
+        :undo => {
+          depth = max(depth - 1, 120)
+          press(program, "u", "{depth} cm deep")
+        }
+        :switch_ruler => program.type_text("h")
+        :pause(tenths) => scenarios.wait(100ms * Int(tenths % 30))
+        :remove => {
+          if read_file("pit.json") is not none { scenarios.remove_file("pit.json") }
+          foreign = none
+        }
+        :replace | :cut_short => {
+          other = sheet_file.to_json(Sheet { pit: Pit(50) })
+          text = if event is :replace { other[..] } else { other.first_bytes(40) }
+          write_file("pit.json", text)
+          foreign = text
+        }
+      }
+    }
+
+    scenarios.wait(5s)
+    expect screen(program).contains("NOT SAVED") == (foreign is not none)
+    if foreign is not none {
+      expect read_file("pit.json") == foreign
+    } else {
+      scenarios.power_loss()
+      expect saved()?.pit.depth.units == depth * 10
+    }
+  })
+}
+
 test "undoing a change that couldn't be saved doesn't make the sheet count as saved"
     with scenarios {
   scenarios.run(main, autostart: false, () => {
