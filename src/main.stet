@@ -19,20 +19,20 @@ Options is cli.Cli { file as "FILE" }
 // How long the program has to finish after a signal such as SIGTERM.
 const time_to_stop = 5s
 const save_delay = 100ms
-const retry_delay = 2s
+const check_delay = 2s
 
 // Keys can arrive together, as over a slow link, and an Esc among them still has to cancel a form.
 const ui_options = ui.Options { uses_alt: false }
 
 type State { stage: Stage, file: SheetFile }
 
-// Recording goes on after a failure, with a warning, and the save is tried again.
+// Recording goes on after a failure, with a warning, and the save is tried again. A sheet that's
+// saved is checked as often, since there may be no terminal left to warn on at the end.
 fn autosave(edit app: App, edit file: SheetFile) {
-  has_failed = not app.save_problem.is_empty()
-  if file.holds(app.sheet) and not has_failed { return }
-  if ui.every("save", if has_failed { retry_delay } else { save_delay }) {
+  has_new_change = app.save_problem.is_empty() and not file.holds(app.sheet)
+  if ui.every("save", if has_new_change { save_delay } else { check_delay }) {
     app.save_problem.clear()
-    file.save(app.sheet) catch e { app.save_problem = "{e}" }
+    file.keep(app.sheet) catch e { app.save_problem = "{e}" }
   }
 }
 
@@ -67,7 +67,7 @@ fn main() -> u8 {
 
   // However it ended, the pit may be filled in by tomorrow, so the sheet has to go somewhere.
   if state.stage is :recording(app) {
-    state.file.finish(app.sheet) catch e {
+    state.file.keep(app.sheet) catch e {
       Console.print(sheet_file.to_json(app.sheet))
       return io.report(1, "snowpit: can't save the sheet, so it's printed above: {e}")
     }

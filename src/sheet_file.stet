@@ -65,7 +65,7 @@ fn SheetFile.overwrite(edit self, sheet: Sheet) {
 
 // Leaves the sheet in the file, or fails. Another program may have replaced or removed the file
 // since the last save, so it's read again, unless the sheet was only looked at.
-pub fn SheetFile.finish(edit self, sheet: Sheet) {
+pub fn SheetFile.keep(edit self, sheet: Sheet) {
   if @holds(sheet) and (not @has_recorded or has_pit(@path, sheet.pit)) { return }
   @save(sheet)
 }

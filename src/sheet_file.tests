@@ -45,7 +45,7 @@ test "a file that another program has filled with something else is left alone" 
   other = each("", "shopping list", example)
   io.save("pit.json", other)
   expect file.save(Sheet { pit: Pit(10) }) fails ChangedElsewhere {}
-  expect file.finish(sheet) fails ChangedElsewhere {}
+  expect file.keep(sheet) fails ChangedElsewhere {}
   expect io.read_text("pit.json") == other
 }
 
@@ -104,13 +104,13 @@ test "a copy that records nothing never costs either copy a save" (turns: List<T
         recorded.switch_datum()
         recorder.save(recorded)
       }
-      :recorder_quits => recorder.finish(recorded)
+      :recorder_quits => recorder.keep(recorded)
       :looker_opens => { (looker, seen) = reopen() }
       :looker_switches => {
         seen.switch_datum()
         looker.save(seen)
       }
-      :looker_quits => looker.finish(seen)
+      :looker_quits => looker.keep(seen)
     }
 
     expect reopen().1.pit == recorded.pit
@@ -126,6 +126,6 @@ test "a copy that looked at an old sheet can't record over a newer one" {
   looker.save(seen)
   seen.pit.set_depth(60)
   expect looker.save(seen) fails ChangedElsewhere {}
-  expect looker.finish(seen) fails ChangedElsewhere {}
+  expect looker.keep(seen) fails ChangedElsewhere {}
   expect io.read_text("pit.json") == newer
 }
