@@ -1,5 +1,5 @@
 // The findings are compared with the plain model, on a screen that's wide enough for any of them.
-import ./wall { Stretch, Wall, every_step, steps }
+import ./wall { Cut, Stretch, Wall, every_step, steps }
 
 fn finding(model: Wall, title: Str) -> Text {
   shown = model.app()
@@ -48,4 +48,24 @@ test "the Water line says how much snow was counted in each way" (model: Wall) {
   } else {
     expect found.ends_with(" mm so far ({wall.cm_text(unknown)} cm unknown, {parts})")
   }
+}
+
+// The mean of the samples' densities in tenths of a kg/m³, or 0 if there are no samples.
+fn mean_tenths(cuts: [Cut]) -> F64 {
+  if cuts.is_empty() { 0.0 } else { (F64(10 * cuts.sum(cut => cut.kg)) / F64(cuts.size)).round() }
+}
+
+test "the Water line's amount is what the steps hold, to a tenth of a millimetre" (model: Wall) {
+  if model.cuts.is_empty() { return }
+  var tenths = 0.0
+  for index, layer in model.layers() {
+    for step in layer.steps() {
+      takers = model.cuts.filter(cut => cut.stretch().has(step))
+      tenths += mean_tenths(if takers.is_empty() { model.own_samples(index + 1) } else { takers })
+    }
+  }
+
+  // A step of snow at 20 kg/m³ holds 0.1 mm.
+  amount = (tenths / 200.0).round() / 10.0
+  expect finding(model, "Water").starts_with("{amount} mm ")
 }

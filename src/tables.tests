@@ -33,6 +33,28 @@ test "a layer's row has its place, its own samples' density, and a mark if it's 
   }
 }
 
+test "a layer's temperature is on the line between the readings around its middle" (model: Wall) {
+  readings = model.readings()
+  for index, row in rows_of(model, :layers) {
+    layer = model.layers()[index]
+    middle = F64(layer.top + layer.bottom) / 2.0
+    shown = row.cells[4].trim_chars(ascii_set(" !"))
+    above = readings.last_where(reading => F64(reading.0) <= middle)
+    below = readings.first_where(reading => F64(reading.0) >= middle)
+    (some(upper), some(lower)) = (above, below) else {
+      expect shown.is_empty()
+      continue
+    }
+
+    share = if upper == lower { 0.0 } else { (middle - F64(upper.0)) / F64(lower.0 - upper.0) }
+    exact = -(F64(upper.1) + share * F64(lower.1 - upper.1)) / 100.0
+    celsius = shown.to_float() else panic("there's a reading on each side")
+
+    // It's shown to the nearest tenth of a degree.
+    expect (celsius - exact).abs() < 0.050001
+  }
+}
+
 test "a temperature's row has its place, and a mark if the snow below is steep" (model: Wall) {
   rows = rows_of(model, :temperatures)
   expect rows.size == model.readings().size
