@@ -4,6 +4,8 @@
 - **What counts as steep?** The spec gives no number. The sheet uses the usual threshold for faceting: 10 °C/m or more, in either direction, between neighbouring readings.
 - **May a straddling sample count toward the pit's water?** The sheet says yes, for just the depths that the cutter took, since that credits neither layer with it. Otherwise a pit sampled at fixed steps might have no total at all.
 - **Which end moves when the pit's depth is changed?** The floor does, even while heights are shown. Every record keeps its depth, so its height changes.
+- **May snow that isn't described yet count toward the water?** The sheet treats a blank layer like any other. So one sample in a new pit gives a total that looks complete, and nothing to sample, until the layers are entered. The alternative is to call such snow unknown until it has a grain shape or a hardness.
+- **Where should a sheet go if it can't be saved?** It's printed on quitting, so it's lost if the terminal is closed while NOT SAVED is showing. The alternative is a spare file beside it, but the program may now write only the file that's named.
 
 ## Rules that must always hold
 1. My layers cover the pit from the surface to the floor, with no gap and no overlap.
@@ -34,4 +36,5 @@
 - Every 2 seconds and at the end, a sheet that was changed is looked for in its file again. If the file is gone it's written anew, and if another program has changed it, the sheet counts as unsaved. A sheet that was only looked at isn't checked.
 - Switching the ruler counts as only looking. It never stops another copy from saving, and if that copy has recorded something since, the switch just isn't remembered.
 - If the terminal is too narrow for both the drawing and a table, `p` switches between them.
+- On a terminal of 10 rows or fewer, the reason for a refusal may be below the edge of its form. Page Down scrolls to it.
 - Esc cancels a form however soon the next key follows. So Alt with a key counts as Esc and then that key.

@@ -67,6 +67,7 @@ The proofs are about the records and what's worked out from them. They start onc
 - **Water.** The amount, and the sampled, inferred and unknown thicknesses, are exactly what counting each millimetre once gives, as "Reading the sheet" describes. Unknown snow adds nothing, and the rest averages between the lightest sample and the heaviest.
 - **Steep changes.** A gradient is the change between neighbouring readings over their distance, rounded down. It's classed as steep exactly when it's 10 °C/m or more, and so is each layer that it reaches. The steep zones take in all such snow, and no other.
 - **Entries.** A refused entry leaves the sheet as it was. An accepted one adds or replaces one record, or moves the floor, and keeps every other temperature, sample and layer description. Editing is aimed at the selected row. Which changes a pit accepts is proved too, but that a form lets a good answer through is only tested.
+- **Digging** deeper puts the new snow in a layer that has no description and no density. That the amount of water stays the same is only tested.
 - **Deleting** removes the selected record and no other. The layer that takes a deleted one's place keeps its description.
 - **Undo.** Each entry or deletion that changes the pit adds one step, and undoing it brings back exactly the pit before. The profile is never left over from before a change.
 
@@ -74,10 +75,9 @@ The proofs are about the records and what's worked out from them. They start onc
 A file is checked when it's opened: its layers have to cover the pit, and its records have to be inside it and within their limits. Indexes and arithmetic that aren't proved safe are checked as they run, so it isn't proved that the program never panics.
 
 ## What's only tested
-- **The screen.** The four tables, the Steep and To sample lines, the Water line's thicknesses, and the drawing's marks for steep snow and samples are compared with a plain model, on generated pits and both rulers. The rest of the screen has examples, random keys and random screen sizes.
+- **The screen.** The four tables with their interpolated temperatures, the Water, Steep and To sample lines, and the drawing's marks for steep snow and samples are compared with a plain model, on generated pits and both rulers. The rest of the screen has examples, random keys and random screen sizes.
 - **Typing.** That covers what each key does, reading numbers and codes, the wording of refusals, and that any record reads back from its own form.
-- **Interpolated temperatures** have examples.
-- **Saving.** That covers generated sheets, a full or failing disk, a power cut at each point in a save, two copies on one file, and a file that's replaced or removed while the sheet is open.
+- **Saving.** That covers generated sheets, a full or failing disk, a power cut at each point in a save, two copies on one file, and a file that's replaced, removed or cut short while the sheet is open.
 - **The built program** is run through a whole session, and on a 5 km pit with 6,000 records.
 
 ## Files in src/
