@@ -336,10 +336,10 @@ test "a screen of any size can be drawn" (columns: u8, rows: u8, step: Step) {
 
 test "no number in a table is cut short, and a narrow screen leaves out the drawing" {
   var driver = Driver {}
-  screen = driver.press("500000\r3a499990.5\r9.5\r999999.9\r312345.67\r")
+  screen = driver.press("500000\re\r\rrg\rp\r3a499990.5\r9.5\r999999.9\r312345.67\r")
   expect screen.contains("499990.5–500000 312345.67/999999.9 312.3 1")
   driver.session.resize((50, 24))
-  expect driver.press("1").contains("1 0–500000 500000 ? ? 312.3")
+  expect driver.press("1").contains("1 0–500000 500000 RG P 312.3")
   expect not driver.press("").contains("┤") and driver.press("p").contains("┤")
 }
 

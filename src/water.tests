@@ -3,12 +3,18 @@ import ./pit { Layer }
 import ./snow { Snow }
 import ./wall { Wall }
 
+fn describe(edit made: Pit, index: Size, snow: Snow) {
+  made.change_layer(index, Layer { ..made.layers[index], snow })
+}
+
+// Every layer is of rounded grains.
 fn pit_with(depth: Length, boundaries: [Length], samples: [(Length, Length, Mass)]) -> Pit {
   var made = Pit.new(depth)
   for top in boundaries {
     _ = made.add_layer(Layer { span: Span { top, bottom: depth } })
   }
 
+  for index in 0..made.layers.size { describe(edit made, index, Snow { grain: :rounded }) }
   for (top, bottom, mass) in samples {
     _ = made.add_sample(Sample { span: Span { top, bottom }, volume: 100, mass })
   }
@@ -43,8 +49,7 @@ test "snow that's sampled twice counts once" {
 
 test "digging adds no water, and all the new snow is unknown" (dug: Wall, lowest: Snow) {
   var made = copy dug.app().sheet.pit
-  last = made.layers.size - 1
-  made.change_layer(last, Layer { ..made.layers[last], snow: lowest })
+  describe(edit made, made.layers.size - 1, lowest)
   before = of_pit(made)
   extra: Cm = each(0.1, 100)
   made.set_depth(made.depth + extra)

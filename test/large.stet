@@ -4,6 +4,7 @@ import ./driver
 
 const count = 2000
 const layer_cm = 250
+const snow = `"snow": {"grain": "rounded"}`
 
 fn span(top: Int, bottom: Int) -> Text {
   "\"span\": \{\"top_depth_cm\": {top}, \"bottom_depth_cm\": {bottom}}"
@@ -13,7 +14,7 @@ fn main() {
   var layers = List<Text>(), temperatures = List<Text>(), samples = List<Text>()
   for index in 0..count {
     top = index * layer_cm
-    layers.push("\{{span(top, top + layer_cm)}}")
+    layers.push("\{{span(top, top + layer_cm)}, {snow}}")
     temperatures.push("\{\"depth_cm\": {top}, \"celsius\": -{index % 2 * 30}}")
     samples.push("\{{span(top, top + 10)}, \"volume_cm3\": 100, \"mass_g\": 40}")
   }
