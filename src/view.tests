@@ -180,6 +180,31 @@ test "the water is called partial until all of the wall has a density" {
   expect driver.press("a60\r\r\r25.01\r").contains("Water 272.1 mm (9 cm sampled, 91 cm inferred)")
 }
 
+// A 200 cm pit that's still one blank layer, with 3 cm of light snow sampled at the surface.
+const blank_but_sampled = "200\r3a0\r3\r100\r10\r1"
+
+test "a sample says nothing about the rest of a blank layer" {
+  var driver = Driver {}
+  screen = driver.press(blank_but_sampled + each("", "e\r\r\rp\ru"))
+  expect screen.contains("Water 3 mm so far (197 cm unknown, 3 cm sampled, 0 cm inferred)\n")
+  expect screen.contains("To sample 1 layer: #1\n") and screen.contains("1 0–200 200 ? ? –\n")
+  expect driver.press("3").contains("0–3 10/100 100.0 1\n")
+  expect driver.press("4").contains("1 0–200 200 not described\n")
+}
+
+test "a hardness or a grain shape is enough for a layer to take its samples' density" {
+  (keys, snow) = each(("e\r\r\rp\r", "? P"), ("e\r\r\rp\rue\r\rrg\r\r", "RG ?"))
+  screen = screen_after(blank_but_sampled + keys)
+  expect screen.contains("1 0–200 200 {snow} 100.0\n") and screen.contains("To sample none\n")
+  expect screen.contains("Water 200 mm (3 cm sampled, 197 cm inferred)\n")
+}
+
+test "the blank snow below the described layers is unknown, apart from what was sampled" {
+  screen = screen_after("200\ra\r30\rrg\rp\r3a10\r3\r100\r35\ra31\r\r\r20\r")
+  expect screen.contains("Water 111 mm so far (167 cm unknown, 6 cm sampled, 27 cm inferred)\n")
+  expect screen.contains("To sample 1 layer: #2\n")
+}
+
 test "p gives the drawing the whole width, and the arrows still select" {
   screen = screen_after("{three_layers}p{up}")
   expect screen.contains("▶2 IF") and not screen.contains("Thick")
