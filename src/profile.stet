@@ -2,6 +2,7 @@
 import ./density { Density }
 import ./measure { Span }
 import ./pit { Origin, Pit }
+import ./snow { Snow }
 import ./temperature { Gradient, RoughCelsius }
 import ./water { Water }
 
@@ -60,13 +61,24 @@ pub fn Profile.unsampled_layers(self) -> List<Size> {
   unsampled
 }
 
-// A layer stays on the list until a sample has been cut entirely inside it.
+// A layer stays on the list until it's described and a sample has been cut entirely inside it.
 pub proof fn only_own_sample_will_do(pit: Pit, index: Size) {
   require index < pit.layers.size
 
-  claim Profile.new(pit).unsampled_layers().has(index) == every sample in pit.samples {
-    sample.span.top < pit.layers[index].span.top
-      or sample.span.bottom > pit.layers[index].span.bottom
+  claim Profile.new(pit).unsampled_layers().has(index) == {
+    layer = pit.layers[index]
+    layer.snow == Snow {} or every sample in pit.samples {
+      sample.span.top < layer.span.top or sample.span.bottom > layer.span.bottom
+    }
+  }
+}
+
+// The list is never empty while any snow is unknown.
+pub proof fn unknown_snow_leaves_a_layer_to_sample(pit: Pit) {
+  claim if Profile.new(pit).unsampled_layers().is_empty() {
+    Profile.new(pit).water.unknown == 0
+  } by {
+    water.finished_pit_has_no_unknown_snow(pit)
   }
 }
 

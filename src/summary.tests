@@ -25,7 +25,7 @@ test "the Steep line has every run of steep snow, and no other" (model: Wall) {
     }
 }
 
-test "the To sample line has every layer with no sample of its own" (model: Wall) {
+test "the To sample line has every layer that's blank or has no sample of its own" (model: Wall) {
   numbers = model.unsampled().map(number => "{number}")
   expect finding(model, "To sample") == match numbers.size {
     0 => "none"
@@ -61,7 +61,9 @@ test "the Water line's amount is what the steps hold, to a tenth of a millimetre
   for index, layer in model.layers() {
     for step in layer.steps() {
       takers = model.cuts.filter(cut => cut.stretch().has(step))
-      tenths += mean_tenths(if takers.is_empty() { model.own_samples(index + 1) } else { takers })
+      tenths += mean_tenths(
+        if takers.is_empty() { model.credited_samples(index + 1) } else { takers }
+      )
     }
   }
 

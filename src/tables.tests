@@ -20,7 +20,7 @@ test "a layer's row has its place, its own samples' density, and a mark if it's 
   rows = rows_of(model, :layers)
   expect rows.size == model.layers().size
   for index, row in rows {
-    own = model.own_samples(index + 1)
+    own = model.credited_samples(index + 1)
     mean = if own.is_empty() {
       "–"
     } else {
@@ -85,9 +85,12 @@ test "a sample's row has its place, and every layer that it has snow from" (mode
   })
 }
 
-test "the layers to sample are those with none of their own, with their places" (model: Wall) {
+test "the layers to sample are blank or have none of their own, and each row says why" (
+  model: Wall,
+) {
   expect rows_of(model, :to_sample).map(row => row.cells) == model.unsampled().map(number => {
     so_far = match model.cuts.count(cut => model.sources(cut).has(number)) {
+      _ if not model.own_samples(number).is_empty() => "not described"
       0 => "nothing"
       1 => "1 mixed sample"
       count => "{count} mixed samples"

@@ -5,6 +5,7 @@ import ./density { Grams, Sample }
 import ./measure { Cm, Datum, Length, Span }
 import ./pit { Layer, Pit }
 import ./sheet { Sheet }
+import ./snow { Snow }
 import ./temperature { Celsius, Reading }
 
 // A step is 0.5 cm. There are few of them, so that records often meet.
@@ -21,7 +22,21 @@ pub data Cut { first: Step, last: Step, kg: Int } where 1 <= kg <= 1000
 
 pub data Stretch { top: Int, bottom: Int }
 
-pub data Wall { datum: Datum, boundaries: List<Edge>, chills: List<(Edge, Chill)>, cuts: List<Cut> }
+pub table Description | snow: Snow {
+  both                | Snow { grain: :rounded, hardness: :pencil }
+  grain_only          | Snow { grain: :faceted }
+  hardness_only       | Snow { hardness: :fist }
+  blank               | Snow {}
+}
+
+pub data Wall {
+  datum: Datum,
+  boundaries: List<Edge>,
+  // The layers take these in turn.
+  descriptions: [Description; 5] = [:blank; 5],
+  chills: List<(Edge, Chill)>,
+  cuts: List<Cut>,
+}
 
 pub fn Cut.stretch(self) -> Stretch {
   Stretch { top: min(@first, @last), bottom: max(@first, @last) + 1 }
@@ -63,10 +78,19 @@ pub fn Wall.own_samples(self, number: Int) -> List<Cut> {
   @cuts.filter(cut => @sources(cut) == [number])
 }
 
+fn Wall.description(self, number: Int) -> Description {
+  @descriptions[(number - 1) % @descriptions.size]
+}
+
+// The samples that give a layer its density.
+pub fn Wall.credited_samples(self, number: Int) -> List<Cut> {
+  if @description(number) is :blank { [] } else { @own_samples(number) }
+}
+
 pub fn Wall.unsampled(self) -> List<Int> {
   List
     .filled_by(@layers().size, index => index + 1)
-    .filter(number => @own_samples(number).is_empty())
+    .filter(number => @credited_samples(number).is_empty())
 }
 
 pub fn Wall.is_steep(self, step: Int) -> Bool {
@@ -93,7 +117,10 @@ pub fn Wall.range(self, stretch: Stretch) -> Text {
 // Enters the wall in the real program.
 pub fn Wall.app(self) -> App {
   var entered = Pit.new(depth_of(steps))
-  for layer in @layers() { _ = entered.add_layer(Layer { span: span_of(layer) }) }
+  for index, layer in @layers() {
+    _ = entered.add_layer(Layer { span: span_of(layer), snow: @description(index + 1).snow })
+  }
+
   for (edge, chill) in @readings().reversed() {
     _ = entered.add_reading(Reading { depth: depth_of(edge), celsius: Celsius.units(-chill) })
   }

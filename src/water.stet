@@ -5,7 +5,8 @@
 // none, it's left out and reported as unknown.
 import ./density { Density, Sample }
 import ./measure { Cm, Length, Span }
-import ./pit { Pit, layers_are_in_order }
+import ./pit { Pit, layers_are_in_order, layers_leave_no_gap }
+import ./snow { Snow }
 
 part proofs/water
 
@@ -76,13 +77,15 @@ spec fn takers(pit: Pit, mark: Int) -> [Sample] {
   pit.samples.filter(sample => sample.span.has(mark))
 }
 
-// The samples that were cut entirely inside this millimetre's layer.
+// The samples that were cut entirely inside this millimetre's layer, if that's described.
 spec fn from_same_layer(pit: Pit, mark: Int) -> [Sample] {
   pit.samples.filter(sample => shares_layer(pit, sample, mark))
 }
 
 spec fn shares_layer(pit: Pit, sample: Sample, mark: Int) -> Bool {
-  any layer in pit.layers { layer.span.has(mark) and layer.span.contains(sample.span) }
+  any layer in pit.layers {
+    layer.span.has(mark) and layer.snow != Snow {} and layer.span.contains(sample.span)
+  }
 }
 
 // Goes down the layer in slices that no sample begins or ends inside.
@@ -159,6 +162,33 @@ pub proof fn total_is_like_the_samples(pit: Pit, low: Density, high: Density) {
   }
 
   sum_is_like_the_samples(pit, low, high, pit.depth.units)
+}
+
+// Nothing is inferred for snow that has neither a grain shape nor a hardness. Unless a sample took
+// it, it's unknown.
+pub proof fn blank_snow_is_never_inferred(pit: Pit, index: Size, mark: Int) {
+  require index < pit.layers.size and pit.layers[index].span.has(mark)
+  require pit.layers[index].snow.grain is none and pit.layers[index].snow.hardness is none
+
+  claim if any sample in pit.samples { sample.span.has(mark) } {
+    basis_at(pit, mark) is :sampled
+  } else {
+    basis_at(pit, mark) is :unknown
+  }
+
+  layers_are_in_order(pit)
+}
+
+pub proof fn finished_pit_has_no_unknown_snow(pit: Pit) {
+  require every layer in pit.layers {
+    layer.snow != Snow {} and any sample in pit.samples { layer.span.contains(sample.span) }
+  }
+
+  claim of_pit(pit).unknown == 0
+
+  prove every mark in 0..pit.depth.units { basis_at(pit, mark) is not :unknown } by {
+    layers_leave_no_gap(pit, Cm.units(mark))
+  }
 }
 
 pub proof fn no_samples_give_no_water(pit: Pit) {

@@ -68,8 +68,8 @@ fn rounded_mean(cuts: [Cut]) -> Int {
   (F64(cuts.sum(cut => cut.tenths)) / F64(cuts.size)).round().to_int() else panic("no cuts")
 }
 
-// Looks at each millimetre by itself.
-fn model(boundaries: [Mark], cuts: [Cut]) -> Water {
+// Looks at each millimetre by itself. A layer is blank if it has one of `blanks`.
+fn model(boundaries: [Mark], blanks: [Mark], cuts: [Cut]) -> Water {
   var water = Water {}
   for mark in 0..model_depth {
     here = cuts.filter(cut => cut.marks().0 <= mark <= cut.marks().1)
@@ -77,10 +77,14 @@ fn model(boundaries: [Mark], cuts: [Cut]) -> Water {
       not boundaries.any(top => min(mark, cut.marks().0) < top <= max(mark, cut.marks().1))
     })
 
+    is_blank = blanks.any(blank => {
+      not boundaries.any(top => min(mark, blank) < top <= max(mark, blank))
+    })
+
     if not here.is_empty() {
       water.sampled += 0.1
       water.amount += Millimetres.units(rounded_mean(here))
-    } else if not same_layer.is_empty() {
+    } else if not is_blank and not same_layer.is_empty() {
       water.inferred += 0.1
       water.amount += Millimetres.units(rounded_mean(same_layer))
     } else {
@@ -91,7 +95,11 @@ fn model(boundaries: [Mark], cuts: [Cut]) -> Water {
   water
 }
 
-test "the total agrees with counting each millimetre" (boundaries: List<Mark>, cuts: List<Cut>) {
+test "the total agrees with counting each millimetre" (
+  boundaries: List<Mark>,
+  blanks: List<Mark>,
+  cuts: List<Cut>,
+) {
   // In a 100 cm³ cutter, each hundredth of a gram is a tenth of a kg/m³.
   samples = cuts.map(cut => {
     (first, last) = cut.marks()
@@ -99,5 +107,13 @@ test "the total agrees with counting each millimetre" (boundaries: List<Mark>, c
   })
 
   tops = boundaries.sorted().map(top => Length(Cm.units(top)))
-  expect of_pit(pit_with(Cm.units(model_depth), tops, samples)) == model(boundaries, cuts)
+  var made = pit_with(Cm.units(model_depth), tops, samples)
+  expect of_pit(made) == model(boundaries, [], cuts)
+
+  for blank in blanks {
+    index = made.layers.count(layer => layer.span.bottom.units <= blank)
+    describe(edit made, index, Snow {})
+  }
+
+  expect of_pit(made) == model(boundaries, blanks, cuts)
 }
