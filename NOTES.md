@@ -1,11 +1,7 @@
 # Notes
 
 ## Open questions about the spec
-- **What counts as steep?** The spec gives no number. The sheet uses the usual threshold for faceting: 10 °C/m or more, in either direction, between neighbouring readings.
-- **May a straddling sample count toward the pit's water?** The sheet says yes, for just the depths that the cutter took, since that credits neither layer with it. Otherwise a pit sampled at fixed steps might have no total at all.
-- **Which end moves when the pit's depth is changed?** The floor does, even while heights are shown. Every record keeps its depth, so its height changes.
-- **May snow that isn't described yet count toward the water?** The sheet treats a blank layer like any other. So one sample in a new pit gives a total that looks complete, and nothing to sample, until the layers are entered. The alternative is to call such snow unknown until it has a grain shape or a hardness.
-- **Where should a sheet go if it can't be saved?** It's printed on quitting, so it's lost if the terminal is closed while NOT SAVED is showing. The alternative is a spare file beside it, but the program may now write only the file that's named.
+None.
 
 ## Rules that must always hold
 1. My layers cover the pit from the surface to the floor, with no gap and no overlap.
@@ -15,24 +11,29 @@
 5. Every steep temperature change is marked, and no other.
 6. An entry that's refused changes nothing, and no entry silently drops another record.
 7. What I've recorded is in my file when I come back, or I'm told that it isn't.
+8. No water is inferred for snow that I haven't described, and To sample never says `none` while any snow is unknown.
 
 ## Other rules
 - Lengths are in steps of 0.1 cm, temperatures 0.01 °C, masses 0.01 g and volumes 0.1 cm³. A finer number is refused, and never rounded.
 - A pit is at most 5 km deep, and a cutter holds at most 1 m³. A temperature above 0 °C or below absolute zero is refused, and so is a sample that's denser than water.
 - Layers are numbered and listed from the surface down, on either ruler. A form asks for a layer's or a sample's top when depths are shown, and its bottom when heights are.
 - Grain shapes are the international classification's nine main classes, and hardness is the six steps of the hand test. Either may be `?`, for not yet recorded.
+- A blank layer's row in the Needed table ends `not described` if a sample lies entirely inside it. Any other row there counts the mixed samples that reach its layer.
 - A new layer has to lie within one existing layer, and can't be the whole of one that's described.
 - Editing a layer stretches or shrinks its neighbours, and is refused if one would vanish.
 - A deleted layer's place goes to the layer above, or to the one below if that's blank or there's none above.
+- `d` moves the floor, on either ruler. Every record keeps its depth, so its height changes.
 - Digging deeper adds blank snow that has no density. It's a layer of its own, unless the bottom layer has neither a description nor a sample of its own.
 - The floor can't rise past a temperature, a sample's bottom or the last layer's top.
 - There's one temperature for each depth. None is estimated above the first reading or below the last.
+- Steep is 10 °C/m or more, in either direction, between neighbouring readings.
 - A gradient is shown without its sign, and rounded down. Steep stretches that touch are listed as one zone.
 - A line of findings that's too long for the terminal ends in `…`. The tables still have every steep change and every layer to sample.
 - Samples may overlap, and snow that several took counts at their mean. A sample that only touches a boundary doesn't straddle it.
+- A straddling sample counts toward the pit's water, for just the depths that it took.
 - The file holds depths on either ruler, and remembers which ruler was shown. Undo lasts until you quit, and doesn't switch the ruler.
 - A file that isn't a valid sheet is left alone, and the program exits with 1.
-- A save that fails is shown as NOT SAVED and tried again. A file whose records another program has changed is never overwritten. If the sheet is still unsaved at the end, it's printed, and the program exits with 1.
+- A save that fails is shown as NOT SAVED and tried again. A file whose records another program has changed is never overwritten. If the sheet is still unsaved at the end, it's printed, and the program exits with 1. There's no spare file for it.
 - Every 2 seconds and at the end, a sheet that was changed is looked for in its file again. If the file is gone it's written anew, and if another program has changed it, the sheet counts as unsaved. A sheet that was only looked at isn't checked.
 - Switching the ruler counts as only looking. It never stops another copy from saving, and if that copy has recorded something since, the switch just isn't remembered.
 - If the terminal is too narrow for both the drawing and a table, `p` switches between them.

@@ -55,6 +55,7 @@ In a form, Enter goes to the next field and accepts from the last, and Esc cance
 ## Reading the sheet
 - **Layers.** A new pit is one blank layer, and each one that you add is cut from the layer it lies in. A bar's length is its hardness, and its colour is its grain shape. `+` after a number means that other layers share that row, so zoom in. `~°C` is interpolated at the layer's middle.
 - **Density.** A layer's is the mean of the samples that were cut entirely inside it. Any other sample is shown as *mixed*.
+- **Blank layers.** A layer with neither a grain shape nor a hardness has no density, and is always listed to sample. Its samples are kept, and give it its density once you enter either.
 - **Water** is in mm, which is kg/m². *Sampled* snow counts at the density of the samples that took it, mixed or not. *Inferred* snow counts at its layer's density. *Unknown* snow has neither, and is left out.
 
 ## What's proved
@@ -62,12 +63,13 @@ The proofs are about the records and what's worked out from them. They start onc
 
 - **Layers** cover the pit with no gap or overlap, and every temperature and sample is inside it.
 - **Depth and height.** Switching changes no record, and a position on either ruler converts back to exactly the same snow. An accepted layer, temperature or sample is at the position that was typed, on the ruler that's in use.
-- **Mixed samples.** A sample that straddles layers is classed as mixed from just those that it has snow from, and has no effect on any layer's density. A layer needs a sample exactly when none lies entirely inside it.
-- **Density.** A sample's is its mass over its volume, and a layer's is the mean of those inside it, each to the nearest 0.1 kg/m³. A layer is never lighter or heavier than all of its own samples.
-- **Water.** The amount, and the sampled, inferred and unknown thicknesses, are exactly what counting each millimetre once gives, as "Reading the sheet" describes. Unknown snow adds nothing, and the rest averages between the lightest sample and the heaviest.
+- **Mixed samples.** A sample that straddles layers is classed as mixed from just those that it has snow from, and has no effect on any layer's density.
+- **To sample.** A layer is listed exactly when it's blank or no sample lies entirely inside it. The list is never empty while any snow is unknown.
+- **Density.** A sample's is its mass over its volume, and a described layer's is the mean of those inside it, each to the nearest 0.1 kg/m³. A blank layer has none. A layer is never lighter or heavier than all of its own samples.
+- **Water.** The amount, and the sampled, inferred and unknown thicknesses, are exactly what counting each millimetre once gives, as "Reading the sheet" describes. Blank snow is sampled or unknown, and never inferred. Unknown snow adds nothing, and the rest averages between the lightest sample and the heaviest.
 - **Steep changes.** A gradient is the change between neighbouring readings over their distance, rounded down. It's classed as steep exactly when it's 10 °C/m or more, and so is each layer that it reaches. The steep zones take in all such snow, and no other.
 - **Entries.** A refused entry leaves the sheet as it was. An accepted one adds or replaces one record, or moves the floor, and keeps every other temperature, sample and layer description. Editing is aimed at the selected row. Which changes a pit accepts is proved too, but that a form lets a good answer through is only tested.
-- **Digging** deeper puts the new snow in a layer that has no description and no density. That the amount of water stays the same is only tested.
+- **Digging** deeper puts the new snow in a layer that has no description and no sample of its own. That the amount of water stays the same is only tested.
 - **Deleting** removes the selected record and no other. The layer that takes a deleted one's place keeps its description.
 - **Undo.** Each entry or deletion that changes the pit adds one step, and undoing it brings back exactly the pit before. The profile is never left over from before a change.
 

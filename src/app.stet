@@ -233,7 +233,8 @@ pub fn App.delete(edit self) {
     }
     :temperatures => changed.remove_reading(@selected())
     :samples => changed.remove_sample(@selected())
-    :to_sample => @notice = "A layer leaves this list once a sample is cut entirely inside it."
+    :to_sample =>
+      @notice = "A layer leaves this list once it has a description and a sample of its own."
   }
 
   @record(changed)

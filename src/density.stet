@@ -1,6 +1,7 @@
 // Density samples, and what they say about a stretch of the wall.
 import json { Json }
 import ./measure { Span }
+import ./snow { Snow }
 
 pub type Grams = Decimal(2)
 pub type CubicCm = Decimal(1)
@@ -63,35 +64,39 @@ pub spec fn cut_inside(samples: [Sample], layer: Span) -> [Sample] {
   samples.filter(sample => layer.top <= sample.span.top and sample.span.bottom <= layer.bottom)
 }
 
-// Returns the density of a layer, from just the samples that were cut entirely inside it.
-pub fn of_layer(samples: [Sample], layer: Span) -> Density? {
+// Returns the density of a layer, from just the samples that were cut entirely inside it. A blank
+// layer has none, since nobody has said that it's all one kind of snow.
+pub fn of_layer(samples: [Sample], layer: Span, snow: Snow) -> Density? {
   claim (result is not none) == any sample in samples {
-    layer.top <= sample.span.top and sample.span.bottom <= layer.bottom
+    snow != Snow {} and layer.top <= sample.span.top and sample.span.bottom <= layer.bottom
   }
 
   claim if result is some(known) { known.units == mean_tenths(cut_inside(samples, layer)) }
 
+  if snow.is_blank() { return none }
   mean(samples.filter(sample => layer.contains(sample.span)))
 }
 
 // A sample that reaches outside a layer, by however little, has no effect on that layer's density.
-pub proof fn outside_sample_is_ignored(samples: [Sample], index: Size, layer: Span) {
+pub proof fn outside_sample_is_ignored(samples: [Sample], index: Size, layer: Span, snow: Snow) {
   require index < samples.size
   require samples[index].span.top < layer.top or samples[index].span.bottom > layer.bottom
 
-  claim of_layer(samples, layer) == of_layer(samples[..index] + samples[index + 1..], layer)
+  claim of_layer(samples, layer, snow)
+    == of_layer(samples[..index] + samples[index + 1..], layer, snow)
 }
 
 // A layer is never given a density that's lighter or heavier than all of its own samples.
 pub proof fn layer_is_like_its_samples(
   samples: [Sample],
   layer: Span,
+  snow: Snow,
   low: Density,
   high: Density,
 ) {
   require every sample in cut_inside(samples, layer) { low <= sample.density() <= high }
 
-  claim if of_layer(samples, layer) is some(known) { low <= known <= high }
+  claim if of_layer(samples, layer, snow) is some(known) { low <= known <= high }
 
   mean_is_like_its_samples(cut_inside(samples, layer), low, high)
 }

@@ -57,6 +57,10 @@ pub fn Pit.layer_containing(self, span: Span) -> Size? {
   @layers.find_where(layer => layer.span.contains(span))
 }
 
+pub fn Pit.has_sample_inside(self, span: Span) -> Bool {
+  @samples.any(sample => span.contains(sample.span))
+}
+
 // Cuts a new layer out of the one that it lies in, and returns its index. What's left of that one,
 // above and below, keeps its description.
 pub fn Pit.add_layer(edit self, layer: Layer) -> Size {
@@ -225,9 +229,12 @@ pub fn Pit.set_depth(edit self, depth: Thickness) {
     if layer.span.bottom > old @depth { layer.snow == Snow {} }
   }
 
-  // Nobody has weighed the new snow either, so its layer has no sample to give it a density.
+  // Nobody has weighed the new snow either, so its layer has no sample that would give it a density
+  // once it's described.
   claim every layer in @layers {
-    if layer.span.bottom > old @depth { density.of_layer(@samples, layer.span) is none }
+    if layer.span.bottom > old @depth {
+      every sample in @samples { not layer.span.contains(sample.span) }
+    }
   }
 
   claim @layers.size <= old @layers.size + 1
@@ -240,7 +247,7 @@ pub fn Pit.set_depth(edit self, depth: Thickness) {
   if @samples.any(sample => sample.span.bottom > depth) { fail Conflict.strands_sample }
 
   lowest = @layers[last]
-  is_untouched = lowest.snow.is_blank() and density.of_layer(@samples, lowest.span) is none
+  is_untouched = lowest.snow.is_blank() and not @has_sample_inside(lowest.span)
   if depth > @depth and not is_untouched {
     @layers.push(Layer { span: Span { top: @depth, bottom: depth } })
   } else {

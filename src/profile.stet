@@ -25,14 +25,14 @@ pub fn Profile.new(pit: Pit) -> Profile {
   claim result.gradients == temperature.gradients(pit.readings)
   claim every i, facts in result.layers {
     facts.has_steep_gradient == is_steep_within(result.gradients, pit.layers[i].span)
-      and facts.density == density.of_layer(pit.samples, pit.layers[i].span)
+      and facts.density == density.of_layer(pit.samples, pit.layers[i].span, pit.layers[i].snow)
   }
 
   gradients = temperature.gradients(pit.readings)
   layers = pit.layers.map(layer => LayerFacts {
     celsius: temperature.at_middle(pit.readings, layer.span),
     has_steep_gradient: is_steep_within(gradients, layer.span),
-    density: density.of_layer(pit.samples, layer.span),
+    density: density.of_layer(pit.samples, layer.span, layer.snow),
   })
 
   origins = pit.samples.map(sample => pit.origin(sample))
@@ -48,7 +48,7 @@ pub fn is_steep_within(gradients: [Gradient], span: Span) -> Bool {
   gradients.any(gradient => gradient.is_steep() and gradient.span.overlaps(span))
 }
 
-// Returns the indexes of the layers that still need a sample.
+// Returns the indexes of the layers that have no density, for want of a sample or a description.
 pub fn Profile.unsampled_layers(self) -> List<Size> {
   claim every index in result { index < @layers.size }
   claim every i in 0..@layers.size { result.has(i) == (@layers[i].density is none) }

@@ -127,10 +127,16 @@ fn sample_row(app: App, index: Size) -> Row {
   }
 }
 
-// The layer has no sample of its own, so any that reaches it is mixed.
 fn to_sample_row(app: App, index: Size) -> Row {
   span = app.sheet.pit.layers[index].span
-  mixed = app.sheet.pit.samples.count(sample => sample.span.overlaps(span))
-  so_far = if mixed == 0 { "nothing" } else { mixed.with_noun("mixed sample", "mixed samples") }
+
+  // A layer with a sample of its own is listed only if it's blank.
+  so_far = if app.sheet.pit.has_sample_inside(span) {
+    "not described"
+  } else {
+    mixed = app.sheet.pit.samples.count(sample => sample.span.overlaps(span))
+    if mixed == 0 { "nothing" } else { mixed.with_noun("mixed sample", "mixed samples") }
+  }
+
   Row { cells: ["{index + 1}", app.sheet.span_text(span), plain(span.thickness()), so_far] }
 }

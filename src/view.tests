@@ -86,7 +86,12 @@ test "d moves the floor" {
 }
 
 test "newly dug snow needs a sample, even below a sampled layer that isn't described yet" {
-  screen = screen_after("100\r3a10\r3\r100\r30\rd200\r")
+  var driver = Driver {}
+  dug = driver.press("100\r3a10\r3\r100\r30\rd200\r")
+  expect dug.contains("Water 9 mm so far (197 cm unknown, 3 cm sampled, 0 cm inferred)")
+  expect dug.contains("To sample 2 layers: #1, 2")
+
+  screen = driver.press("1e\r\rrg\rp\r")
   expect screen.contains("Water 300 mm so far (100 cm unknown, 3 cm sampled, 97 cm inferred)")
   expect screen.contains("To sample 1 layer: #2")
 }
@@ -190,6 +195,7 @@ test "a sample says nothing about the rest of a blank layer" {
   expect screen.contains("To sample 1 layer: #1\n") and screen.contains("1 0–200 200 ? ? –\n")
   expect driver.press("3").contains("0–3 10/100 100.0 1\n")
   expect driver.press("4").contains("1 0–200 200 not described\n")
+  expect driver.press("x").contains("once it has a description and a sample of its own.\n")
 }
 
 test "a hardness or a grain shape is enough for a layer to take its samples' density" {

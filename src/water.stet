@@ -5,7 +5,7 @@
 // none, it's left out and reported as unknown.
 import ./density { Density, Sample }
 import ./measure { Cm, Length, Span }
-import ./pit { Pit, layers_are_in_order, layers_leave_no_gap }
+import ./pit { Layer, Pit, layers_are_in_order, layers_leave_no_gap }
 import ./snow { Snow }
 
 part proofs/water
@@ -99,7 +99,7 @@ fn Water.add_layer(edit self, pit: Pit, index: Size) {
 
   layer = pit.layers[index].span
   samples = pit.samples.filter(sample => sample.span.overlaps(layer))
-  layer_density = density.of_layer(samples, layer)
+  layer_density = density.of_layer(samples, layer, pit.layers[index].snow)
   var top = layer.top
   while top < layer.bottom {
     invariant layer.top <= top <= layer.bottom and accounts_for(self, top)

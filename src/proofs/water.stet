@@ -8,13 +8,18 @@ spec fn is_uniform(pit: Pit, top: Int, end: Int) -> Bool {
   }
 }
 
+// The samples that give a layer its density.
+spec fn credited_to(samples: [Sample], layer: Layer) -> [Sample] {
+  if layer.snow == Snow {} { [] } else { density.cut_inside(samples, layer.span) }
+}
+
 proof fn slice_is_uniform(pit: Pit, index: Size, samples: [Sample], slice: Span) {
   require index < pit.layers.size and pit.layers[index].span.contains(slice)
   require samples == pit.samples.filter(sample => sample.span.overlaps(pit.layers[index].span))
   require has_no_edge(samples, slice.top, slice.bottom)
 
   claim takers(pit, slice.top.units) == samples.filter(sample => sample.span.contains(slice))
-  claim from_same_layer(pit, slice.top.units) == density.cut_inside(samples, pit.layers[index].span)
+  claim from_same_layer(pit, slice.top.units) == credited_to(samples, pit.layers[index])
   claim is_uniform(pit, slice.top.units, slice.bottom.units)
 
   mark_is_like_slice(pit, index, samples, slice, slice.top.units)
@@ -33,12 +38,13 @@ proof fn mark_is_like_slice(pit: Pit, index: Size, samples: [Sample], slice: Spa
   require slice.has(mark)
 
   claim takers(pit, mark) == samples.filter(sample => sample.span.contains(slice))
-  claim from_same_layer(pit, mark) == density.cut_inside(samples, pit.layers[index].span)
+  claim from_same_layer(pit, mark) == credited_to(samples, pit.layers[index])
 
   layer = pit.layers[index].span
   layers_are_in_order(pit)
   prove every sample in pit.samples {
-    shares_layer(pit, sample, mark) == layer.contains(sample.span)
+    shares_layer(pit, sample, mark)
+      == (pit.layers[index].snow != Snow {} and layer.contains(sample.span))
   }
 
   filter_twice(
@@ -47,6 +53,8 @@ proof fn mark_is_like_slice(pit: Pit, index: Size, samples: [Sample], slice: Spa
     sample => sample.span.contains(slice),
     sample => sample.span.has(mark),
   )
+
+  if pit.layers[index].snow == Snow {} { return }
   filter_twice(
     pit.samples,
     sample => sample.span.overlaps(layer),
