@@ -1,13 +1,21 @@
 // The findings are compared with the plain model, on a screen that's wide enough for any of them.
+// Those on narrower screens are then compared with these.
 import ./wall { Cut, Stretch, Wall, every_step, steps }
 
-fn finding(model: Wall, title: Str) -> Text {
-  shown = model.app()
-  var session = ui.Session.new((200, 3))
+const wide = 200
+
+// A title, with the spaces around it.
+const margin = 11
+
+fn rows_on(columns: Int, shown: App) -> List<Text> {
+  var session = ui.Session.new((columns, 3))
   frame = session.render((edit provider) => with ui.View = edit provider { show(shown) })
-  screen = frame.text()
-  found = screen.lines().filter_map(row => row.trim().strip_prefix(title))
-  found[0].trim()
+  frame.text().lines().map(row => Text(row.trim_end()))
+}
+
+fn finding(model: Wall, title: Str) -> Text {
+  rows = rows_on(wide, model.app())
+  rows.filter_map(row => row.trim().strip_prefix(title))[0].trim()
 }
 
 test "the Steep line has every run of steep snow, and no other" (model: Wall) {
@@ -70,4 +78,49 @@ test "the Water line's amount is what the steps hold, to a tenth of a millimetre
   // A step of snow at 20 kg/m³ holds 0.1 mm.
   amount = (tenths / 200.0).round() / 10.0
   expect finding(model, "Water").starts_with("{amount} mm ")
+}
+
+// Every way that a finding may be shown, with the best first.
+fn allowed_forms(full: Str) -> List<Text> {
+  var forms: List<Text> = [full]
+  is_steep = full.starts_with("!")
+  if is_steep or full.contains("#") {
+    items = full.split(',').list()
+    unit = if is_steep { " cm" } else { "" }
+    for hidden in 1..items.size {
+      forms.push("{items[..items.size - hidden].join(",")}{unit} and {hidden} more")
+    }
+  }
+
+  words = full.words().list()
+  for count in reverse 0..words.size { forms.push("{words[..count].join(" ")}…") }
+  forms
+}
+
+fn check_every_width(model: Wall) {
+  shown = model.app()
+  findings = rows_on(wide, shown).map(row => allowed_forms(row[margin..]))
+  for room in 1..wide - margin {
+    for index, row in rows_on(margin + room, shown) {
+      expect row[margin..] == findings[index].filter(form => form.char_count() <= room)[0]
+    }
+
+    if findings.all(forms => forms[0].char_count() < room) { break }
+  }
+}
+
+test "at any width, a finding has whole words and numbers, and counts what it leaves out" (
+  model: Wall,
+) {
+  check_every_width(model)
+}
+
+test "the findings of the wall with the most layers and steep zones are right at any width" {
+  check_every_width(Wall {
+    datum: each(measure.Datum.all),
+    boundaries: every_step().map(step => wall.Edge(step)),
+    chills: every_step()
+      .map(step => (wall.Edge(step), wall.Chill(if step % 4 < 2 { 0 } else { 5 }))),
+    cuts: [],
+  })
 }

@@ -15,7 +15,7 @@ pub type Edge = Int where 0 <= it <= steps
 type Step = Int where 0 <= it < steps
 
 // Hundredths of a degree below zero. Five in one step is just steep.
-type Chill = Int where 0 <= it <= 40
+pub type Chill = Int where 0 <= it <= 40
 
 // `kg` is the sample's density in kg/m³.
 pub data Cut { first: Step, last: Step, kg: Int } where 1 <= kg <= 1000
