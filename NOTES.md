@@ -12,6 +12,7 @@ None.
 6. An entry that's refused changes nothing, and no entry silently drops another record.
 7. What I've recorded is in my file when I come back, or I'm told that it isn't.
 8. No water is inferred for snow that I haven't described, and To sample never says `none` while any snow is unknown.
+9. A finding never shows part of a number, and where it says `and N more`, those shown and those counted are all that there are.
 
 ## Other rules
 - Lengths are in steps of 0.1 cm, temperatures 0.01 °C, masses 0.01 g and volumes 0.1 cm³. A finer number is refused, and never rounded.
@@ -28,7 +29,8 @@ None.
 - There's one temperature for each depth. None is estimated above the first reading or below the last.
 - Steep is 10 °C/m or more, in either direction, between neighbouring readings.
 - A gradient is shown without its sign, and rounded down. Steep stretches that touch are listed as one zone.
-- A line of findings that's too long for the terminal ends in `…`. The tables still have every steep change and every layer to sample.
+- Each finding has one row, and may use the terminal's last column. A Steep or To sample line that doesn't fit gives as many whole zones or layer numbers as it has room for, from the first, and ends ` and N more`. The tables still have them all.
+- If there's no room for even one, or it's any other finding that doesn't fit, the full line is cut at the last space that leaves room for `…` in its place. If there's no such space, only `…` is shown.
 - Samples may overlap, and snow that several took counts at their mean. A sample that only touches a boundary doesn't straddle it.
 - A straddling sample counts toward the pit's water, for just the depths that it took.
 - The file holds depths on either ruler, and remembers which ruler was shown. Undo lasts until you quit, and doesn't switch the ruler.

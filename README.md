@@ -57,6 +57,7 @@ In a form, Enter goes to the next field and accepts from the last, and Esc cance
 - **Density.** A layer's is the mean of the samples that were cut entirely inside it. Any other sample is shown as *mixed*.
 - **Blank layers.** A layer with neither a grain shape nor a hardness has no density, and is always listed to sample. Its samples are kept, and give it its density once you enter either.
 - **Water** is in mm, which is kg/m². *Sampled* snow counts at the density of the samples that took it, mixed or not. *Inferred* snow counts at its layer's density. *Unknown* snow has neither, and is left out.
+- **Long findings.** A Steep or To sample line that doesn't fit ends `and N more`. The Temps and Needed tables have them all.
 
 ## What's proved
 The proofs are about the records and what's worked out from them. They start once your typing has been read as numbers and codes, and stop before anything is turned into text, drawn or saved.
@@ -77,7 +78,7 @@ The proofs are about the records and what's worked out from them. They start onc
 A file is checked when it's opened: its layers have to cover the pit, and its records have to be inside it and within their limits. Indexes and arithmetic that aren't proved safe are checked as they run, so it isn't proved that the program never panics.
 
 ## What's only tested
-- **The screen.** The four tables with their interpolated temperatures, the Water, Steep and To sample lines, and the drawing's marks for steep snow and samples are compared with a plain model, on generated pits and both rulers. The rest of the screen has examples, random keys and random screen sizes.
+- **The screen.** The four tables with their interpolated temperatures, the Water, Steep and To sample lines, and the drawing's marks for steep snow and samples are compared with a plain model, on generated pits and both rulers. So is how those lines are shortened at each width, with no part of a number and a true count of what's left out. The rest of the screen has examples, random keys and random screen sizes.
 - **Typing.** That covers what each key does, reading numbers and codes, the wording of refusals, and that any record reads back from its own form.
 - **Saving.** That covers generated sheets, a full or failing disk, a power cut at each point in a save, two copies on one file, and a file that's replaced, removed or cut short while the sheet is open.
 - **The built program** is run through a whole session, and on a 5 km pit with 6,000 records.

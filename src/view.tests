@@ -113,7 +113,7 @@ test "a Steep line that has no room for every zone shows that it's cut short" {
   zigzag = List.filled_by(20, i => "a{5 * i}\r-{1 + i / 2}\r").join("")
   expect screen_after("100\r2{zigzag}")
     .lines()
-    .any(line => line.starts_with("Steep !") and line.ends_with("…"))
+    .any(line => line.starts_with("Steep !") and line.ends_with("35–40, 45–50 cm and 4 more"))
 }
 
 test "a layer has the temperature at its middle, and is marked only if a steep zone enters it" {
