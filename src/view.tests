@@ -243,6 +243,11 @@ test "a long Water line is cut at a space" {
     == "1065.9 mm so far (119.5 cm unknown,{ending}"
 }
 
+test "a finding that fills its row keeps its last digit, however short the screen is" {
+  expect finding_after("120\r" + "a\r10\rrg\rp\r".repeat(12), "To sample", 60, rows: each(5..=10))
+    == "12 layers: #1, 2, 3, 4, 5, 6, 7, 8, 9, 10, 11, 12"
+}
+
 test "p gives the drawing the whole width, and the arrows still select" {
   screen = screen_after("{three_layers}p{up}")
   expect screen.contains("▶2 IF") and not screen.contains("Thick")
