@@ -14,6 +14,9 @@ import ./tables
 // The tabs need this much.
 const min_table_width = 43
 
+// The heading, the separator and the three findings need this much.
+const min_rows_for_findings = 5
+
 // This runs again after every key or timer, so it changes the state only inside a handler.
 pub fn show(edit stage: Stage) {
   match edit stage {
@@ -46,13 +49,20 @@ fn show_sheet(edit app: App) {
     false
   })
 
-  heading(app.sheet)
-  body(edit app)
-  ui.separator()
-  summary.show(app)
-  status_line(app)
+  ui.with_size((_, rows) => {
+    heading(app.sheet)
+    body(edit app)
+    ui.separator()
+    summary.show(app)
+
+    // If these had no row, the layout would say so with an ellipsis over the last finding's end.
+    if rows > min_rows_for_findings {
+      status_line(app)
+      ui.key_help()
+    }
+  })
+
   handle_keys(edit app)
-  ui.key_help()
   show_open_form(edit app)
 }
 
