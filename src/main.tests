@@ -23,7 +23,7 @@ fn press(program: HostProcess, keys: Str, expected: Str) {
 
 fn start() -> HostProcess { start_command("pit.json", has_terminal: true) }
 
-fn saved() -> Sheet? { json.try_decode<Sheet>(try read_file("pit.json")) }
+fn saved(name: Str = "pit.json") -> Sheet? { json.try_decode<Sheet>(try read_file(name)) }
 
 test "a sheet is saved as it changes, and carries on after a power cut" with scenarios {
   scenarios.run(main, autostart: false, () => {
@@ -193,6 +193,34 @@ test "a file that's removed while the sheet is idle is back before the battery d
     scenarios.wait(5s)
     scenarios.power_loss()
     expect saved()?.pit.depth == 120
+  })
+}
+
+const replaced_warning = "NOT SAVED (q prints the sheet): another program has changed the file"
+
+// Does as the warning says, and puts what's printed in rescued.json.
+fn rescue(program: HostProcess) {
+  press(program, "", replaced_warning)
+  program.type_text("q")
+  expect program.wait_for_exit(5s) == 1
+  output = program.terminal_output()
+  (some(first), some(last)) =
+    (output.find('{'), output.find_last('}')) else panic("nothing was printed")
+  write_file("rescued.json", output[first..last + 1])
+}
+
+test "NOT SAVED says how to rescue the pit, and the printed sheet opens" with scenarios {
+  scenarios.run(main, autostart: false, () => {
+    program = start()
+    press(program, "120\ra\r20\rrg\rp\r", "RG P")
+    expect becomes_true(1s, () => saved()?.pit.layers.size == 2)
+    recorded = saved()
+    write_sheet(50)
+    other = read_file("pit.json")
+
+    rescue(program)
+    expect read_file("pit.json") == other and saved("rescued.json") == recorded
+    press(start_command("rescued.json", has_terminal: true), "", "RG P")
   })
 }
 
