@@ -5,7 +5,7 @@ import extra/tui
 import server/scenarios {
   HostProcess, becomes_true, read_file, run_command, start_command, write_file,
 }
-import ./measure { Thickness }
+import ./measure { Datum, Thickness }
 import ./pit { Pit }
 import ./sheet { Sheet }
 
@@ -196,11 +196,11 @@ test "a file that's removed while the sheet is idle is back before the battery d
   })
 }
 
-const replaced_warning = "NOT SAVED (q prints the sheet): another program has changed the file"
+const replaced = "another program has changed the file"
 
 // Does as the warning says, and puts what's printed in rescued.json.
-fn rescue(program: HostProcess) {
-  press(program, "", replaced_warning)
+fn rescue(program: HostProcess, reason: Str) {
+  press(program, "", "NOT SAVED (q prints the sheet): {reason}")
   program.type_text("q")
   expect program.wait_for_exit(5s) == 1
   output = program.terminal_output()
@@ -218,16 +218,31 @@ test "NOT SAVED says how to rescue the pit, and the printed sheet opens" with sc
     write_sheet(50)
     other = read_file("pit.json")
 
-    rescue(program)
+    rescue(program, replaced)
     expect read_file("pit.json") == other and saved("rescued.json") == recorded
     press(start_command("rescued.json", has_terminal: true), "", "RG P")
+  })
+}
+
+test "a sheet with every kind of record is rescued from a full disk" with scenarios {
+  keys = "120\ra\r20\rrg\rp\r2a5\r-7.25\r3a18\r3.5\r100\r31.25\rh"
+  scenarios.run(main, autostart: false, () => {
+    with_room = start_command("kept.json", has_terminal: true)
+    with_room.type_text("{keys}q")
+    expect with_room.wait_for_exit(5s) == 0 and saved("kept.json")?.pit.samples.size == 1
+
+    program = start()
+    scenarios.set_disk_fault(:full)
+    program.type_text(keys)
+    rescue(program, `"pit.json": `)
+    expect saved("rescued.json") == saved("kept.json")
   })
 }
 
 // What may happen to an open sheet, and to its file.
 type Event = dig | undo | switch_ruler | pause(tenths: u8) | remove | replace | cut_short
 
-test "whatever happens, an open sheet is soon in its file or shown as NOT SAVED" (
+test "whatever happens, a sheet is soon in its file, or NOT SAVED says how to rescue it" (
   events: List<Event>,
 ) with scenarios {
   scenarios.run(main, autostart: false, () => {
@@ -236,7 +251,7 @@ test "whatever happens, an open sheet is soon in its file or shown as NOT SAVED"
     expect becomes_true(1s, () => saved()?.pit.depth == 120)
 
     // `foreign` is what another program last left in the file, if that's still there.
-    var depth = 120, foreign: Text? = none
+    var depth = 120, datum = Datum.surface, foreign: Text? = none
     for event in events.first_items(8) {
       match event {
         :dig => {
@@ -247,7 +262,10 @@ test "whatever happens, an open sheet is soon in its file or shown as NOT SAVED"
           depth = max(depth - 1, 120)
           press(program, "u", "{depth} cm deep")
         }
-        :switch_ruler => program.type_text("h")
+        :switch_ruler => {
+          datum = datum.other()
+          program.type_text("h")
+        }
         :pause(tenths) => scenarios.wait(100ms * Int(tenths % 30))
         :remove => {
           if read_file("pit.json") is not none { scenarios.remove_file("pit.json") }
@@ -265,7 +283,9 @@ test "whatever happens, an open sheet is soon in its file or shown as NOT SAVED"
     scenarios.wait(5s)
     expect screen(program).contains("NOT SAVED") == (foreign is not none)
     if foreign is not none {
+      rescue(program, replaced)
       expect read_file("pit.json") == foreign
+      expect saved("rescued.json") == Sheet { datum, pit: Pit(measure.Cm(depth)) }
     } else {
       scenarios.power_loss()
       expect saved()?.pit.depth.units == depth * 10
