@@ -35,9 +35,10 @@ None.
 - A straddling sample counts toward the pit's water, for just the depths that it took.
 - The file holds depths on either ruler, and remembers which ruler was shown. Undo lasts until you quit, and doesn't switch the ruler.
 - A file that isn't a valid sheet is left alone, and the program exits with 1.
-- A save that fails is shown as NOT SAVED and tried again. A file whose records another program has changed is never overwritten. If the sheet is still unsaved at the end, it's printed, and the program exits with 1. There's no spare file for it.
+- A save that fails is shown as `NOT SAVED (q prints the sheet): ` and the reason, and is tried again. A file whose records another program has changed is never overwritten. If the sheet is still unsaved at the end, it's printed, and the program exits with 1. There's no spare file for it.
 - Every 2 seconds and at the end, a sheet that was changed is looked for in its file again. If the file is gone it's written anew, and if another program has changed it, the sheet counts as unsaved. A sheet that was only looked at isn't checked.
 - Switching the ruler counts as only looking. It never stops another copy from saving, and if that copy has recorded something since, the switch just isn't remembered.
 - If the terminal is too narrow for both the drawing and a table, `p` switches between them.
 - On a terminal of 10 rows or fewer, the reason for a refusal may be below the edge of its form. Page Down scrolls to it.
+- On a short terminal, an open form's box covers some of the findings until it's closed.
 - Esc cancels a form however soon the next key follows. So Alt with a key counts as Esc and then that key.

@@ -7,6 +7,8 @@ A full-screen terminal form for a wall of snow. You record layers, temperatures 
 
 The sheet is saved in that file as you go, and carries on from it next time.
 
+If it can't be saved, the screen says `NOT SAVED (q prints the sheet)` and why. Don't close the terminal: leave any open form, and press `q`. The printed text, from its first `{` to its last `}`, opens as the same sheet once you put it in a file.
+
 ```text
  Snow pit, 120 cm deep                                   Depth from the surface
      Layers      °C         kg/m³     1 Layers   2 Temps   3 Samples   4 Needed
@@ -80,7 +82,7 @@ A file is checked when it's opened: its layers have to cover the pit, and its re
 ## What's only tested
 - **The screen.** The four tables with their interpolated temperatures, the Water, Steep and To sample lines, and the drawing's marks for steep snow and samples are compared with a plain model, on generated pits and both rulers. So is how those lines are shortened at each width, with no part of a number and a true count of what's left out. The rest of the screen has examples, random keys and random screen sizes.
 - **Typing.** That covers what each key does, reading numbers and codes, the wording of refusals, and that any record reads back from its own form.
-- **Saving.** That covers generated sheets, a full or failing disk, a power cut at each point in a save, two copies on one file, and a file that's replaced, removed or cut short while the sheet is open.
+- **Saving.** That covers generated sheets, a full or failing disk, a power cut at each point in a save, two copies on one file, and a file that's replaced, removed or cut short while the sheet is open. It also covers that an unsaved sheet, once printed, opens as the same sheet.
 - **The built program** is run through a whole session, and on a 5 km pit with 6,000 records.
 
 ## Files in src/

@@ -103,7 +103,8 @@ fn tab_bar(edit app: App) {
 
 fn status_line(app: App) {
   if not app.save_problem.is_empty() {
-    ui.label(" NOT SAVED: {app.save_problem}", style: Style { color: :red, reverse: true })
+    warning = " NOT SAVED (q prints the sheet): {app.save_problem}"
+    ui.label(warning, style: Style { color: :red, reverse: true })
   }
 
   ui.label(" {app.notice}", style: Style { color: :cyan })
