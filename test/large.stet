@@ -26,14 +26,25 @@ fn main() {
     "\"samples\": [{samples.join(",")}]",
   ]
 
-  io.save("pit.json", "\{\"pit\": \{{pit.join(",")}}}")
+  sheet = "\{\"pit\": \{{pit.join(",")}}}"
+  io.save("pit.json", sheet)
   driver.play([
     ("", "2000000 mm ("),
     ("\x1b[F", "499750–500000"),
+    ("e\r\r?\r\r", "1999040 mm so far (240 cm unknown,"),
+    ("u", "2000000 mm ("),
     ("3x", "1999000 mm so far"),
     ("4a\r\r\r80\r", "2001000 mm ("),
     ("p++++++++++++++++++++h", "Height from the floor"),
   ])
 
   driver.play([("", "2001000 mm (")])
+
+  // With no descriptions, every layer is to be sampled.
+  io.save("pit.json", sheet.replace(", {snow}", ""))
+  driver.play([
+    ("", "80000 mm so far (480000 cm unknown, 20000 cm sampled, 0 cm inferred)"),
+    ("", "2,000 layers: #1, 2, 3, 4, 5, 6, 7, 8, 9, 10, 11, 12 and 1988 more"),
+    ("4\x1b[F", "499750–500000   250 not described"),
+  ])
 }
