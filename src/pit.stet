@@ -57,10 +57,6 @@ pub fn Pit.layer_containing(self, span: Span) -> Size? {
   @layers.find_where(layer => layer.span.contains(span))
 }
 
-pub fn Pit.has_sample_inside(self, span: Span) -> Bool {
-  @samples.any(sample => span.contains(sample.span))
-}
-
 // Cuts a new layer out of the one that it lies in, and returns its index. What's left of that one,
 // above and below, keeps its description.
 pub fn Pit.add_layer(edit self, layer: Layer) -> Size {
@@ -247,7 +243,8 @@ pub fn Pit.set_depth(edit self, depth: Thickness) {
   if @samples.any(sample => sample.span.bottom > depth) { fail Conflict.strands_sample }
 
   lowest = @layers[last]
-  is_untouched = lowest.snow.is_blank() and not @has_sample_inside(lowest.span)
+  has_own_sample = @samples.any(sample => lowest.span.contains(sample.span))
+  is_untouched = lowest.snow.is_blank() and not has_own_sample
   if depth > @depth and not is_untouched {
     @layers.push(Layer { span: Span { top: @depth, bottom: depth } })
   } else {

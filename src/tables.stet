@@ -129,13 +129,15 @@ fn sample_row(app: App, index: Size) -> Row {
 
 fn to_sample_row(app: App, index: Size) -> Row {
   span = app.sheet.pit.layers[index].span
+  samples = app.sheet.pit.samples.filter(sample => sample.span.overlaps(span))
 
   // A layer with a sample of its own is listed only if it's blank.
-  so_far = if app.sheet.pit.has_sample_inside(span) {
+  so_far = if samples.any(sample => span.contains(sample.span)) {
     "not described"
+  } else if samples.is_empty() {
+    "nothing"
   } else {
-    mixed = app.sheet.pit.samples.count(sample => sample.span.overlaps(span))
-    if mixed == 0 { "nothing" } else { mixed.with_noun("mixed sample", "mixed samples") }
+    samples.size.with_noun("mixed sample", "mixed samples")
   }
 
   Row { cells: ["{index + 1}", app.sheet.span_text(span), plain(span.thickness()), so_far] }
