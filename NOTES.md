@@ -13,6 +13,9 @@ None.
 7. What I've recorded is in my file when I come back, or I'm told that it isn't.
 8. No water is inferred for snow that I haven't described, and To sample never says `none` while any snow is unknown.
 9. A finding never shows part of a number, and where it says `and N more`, those shown and those counted are all that there are.
+10. The printed layers, and the grid at any step on either ruler, cover the pit exactly once. Their water and their sampled, inferred and unknown thicknesses add up exactly to the pit's own, before the Water line rounds it.
+11. No printed table passes off unknown snow as measured, or a mixed sample as one layer's own.
+12. Printing never changes my file.
 
 ## Other rules
 - Lengths are in steps of 0.1 cm, temperatures 0.01 °C, masses 0.01 g and volumes 0.1 cm³. A finer number is refused, and never rounded.
@@ -42,3 +45,7 @@ None.
 - On a terminal of 10 rows or fewer, the reason for a refusal may be below the edge of its form. Page Down scrolls to it.
 - On a short terminal, an open form's box covers some of the findings until it's closed.
 - Esc cancels a form however soon the next key follows. So Alt with a key counts as Esc and then that key.
+- `--csv` prints what's in the file. It doesn't wait for a copy that has the sheet open, and doesn't see what that copy hasn't saved.
+- Printed samples are in the order of their tops, even if the file was edited to list them otherwise. Those with the same top keep the file's order.
+- A wrong command line exits with 2 before FILE is looked at. One that names no FILE is wrong, with `--csv` as without it.
+- A table that can't be written exits with 1, and part of it may have been printed. If its reader stops early, as `head` does, the program ends quietly with 141.
