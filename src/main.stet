@@ -1,20 +1,27 @@
-// snowpit FILE
+// snowpit [--csv TABLE] FILE
 //
 // A field sheet for a snow pit. It's saved in FILE as it changes, and if FILE is already there, the
-// sheet carries on from it.
+// sheet carries on from it. With --csv, one of its tables is printed instead.
 import cli
 import io
 import screen_io { ScreenIo }
 import terminal
 import extra/term_ui as ui
 import ./app { App, Stage }
+import ./export
+import ./measure { Datum }
 import ./sheet_file { SheetFile }
 import ./view
 
 // Records the layers, temperatures and density samples of a snow pit, and keeps them in FILE.
-data Options { file: cli.File }
+// To print a table instead: snowpit --csv temps pit.json > temps.csv
+data Options {
+  file: cli.File,
+  csv: export.Table?,  // print this table as CSV, and leave FILE as it is
+  from: Datum?,  // print depths from the surface or heights from the floor, and not as FILE has it
+} where from is none or csv is not none, "--from needs --csv"
 
-Options is cli.Cli { file as "FILE" }
+Options is cli.Cli { file as "FILE", csv as "--csv TABLE", from as "--from RULER" }
 
 // How long the program has to finish after a signal such as SIGTERM.
 const time_to_stop = 5s
@@ -50,8 +57,25 @@ fn run_on_screen(edit state: State) -> ui.Ending {
   ending
 }
 
+fn print_table(path: Path, table: export.Table, from: Datum?) -> u8 {
+  claim never uses files except [files.read]
+
+  var sheet = sheet_file.read(path) catch e {
+    return io.report(1, "snowpit: can't open the sheet: {e}")
+  }
+
+  if from is some(datum) { sheet.datum = datum }
+  io.with_stdout(add => export.write(sheet, table, add)) catch e {
+    return io.report(1, "snowpit: can't print the table: {e}")
+  }
+
+  0
+}
+
 fn main() -> u8 {
   options = cli.read<Options>("snowpit") catch e { return cli.report(e) }
+  if options.csv is some(table) { return print_table(options.file.path(), table, options.from) }
+
   (file, saved) = sheet_file.open(options.file.path()) catch e {
     return io.report(1, "snowpit: can't open the sheet: {e}")
   }

@@ -3,7 +3,7 @@ import json
 import sim
 import extra/tui
 import server/scenarios {
-  HostProcess, becomes_true, read_file, run_command, start_command, write_file,
+  CommandResult, HostProcess, becomes_true, read_file, run_command, start_command, write_file,
 }
 import ./measure { Datum, Thickness }
 import ./pit { Pit }
@@ -350,5 +350,115 @@ test "it says so if there's no terminal" with scenarios {
     result = run_command("pit.json")
     expect result.exit_code == 1 and result.stderr.contains("can't use the terminal")
     expect read_file("pit.json") is none
+  })
+}
+
+// Types the keys into pit.json, and quits.
+fn record(keys: Str) {
+  program = start()
+  program.type_text("{keys}q")
+  expect program.wait_for_exit(5s) == 0
+}
+
+// Its last layer is blank, and its second sample reaches from the first layer to the third.
+const pit_a = "45\ra\r20\rrg\rp\ra\r1\rif\ri\ra\r14\rdh\r?\r"
+  + "2a0\r-25\ra10\r-23.5\ra30\r-22.5\r"
+  + "3a5\r3\r100\r35\ra19\r3\r100\r42\ra25\r3\r100\r25\ra36\r3\r100\r20\r"
+
+// Expects that pit.json prints just these lines, and is left as it was.
+fn expect_table(options: Str, lines: [Str]) {
+  before = read_file("pit.json")
+  expect run_command("{options} pit.json") == CommandResult { stdout: lines.join("\n") + "\n" }
+  expect read_file("pit.json") == before
+}
+
+test "temperatures are printed on the ruler that the file remembers, or the one that's asked for"
+    with scenarios {
+  depths = [
+    "depth_cm,celsius,gradient_c_per_m,steep",
+    "0,-25.00,15.0,yes",
+    "10,-23.50,5.0,no",
+    "30,-22.50,,",
+  ]
+
+  heights = [
+    "height_cm,celsius,gradient_c_per_m,steep",
+    "45,-25.00,15.0,yes",
+    "35,-23.50,5.0,no",
+    "15,-22.50,,",
+  ]
+
+  scenarios.run(main, autostart: false, () => {
+    record(pit_a)
+    expect_table("--csv temps", depths)
+    expect_table("--csv temps --from floor", heights)
+    record("h")
+    expect_table("--csv temps", heights)
+    expect_table("--csv temps --from surface", depths)
+  })
+}
+
+test "a pit with nothing recorded prints no records" with scenarios {
+  scenarios.run(main, autostart: false, () => {
+    record("30\r")
+    expect_table("--csv temps", ["depth_cm,celsius,gradient_c_per_m,steep"])
+  })
+}
+
+test "a file that's missing or isn't a sheet prints nothing, and is left alone" with scenarios {
+  contents: Text? = each(none, "", "shopping list")
+  scenarios.run(main, autostart: false, () => {
+    if contents is some(text) { write_file("pit.json", text) }
+    for table in export.Table.all {
+      result = run_command("--csv {table.name} pit.json")
+      expect result.exit_code == 1 and result.stdout.is_empty()
+      expect result.stderr.contains("can't open the sheet") and read_file("pit.json") == contents
+    }
+  })
+}
+
+test "a wrong option exits with 2, and only says why" with scenarios {
+  mistakes = [
+    ("--csv water", "--csv has to be one of"),
+    ("--csv temps --from top", "--from has to be one of"),
+    ("--from floor", "--from needs --csv"),
+  ]
+
+  scenarios.run(main, autostart: false, () => {
+    record(pit_a)
+    for (options, reason) in mistakes {
+      result = run_command("{options} pit.json")
+      expect result.exit_code == 2 and result.stdout.is_empty() and result.stderr.contains(reason)
+    }
+  })
+}
+
+test "a table is printed whole while the sheet is being saved, and costs it nothing"
+    with scenarios {
+  last_operation = 40
+  operation = each(1..=last_operation)
+  header = "depth_cm,celsius,gradient_c_per_m,steep\n"
+  scenarios.run(main, autostart: false, () => {
+    write_sheet(120)
+    program = start()
+    press(program, "", "120 cm deep")
+    (_, paused) = sim.pause_at_file_operation(
+      operation,
+      1m,
+      () => {
+        program.type_text("2a5\r-7\r")
+        scenarios.wait(1s)
+      },
+      _ => {
+        result = run_command("--csv temps pit.json")
+        expect result.exit_code == 0 and [header, header + "5,-7.00,,\n"].has(result.stdout)
+      },
+    )
+
+    // So no operation was left out.
+    if operation == last_operation { expect paused is none }
+    program.type_text("q")
+    expect program.wait_for_exit(5s) == 0
+    expect run_command("--csv temps pit.json").stdout == header + "5,-7.00,,\n"
   })
 }

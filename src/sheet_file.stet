@@ -20,14 +20,16 @@ ChangedElsewhere is Shown {
   fn text(self) -> LogLine { "another program has changed the file" }
 }
 
-// Returns the file and its sheet, which is none if the file doesn't exist yet. One that breaks a
-// pit's rules is refused, and so is one with an unknown field, which the next save would drop.
+// A sheet that breaks a pit's rules is refused, and so is one with an unknown field, which the next
+// save would drop.
+pub fn read(path: Path) -> Sheet { json.decode_saved<Sheet>(io.read(path)) }
+
+// Returns the file and its sheet, which is none if the file doesn't exist yet.
 pub fn open(path: Path) -> (SheetFile, Sheet?) {
-  bytes = io.read(path) catch io.Error { reason: :missing, .. } {
+  sheet = read(path) catch io.Error { reason: :missing, .. } {
     return (SheetFile { path, held: none }, none)
   }
 
-  sheet = json.decode_saved<Sheet>(bytes)
   (SheetFile { path, held: sheet }, sheet)
 }
 
