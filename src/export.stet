@@ -1,19 +1,29 @@
 // The sheet's tables as CSV, from the surface down. What isn't known is an empty cell.
-import ./measure { plain }
+import ./density { Sample }
+import ./measure { Span, plain }
 import ./sheet { Sheet }
 import ./temperature { Gradient, Reading }
 
-pub type Table = temps
+pub type Table = temps | samples
 
 // Passes on the header and then each row, as a whole line.
 pub fn write<E>(sheet: Sheet, table: Table, add: fn([u8]) fails E) {
   position = sheet.datum.position_name.lower_ascii()
+  edges = "top_{position}_cm,bottom_{position}_cm"
   match table {
     :temps => {
       add(line(["{position}_cm,celsius,gradient_c_per_m,steep"]))
       gradients = temperature.gradients(sheet.pit.readings)
       for index, reading in sheet.pit.readings {
         add(line(reading_cells(sheet, reading, gradients.get(index))))
+      }
+    }
+    :samples => {
+      add(line([edges, "volume_cm3,mass_g,density_kg_m3,layer"]))
+
+      // A file that was edited by hand may list them in any order.
+      for sample in sheet.pit.samples.sorted_by(sample => sample.span.top) {
+        add(line(sample_cells(sheet, sample)))
       }
     }
   }
@@ -29,6 +39,21 @@ fn reading_cells(sheet: Sheet, reading: Reading, below: Gradient?) -> List<Text>
     number(below?.size),
     yes_or_no(below?.is_steep()),
   ]
+}
+
+fn sample_cells(sheet: Sheet, sample: Sample) -> List<Text> {
+  origin = match sheet.pit.origin(sample) {
+    :within(layer) => "{layer + 1}"
+    :straddles(first, last) => "mixed {first + 1}-{last + 1}"
+  }
+
+  edge_cells(sheet, sample.span)
+    + [plain(sample.volume), plain(sample.mass), sample.density().text(), origin]
+}
+
+// The top is the edge that's nearer the surface, on either ruler.
+fn edge_cells(sheet: Sheet, span: Span) -> List<Text> {
+  [plain(sheet.position(span.top)), plain(sheet.position(span.bottom))]
 }
 
 // Writes a number with all of its places.

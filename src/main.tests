@@ -398,10 +398,51 @@ test "temperatures are printed on the ruler that the file remembers, or the one 
   })
 }
 
+const samples_header = "top_depth_cm,bottom_depth_cm,volume_cm3,mass_g,density_kg_m3,layer"
+
+test "a printed sample has its layer, or is called mixed" with scenarios {
+  scenarios.run(main, autostart: false, () => {
+    record(pit_a)
+    record("h")
+    expect_table("--csv samples --from surface", [
+      samples_header,
+      "5,8,100,35,350.0,1",
+      "19,22,100,42,420.0,mixed 1-3",
+      "25,28,100,25,250.0,3",
+      "36,39,100,20,200.0,4",
+    ])
+  })
+}
+
+test "samples are printed from the surface down, whatever their order in the file" with scenarios {
+  sheet = """
+    \{"pit": \{
+      "depth_cm": 30,
+      "layers": [\{"span": \{"top_depth_cm": 0, "bottom_depth_cm": 30}}],
+      "samples": [
+        \{"span": \{"top_depth_cm": 20, "bottom_depth_cm": 23}, "volume_cm3": 99.5, "mass_g": 30.1},
+        \{"span": \{"top_depth_cm": 1, "bottom_depth_cm": 9}, "volume_cm3": 100, "mass_g": 25.25},
+        \{"span": \{"top_depth_cm": 1, "bottom_depth_cm": 4}, "volume_cm3": 100, "mass_g": 10}
+      ]
+    }}
+    """
+
+  scenarios.run(main, autostart: false, () => {
+    write_file("pit.json", sheet)
+    expect_table("--csv samples", [
+      samples_header,
+      "1,9,100,25.25,252.5,1",
+      "1,4,100,10,100.0,1",
+      "20,23,99.5,30.1,302.5,1",
+    ])
+  })
+}
+
 test "a pit with nothing recorded prints no records" with scenarios {
   scenarios.run(main, autostart: false, () => {
     record("30\r")
     expect_table("--csv temps", ["depth_cm,celsius,gradient_c_per_m,steep"])
+    expect_table("--csv samples", [samples_header])
   })
 }
 
