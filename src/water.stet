@@ -18,38 +18,80 @@ pub data Water { amount: Millimetres = 0, sampled: Cm = 0, inferred: Cm = 0, unk
 
 pub fn of_pit(pit: Pit) -> Water {
   claim accounts_for(result, pit.depth)
-  claim is_total(result, pit, pit.depth.units)
+  claim is_total(result, pit, 0, pit.depth.units)
 
-  var water = Water {}
+  SlicedPit(pit).water_in(Span { top: 0, bottom: pit.depth })
+}
+
+// Snow that all counts in the same way. If it's unknown, `density` is 0, so it adds no water.
+data PitSlice { span: Span, basis: Basis, density: Density }
+
+// A pit that's cut at every edge of a layer or a sample. How each slice counts is settled once, so
+// it doesn't depend on which stretches of the wall are asked about.
+pub type SlicedPit { pub readonly pit: Pit, slices: List<PitSlice> }
+  claim are_slices(@slices, @pit, @pit.depth)
+
+pub fn SlicedPit.new(pit: Pit) -> SlicedPit {
+  claim result.pit == pit
+
+  var slices = List<PitSlice>()
   for index in 0..pit.layers.size {
-    invariant accounts_for(water, if index == 0 { 0 } else { pit.layers[index - 1].span.bottom })
-
-    // The total is exact for the layers above this one.
-    invariant is_total(
-      water,
+    invariant are_slices(
+      slices,
       pit,
-      if index == 0 { 0 } else { pit.layers[index - 1].span.bottom.units },
+      if index == 0 { 0 } else { pit.layers[index - 1].span.bottom },
     )
 
-    water.add_layer(pit, index)
+    slice_layer(edit slices, pit, index)
+  }
+
+  SlicedPit { pit, slices }
+}
+
+pub fn SlicedPit.water_in(self, span: Span) -> Water {
+  require span.bottom <= @pit.depth
+
+  claim accounts_for(result, span.thickness())
+  claim is_total(result, @pit, span.top.units, span.bottom.units)
+
+  var water = Water {}, top = span.top
+  var index = @slices.partition_point(slice => slice.span.bottom <= span.top)
+  while top < span.bottom {
+    invariant span.top <= top <= span.bottom and accounts_for(water, top - span.top)
+    invariant is_total(water, @pit, span.top.units, top.units)
+    invariant if top < span.bottom { index < @slices.size and @slices[index].span.has(top.units) }
+
+    slice = @slices[index]
+    piece = Span { top, bottom: min(slice.span.bottom, span.bottom) }
+    spec before = water
+    water.amount += held_by(piece, slice.density)
+    match slice.basis {
+      :sampled => water.sampled += piece.thickness()
+      :inferred => water.inferred += piece.thickness()
+      :unknown => water.unknown += piece.thickness()
+    }
+
+    proof total_grows(before, water, @pit, span.top.units, PitSlice { ..slice, span: piece })
+    top = piece.bottom
+    index += 1
   }
 
   water
 }
 
-// All the snow down to `depth` is counted in just one way, and there's no more water than would
-// fill the part that has a density.
-spec fn accounts_for(water: Water, depth: Cm) -> Bool {
+// All of this much snow is counted in just one way, and there's no more water than would fill the
+// part that has a density.
+pub spec fn accounts_for(water: Water, thickness: Cm) -> Bool {
   water.sampled >= 0
     and water.inferred >= 0
     and water.unknown >= 0
-    and water.sampled + water.inferred + water.unknown == depth
+    and water.sampled + water.inferred + water.unknown == thickness
     and 0 <= water.amount.units <= 10_000 * (water.sampled.units + water.inferred.units)
 }
 
-// It's what you get by counting each millimetre of the wall by itself, down to `end`.
-spec fn is_total(water: Water, pit: Pit, end: Int) -> Bool {
-  marks = range_list(0, end)
+// It's what you get by counting each millimetre of the wall by itself, from `top` down to `end`.
+pub spec fn is_total(water: Water, pit: Pit, top: Int, end: Int) -> Bool {
+  marks = range_list(top, end)
   water.amount.units == marks.sum(mark => tenths_at(pit, mark))
     and water.sampled.units == marks.count(mark => basis_at(pit, mark) is :sampled)
     and water.inferred.units == marks.count(mark => basis_at(pit, mark) is :inferred)
@@ -89,37 +131,30 @@ spec fn shares_layer(pit: Pit, sample: Sample, mark: Int) -> Bool {
 }
 
 // Goes down the layer in slices that no sample begins or ends inside.
-fn Water.add_layer(edit self, pit: Pit, index: Size) {
+fn slice_layer(edit slices: List<PitSlice>, pit: Pit, index: Size) {
   require index < pit.layers.size
-  proved require accounts_for(self, pit.layers[index].span.top)
-  proved require is_total(self, pit, pit.layers[index].span.top.units)
+  proved require are_slices(slices, pit, pit.layers[index].span.top)
 
-  claim accounts_for(self, pit.layers[index].span.bottom)
-  claim is_total(self, pit, pit.layers[index].span.bottom.units)
+  claim are_slices(slices, pit, pit.layers[index].span.bottom)
 
   layer = pit.layers[index].span
   samples = pit.samples.filter(sample => sample.span.overlaps(layer))
   layer_density = density.of_layer(samples, layer, pit.layers[index].snow)
   var top = layer.top
   while top < layer.bottom {
-    invariant layer.top <= top <= layer.bottom and accounts_for(self, top)
-    invariant is_total(self, pit, top.units)
+    invariant layer.top <= top <= layer.bottom and are_slices(slices, pit, top)
 
-    slice = Span { top, bottom: next_edge(samples, top, layer.bottom) }
-    spec before = self
-    proof slice_is_uniform(pit, index, samples, slice)
-    if density.mean(samples.filter(sample => sample.span.contains(slice))) is some(measured) {
-      @sampled += slice.thickness()
-      @amount += held_by(slice, measured)
+    span = Span { top, bottom: next_edge(samples, top, layer.bottom) }
+    proof slice_is_uniform(pit, index, samples, span)
+    if density.mean(samples.filter(sample => sample.span.contains(span))) is some(measured) {
+      slices.push(PitSlice { span, basis: :sampled, density: measured })
     } else if layer_density is some(typical) {
-      @inferred += slice.thickness()
-      @amount += held_by(slice, typical)
+      slices.push(PitSlice { span, basis: :inferred, density: typical })
     } else {
-      @unknown += slice.thickness()
+      slices.push(PitSlice { span, basis: :unknown, density: 0 })
     }
 
-    proof total_grows(before, self, pit, slice.top.units, slice.bottom.units)
-    top = slice.bottom
+    top = span.bottom
   }
 }
 

@@ -47,6 +47,12 @@ test "snow that's sampled twice counts once" {
   expect of_pit(pit_with(10, [], [(0, 10, 20), (0, 10, 40)])) == Water { amount: 30, sampled: 10 }
 }
 
+test "a stretch is inferred from its layer's samples, even if they're outside it" {
+  sliced = SlicedPit(pit_with(100, [50], [(0, 5, 10)]))
+  expect sliced.water_in(Span { top: 40, bottom: 55 })
+    == Water { amount: 10, inferred: 10, unknown: 5 }
+}
+
 test "digging adds no water, and all the new snow is unknown" (dug: Wall, lowest: Snow) {
   var made = copy dug.app().sheet.pit
   describe(edit made, made.layers.size - 1, lowest)
@@ -69,9 +75,15 @@ fn rounded_mean(cuts: [Cut]) -> Int {
 }
 
 // Looks at each millimetre by itself. A layer is blank if it has one of `blanks`.
-fn model(boundaries: [Mark], blanks: [Mark], cuts: [Cut]) -> Water {
+fn model(
+  boundaries: [Mark],
+  blanks: [Mark],
+  cuts: [Cut],
+  start: Int = 0,
+  end: Int = model_depth,
+) -> Water {
   var water = Water {}
-  for mark in 0..model_depth {
+  for mark in start..end {
     here = cuts.filter(cut => cut.marks().0 <= mark <= cut.marks().1)
     same_layer = cuts.filter(cut => {
       not boundaries.any(top => min(mark, cut.marks().0) < top <= max(mark, cut.marks().1))
@@ -95,10 +107,12 @@ fn model(boundaries: [Mark], blanks: [Mark], cuts: [Cut]) -> Water {
   water
 }
 
-test "the total agrees with counting each millimetre" (
+test "the total, and any stretch's, agree with counting each millimetre" (
   boundaries: List<Mark>,
   blanks: List<Mark>,
   cuts: List<Cut>,
+  one_end: Mark,
+  other_end: Mark,
 ) {
   // In a 100 cm³ cutter, each hundredth of a gram is a tenth of a kg/m³.
   samples = cuts.map(cut => {
@@ -116,4 +130,8 @@ test "the total agrees with counting each millimetre" (
   }
 
   expect of_pit(made) == model(boundaries, blanks, cuts)
+
+  (start, end) = (min(one_end, other_end), max(one_end, other_end) + 1)
+  expect SlicedPit(made).water_in(Span { top: Cm.units(start), bottom: Cm.units(end) })
+    == model(boundaries, blanks, cuts, start, end)
 }

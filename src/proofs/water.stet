@@ -1,6 +1,24 @@
 // Why counting a slice at a time gives the same total as counting each millimetre.
 part of water
 
+// The slices run from the surface down to `depth`, and each begins where the one above it ends.
+spec fn are_slices(slices: [PitSlice], pit: Pit, depth: Cm) -> Bool {
+  (if slices.size == 0 {
+    depth == 0
+  } else {
+    slices[0].span.top == 0 and slices[slices.size - 1].span.bottom == depth
+  })
+    and (every i in 1..slices.size { slices[i - 1].span.bottom == slices[i].span.top })
+    and every slice in slices { is_true_of(slice, pit) }
+}
+
+// Each of the slice's millimetres counts as the slice says.
+spec fn is_true_of(slice: PitSlice, pit: Pit) -> Bool {
+  every mark in slice.span.top.units..slice.span.bottom.units {
+    basis_at(pit, mark) == slice.basis and tenths_at(pit, mark) == slice.density.units
+  }
+}
+
 // Every millimetre from `top` to `end` counts as the first one does.
 spec fn is_uniform(pit: Pit, top: Int, end: Int) -> Bool {
   every mark in top..end {
@@ -74,27 +92,26 @@ proof fn filter_twice(
   claim samples.filter(first).filter(second) == samples.filter(both)
 }
 
-proof fn total_grows(before: Water, after: Water, pit: Pit, top: Int, end: Int) {
-  require 0 <= top <= end and is_total(before, pit, top) and is_uniform(pit, top, end)
-  require after.amount.units == before.amount.units + tenths_at(pit, top) * (end - top)
-  require after.sampled.units
-    == before.sampled.units + if basis_at(pit, top) is :sampled { end - top } else { 0 }
-  require after.inferred.units
-    == before.inferred.units + if basis_at(pit, top) is :inferred { end - top } else { 0 }
-  require after.unknown.units
-    == before.unknown.units + if basis_at(pit, top) is :unknown { end - top } else { 0 }
+proof fn total_grows(before: Water, after: Water, pit: Pit, start: Int, slice: PitSlice) {
+  require start <= slice.span.top.units and is_true_of(slice, pit)
+  require is_total(before, pit, start, slice.span.top.units)
+  require after.amount == before.amount + held_by(slice.span, slice.density)
+  require after.sampled == before.sampled + slice.counted_as(:sampled)
+  require after.inferred == before.inferred + slice.counted_as(:inferred)
+  require after.unknown == before.unknown + slice.counted_as(:unknown)
 
-  claim is_total(after, pit, end)
+  claim is_total(after, pit, start, slice.span.bottom.units)
 
-  range_list_join(0, top, end)
-  marks = range_list(top, end)
-  sum_bounds(marks, mark => tenths_at(pit, mark), tenths_at(pit, top), tenths_at(pit, top))
-  prove marks.count(mark => basis_at(pit, mark) is :sampled)
-    == if basis_at(pit, top) is :sampled { end - top } else { 0 }
-  prove marks.count(mark => basis_at(pit, mark) is :inferred)
-    == if basis_at(pit, top) is :inferred { end - top } else { 0 }
-  prove marks.count(mark => basis_at(pit, mark) is :unknown)
-    == if basis_at(pit, top) is :unknown { end - top } else { 0 }
+  range_list_join(start, slice.span.top.units, slice.span.bottom.units)
+  marks = range_list(slice.span.top.units, slice.span.bottom.units)
+  sum_bounds(marks, mark => tenths_at(pit, mark), slice.density.units, slice.density.units)
+  prove marks.count(mark => basis_at(pit, mark) is :sampled) == slice.counted_as(:sampled).units
+  prove marks.count(mark => basis_at(pit, mark) is :inferred) == slice.counted_as(:inferred).units
+  prove marks.count(mark => basis_at(pit, mark) is :unknown) == slice.counted_as(:unknown).units
+}
+
+spec fn PitSlice.counted_as(self, basis: Basis) -> Cm {
+  if @basis == basis { @span.thickness() } else { 0 }
 }
 
 proof fn sum_is_like_the_samples(pit: Pit, low: Density, high: Density, end: Size) {
