@@ -13,8 +13,15 @@ part proofs/water
 // A millimetre of water is a kilogram on each square metre. Four places make every sum exact.
 pub type Millimetres = Decimal(4)
 
-// The last three say how much of the wall was counted in each way.
-pub data Water { amount: Millimetres = 0, sampled: Cm = 0, inferred: Cm = 0, unknown: Cm = 0 }
+// The lengths say how much of the wall was counted in each way. `mixed` is the part of `sampled`
+// that at least one straddling sample took.
+pub data Water {
+  amount: Millimetres = 0,
+  sampled: Cm = 0,
+  mixed: Cm = 0,
+  inferred: Cm = 0,
+  unknown: Cm = 0,
+}
 
 pub fn of_pit(pit: Pit) -> Water {
   claim accounts_for(result, pit.depth)
@@ -24,7 +31,7 @@ pub fn of_pit(pit: Pit) -> Water {
 }
 
 // Snow that all counts in the same way. If it's unknown, `density` is 0, so it adds no water.
-data PitSlice { span: Span, basis: Basis, density: Density }
+data PitSlice { span: Span, basis: Basis, density: Density, is_mixed: Bool = false }
 
 // A pit that's cut at every edge of a layer or a sample. How each slice counts is settled once, so
 // it doesn't depend on which stretches of the wall are asked about.
@@ -71,6 +78,7 @@ pub fn SlicedPit.water_in(self, span: Span) -> Water {
       :unknown => water.unknown += piece.thickness()
     }
 
+    if slice.is_mixed { water.mixed += piece.thickness() }
     proof total_grows(before, water, @pit, span.top.units, PitSlice { ..slice, span: piece })
     top = piece.bottom
     index += 1
@@ -82,7 +90,7 @@ pub fn SlicedPit.water_in(self, span: Span) -> Water {
 // All of this much snow is counted in just one way, and there's no more water than would fill the
 // part that has a density.
 pub spec fn accounts_for(water: Water, thickness: Cm) -> Bool {
-  water.sampled >= 0
+  0 <= water.mixed <= water.sampled
     and water.inferred >= 0
     and water.unknown >= 0
     and water.sampled + water.inferred + water.unknown == thickness
@@ -94,6 +102,7 @@ pub spec fn is_total(water: Water, pit: Pit, top: Int, end: Int) -> Bool {
   marks = range_list(top, end)
   water.amount.units == marks.sum(mark => tenths_at(pit, mark))
     and water.sampled.units == marks.count(mark => basis_at(pit, mark) is :sampled)
+    and water.mixed.units == marks.count(mark => is_mixed_at(pit, mark))
     and water.inferred.units == marks.count(mark => basis_at(pit, mark) is :inferred)
     and water.unknown.units == marks.count(mark => basis_at(pit, mark) is :unknown)
 }
@@ -111,6 +120,13 @@ spec fn tenths_at(pit: Pit, mark: Int) -> Int {
     :sampled => density.mean_tenths(takers(pit, mark))
     :inferred => density.mean_tenths(from_same_layer(pit, mark))
     :unknown => 0
+  }
+}
+
+// Whether this millimetre was taken by a sample that's inside no layer.
+spec fn is_mixed_at(pit: Pit, mark: Int) -> Bool {
+  any sample in pit.samples {
+    sample.span.has(mark) and every layer in pit.layers { not layer.span.contains(sample.span) }
   }
 }
 
@@ -146,8 +162,10 @@ fn slice_layer(edit slices: List<PitSlice>, pit: Pit, index: Size) {
 
     span = Span { top, bottom: next_edge(samples, top, layer.bottom) }
     proof slice_is_uniform(pit, index, samples, span)
-    if density.mean(samples.filter(sample => sample.span.contains(span))) is some(measured) {
-      slices.push(PitSlice { span, basis: :sampled, density: measured })
+    covering = samples.filter(sample => sample.span.contains(span))
+    if density.mean(covering) is some(measured) {
+      is_mixed = covering.any(sample => not layer.contains(sample.span))
+      slices.push(PitSlice { span, basis: :sampled, density: measured, is_mixed })
     } else if layer_density is some(typical) {
       slices.push(PitSlice { span, basis: :inferred, density: typical })
     } else {

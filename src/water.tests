@@ -35,12 +35,12 @@ test "a layer with no density is left out, and doesn't borrow its neighbour's" {
 
 test "a straddling sample counts for just the snow that it took" {
   expect of_pit(pit_with(100, [50], [(45, 55, 40)]))
-    == Water { amount: 40, sampled: 10, unknown: 90 }
+    == Water { amount: 40, sampled: 10, mixed: 10, unknown: 90 }
 }
 
 test "a wall that's sampled at fixed steps has a total, whatever its layers" {
   expect of_pit(pit_with(30, [7, 15, 22], [(0, 10, 10), (10, 20, 20), (20, 30, 30)]))
-    == Water { amount: 60, sampled: 30 }
+    == Water { amount: 60, sampled: 30, mixed: 30 }
 }
 
 test "snow that's sampled twice counts once" {
@@ -51,6 +51,13 @@ test "a stretch is inferred from its layer's samples, even if they're outside it
   sliced = SlicedPit(pit_with(100, [50], [(0, 5, 10)]))
   expect sliced.water_in(Span { top: 40, bottom: 55 })
     == Water { amount: 10, inferred: 10, unknown: 5 }
+}
+
+test "snow is mixed if any sample that took it straddles layers, wherever a stretch ends" {
+  sliced = SlicedPit(pit_with(10, [5], [(1, 4, 30), (3, 6, 30)]))
+  expect sliced.water_in(Span { top: 0, bottom: 2 }).mixed == 0
+  expect sliced.water_in(Span { top: 2, bottom: 3.5 }).mixed == 0.5
+  expect sliced.water_in(Span { top: 0, bottom: 10 }).mixed == 3
 }
 
 test "digging adds no water, and all the new snow is unknown" (dug: Wall, lowest: Snow) {
@@ -92,6 +99,10 @@ fn model(
     is_blank = blanks.any(blank => {
       not boundaries.any(top => min(mark, blank) < top <= max(mark, blank))
     })
+
+    if here.any(cut => boundaries.any(top => cut.marks().0 < top <= cut.marks().1)) {
+      water.mixed += 0.1
+    }
 
     if not here.is_empty() {
       water.sampled += 0.1

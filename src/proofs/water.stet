@@ -15,14 +15,18 @@ spec fn are_slices(slices: [PitSlice], pit: Pit, depth: Cm) -> Bool {
 // Each of the slice's millimetres counts as the slice says.
 spec fn is_true_of(slice: PitSlice, pit: Pit) -> Bool {
   every mark in slice.span.top.units..slice.span.bottom.units {
-    basis_at(pit, mark) == slice.basis and tenths_at(pit, mark) == slice.density.units
+    basis_at(pit, mark) == slice.basis
+      and tenths_at(pit, mark) == slice.density.units
+      and is_mixed_at(pit, mark) == slice.is_mixed
   }
 }
 
 // Every millimetre from `top` to `end` counts as the first one does.
 spec fn is_uniform(pit: Pit, top: Int, end: Int) -> Bool {
   every mark in top..end {
-    basis_at(pit, mark) == basis_at(pit, top) and tenths_at(pit, mark) == tenths_at(pit, top)
+    basis_at(pit, mark) == basis_at(pit, top)
+      and tenths_at(pit, mark) == tenths_at(pit, top)
+      and is_mixed_at(pit, mark) == is_mixed_at(pit, top)
   }
 }
 
@@ -97,6 +101,7 @@ proof fn total_grows(before: Water, after: Water, pit: Pit, start: Int, slice: P
   require is_total(before, pit, start, slice.span.top.units)
   require after.amount == before.amount + held_by(slice.span, slice.density)
   require after.sampled == before.sampled + slice.counted_as(:sampled)
+  require after.mixed == before.mixed + if slice.is_mixed { slice.span.thickness() } else { 0 }
   require after.inferred == before.inferred + slice.counted_as(:inferred)
   require after.unknown == before.unknown + slice.counted_as(:unknown)
 
