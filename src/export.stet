@@ -1,16 +1,28 @@
 // The sheet's tables as CSV, from the surface down. What isn't known is an empty cell.
 import ./density { Sample }
 import ./measure { Span, plain }
+import ./section { Section }
 import ./sheet { Sheet }
 import ./temperature { Gradient, Reading }
+import ./water { SlicedPit }
 
-pub type Table = temps | samples
+pub type Table = layers | temps | samples
+
+const section_columns =
+  "celsius,steep,density_kg_m3,sampled_cm,mixed_cm,inferred_cm,unknown_cm,water_mm"
 
 // Passes on the header and then each row, as a whole line.
 pub fn write<E>(sheet: Sheet, table: Table, add: fn([u8]) fails E) {
   position = sheet.datum.position_name.lower_ascii()
   edges = "top_{position}_cm,bottom_{position}_cm"
   match table {
+    :layers => {
+      add(line(["layer", edges, "grain,hardness", section_columns]))
+      sliced = SlicedPit(sheet.pit)
+      for index in 0..sheet.pit.layers.size {
+        add(line(layer_cells(sheet, index) + section_cells(section.of_layer(sliced, index))))
+      }
+    }
     :temps => {
       add(line(["{position}_cm,celsius,gradient_c_per_m,steep"]))
       gradients = temperature.gradients(sheet.pit.readings)
@@ -31,6 +43,27 @@ pub fn write<E>(sheet: Sheet, table: Table, add: fn([u8]) fails E) {
 
 // No cell has text that a user typed, so none needs quotes.
 fn line(cells: [Text]) -> Text { cells.join(",") + "\n" }
+
+fn layer_cells(sheet: Sheet, index: Size) -> List<Text> {
+  layer = sheet.pit.layers[index]
+  ["{index + 1}"]
+    + edge_cells(sheet, layer.span)
+    + [layer.snow.grain?.code else "", layer.snow.hardness?.code else ""]
+}
+
+fn section_cells(facts: Section) -> List<Text> {
+  is_all_unknown = facts.water.sampled == 0 and facts.water.inferred == 0
+  [
+    number(facts.celsius),
+    yes_or_no(facts.is_steep),
+    number(facts.density),
+    plain(facts.water.sampled),
+    plain(facts.water.mixed),
+    plain(facts.water.inferred),
+    plain(facts.water.unknown),
+    if is_all_unknown { "" } else { plain(facts.water.amount) },
+  ]
+}
 
 fn reading_cells(sheet: Sheet, reading: Reading, below: Gradient?) -> List<Text> {
   [

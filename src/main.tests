@@ -372,6 +372,37 @@ fn expect_table(options: Str, lines: [Str]) {
   expect read_file("pit.json") == before
 }
 
+const profile_columns =
+  "celsius,steep,density_kg_m3,sampled_cm,mixed_cm,inferred_cm,unknown_cm,water_mm"
+
+const layers_header = "layer,top_depth_cm,bottom_depth_cm,grain,hardness,{profile_columns}"
+
+test "the layers are printed with their profile, and what isn't known is empty" with scenarios {
+  scenarios.run(main, autostart: false, () => {
+    record(pit_a)
+    press(start(), "", "117.6 mm so far (7 cm unknown, 12 cm sampled, 26 cm inferred)")
+    expect_table("--csv layers", [
+      layers_header,
+      "1,0,20,RG,P,-23.5,yes,350.0,4,1,16,0,70.7",
+      "2,20,21,IF,I,-23.0,no,,1,1,0,0,4.2",
+      "3,21,35,DH,,-22.6,,250.0,4,1,10,0,36.7",
+      "4,35,45,,,,,,3,0,0,7,6",
+    ])
+  })
+}
+
+test "printed water is exact, where the Water line is rounded" with scenarios {
+  scenarios.run(main, autostart: false, () => {
+    record("10\ra\r5\rrg\rp\ra\r\rfc\r4f\r3a1\r3\r99\r30\ra3\r3\r100\r25.25\r")
+    press(start(), "", "16.9 mm so far")
+    expect_table("--csv layers", [
+      layers_header,
+      "1,0,5,RG,P,,,303.0,4,2,1,0,14.393",
+      "2,5,10,FC,4F,,,,1,1,0,4,2.525",
+    ])
+  })
+}
+
 test "temperatures are printed on the ruler that the file remembers, or the one that's asked for"
     with scenarios {
   depths = [
@@ -443,6 +474,7 @@ test "a pit with nothing recorded prints no records" with scenarios {
     record("30\r")
     expect_table("--csv temps", ["depth_cm,celsius,gradient_c_per_m,steep"])
     expect_table("--csv samples", [samples_header])
+    expect_table("--csv layers", [layers_header, "1,0,30,,,,,,0,0,0,30,"])
   })
 }
 

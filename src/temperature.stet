@@ -67,6 +67,35 @@ pub fn gradients(readings: [Reading]) -> List<Gradient> {
   List.filled_by(max(readings.size - 1, 0), i => Gradient.between(readings[i], readings[i + 1]))
 }
 
+// Returns whether any of a span is steep. It's none if no steep snow was found, but some of the
+// span is above the first reading or below the last.
+pub fn is_steep_in(readings: [Reading], span: Span) -> Bool? {
+  proved require is_top_down(readings)
+
+  claim result == steepness(readings, span)
+
+  next = readings.partition_point(reading => reading.depth <= span.top)
+  for index in max(next, 1)..readings.size {
+    if readings[index - 1].depth >= span.bottom { break }
+    if Gradient.between(readings[index - 1], readings[index]).is_steep() { return true }
+  }
+
+  is_between = next > 0 and span.bottom <= readings[readings.size - 1].depth
+  if is_between { false } else { none }
+}
+
+pub spec fn steepness(readings: [Reading], span: Span) -> Bool? {
+  has_steep_snow = any i in 1..readings.size {
+    max(readings[i - 1].depth, span.top) < min(readings[i].depth, span.bottom)
+      and changes_steeply(readings[i - 1], readings[i])
+  }
+
+  is_between = readings.size > 0
+    and readings[0].depth <= span.top
+    and span.bottom <= readings[readings.size - 1].depth
+  if has_steep_snow { true } else if is_between { false } else { none }
+}
+
 // Returns the temperature halfway down a span, on a straight line between the readings on either
 // side. It's none above the first reading and below the last, where it could only be a guess.
 pub fn at_middle(readings: [Reading], span: Span) -> RoughCelsius? {

@@ -23,3 +23,13 @@ test "a temperature is interpolated between readings, and never beyond them" {
   expect at_middle(readings, Span { top: 0, bottom: 19.9 }) is none
   expect at_middle(readings, Span { top: 60, bottom: 60.1 }) is none
 }
+
+test "snow is only called not steep between the readings, and touching steep snow doesn't count" {
+  readings = [reading(10, -20), reading(20, -10), reading(60, -9)]
+  expect is_steep_in(readings, Span { top: 0, bottom: 10 }) is none
+  expect is_steep_in(readings, Span { top: 0, bottom: 10.1 }) == true
+  expect is_steep_in(readings, Span { top: 19.9, bottom: 100 }) == true
+  expect is_steep_in(readings, Span { top: 20, bottom: 60 }) == false
+  expect is_steep_in(readings, Span { top: 20, bottom: 60.1 }) is none
+  expect is_steep_in(readings[..each(0, 1)], Span { top: 10, bottom: 20 }) is none
+}

@@ -78,7 +78,7 @@ pub fn Wall.own_samples(self, number: Int) -> List<Cut> {
   @cuts.filter(cut => @sources(cut) == [number])
 }
 
-fn Wall.description(self, number: Int) -> Description {
+pub fn Wall.description(self, number: Int) -> Description {
   @descriptions[(number - 1) % @descriptions.size]
 }
 
