@@ -1,18 +1,19 @@
 // The sheet's tables as CSV, from the surface down. What isn't known is an empty cell.
 import ./density { Sample }
-import ./measure { Span, plain }
+import ./grid
+import ./measure { Span, Thickness, plain }
 import ./section { Section }
 import ./sheet { Sheet }
 import ./temperature { Gradient, Reading }
 import ./water { SlicedPit }
 
-pub type Table = layers | temps | samples
+pub type Table = layers | grid | temps | samples
 
 const section_columns =
   "celsius,steep,density_kg_m3,sampled_cm,mixed_cm,inferred_cm,unknown_cm,water_mm"
 
-// Passes on the header and then each row, as a whole line.
-pub fn write<E>(sheet: Sheet, table: Table, add: fn([u8]) fails E) {
+// Passes on the header and then each row, as a whole line. Only the grid uses `step`.
+pub fn write<E>(sheet: Sheet, table: Table, step: Thickness, add: fn([u8]) fails E) {
   position = sheet.datum.position_name.lower_ascii()
   edges = "top_{position}_cm,bottom_{position}_cm"
   match table {
@@ -21,6 +22,13 @@ pub fn write<E>(sheet: Sheet, table: Table, add: fn([u8]) fails E) {
       sliced = SlicedPit(sheet.pit)
       for index in 0..sheet.pit.layers.size {
         add(line(layer_cells(sheet, index) + section_cells(section.of_layer(sliced, index))))
+      }
+    }
+    :grid => {
+      add(line([edges, section_columns]))
+      sliced = SlicedPit(sheet.pit)
+      for span in grid.rows(sheet.pit.depth, step, sheet.datum) {
+        add(line(edge_cells(sheet, span) + section_cells(section.of_span(sliced, span))))
       }
     }
     :temps => {

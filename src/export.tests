@@ -1,10 +1,12 @@
 // Each table is compared with the plain model, on either ruler.
+import ./measure { Cm }
 import ./wall { Cut, Stretch, Wall, cm_text }
+import ./water { Millimetres }
 
 // Returns the lines below the header.
-fn rows_of(model: Wall, table: Table) -> List<Text> {
+fn rows_of(model: Wall, table: Table, step: Thickness = 10) -> List<Text> {
   var printed = List<u8>()
-  write(model.app().sheet, table, bytes => printed.extend(bytes))
+  write(model.app().sheet, table, step, bytes => printed.extend(bytes))
   printed.utf8_lossy().lines()[1..].map(row => Text(row))
 }
 
@@ -93,6 +95,46 @@ test "a layer's row has its own samples' density, and the water in each of its s
     "{index + 1},{edges(model, layers[index])},{snow},{profile}"
   })
 }
+
+// How many of the model's steps a row has. It may be more than the wall has.
+type RowSize = Int where 1 <= it <= wall.steps + 1
+
+test "the grid's rows start at the ruler's zero, and each has the water in its steps" (
+  model: Wall,
+  size: RowSize,
+) {
+  rows = wall.every_step()
+    .chunks_by(step => (if model.datum is :surface { step } else { wall.steps - 1 - step }) / size)
+  expect rows_of(model, :grid, Cm.units(5 * size)) == rows.map(steps => {
+    stretch = Stretch { top: steps[0], bottom: steps[0] + steps.size }
+    known = steps.filter_map(step => tenths_at(model, step))
+    tenths: Int? = if known.size == steps.size { rounded(known.sum(), steps.size) } else { none }
+    "{edges(model, stretch)},{profile_text(model, stretch, tenths)}"
+  })
+}
+
+// Most of these cut through the model's steps.
+type StepMm = Int where 1 <= it <= 110
+
+test "the printed rows add up to the pit's own water and thicknesses" (model: Wall, step: StepMm) {
+  rows = rows_of(model, each(:layers, :grid), Cm.units(step))
+  var total = water.Water {}
+  for row in rows {
+    [.., sampled, mixed, inferred, unknown, amount] =
+      row.split(',').list() else panic("too few cells")
+    total.sampled += length_in(sampled)
+    total.mixed += length_in(mixed)
+    total.inferred += length_in(inferred)
+    total.unknown += length_in(unknown)
+    if amount != "" {
+      total.amount += (Millimetres.read(amount) else panic("it isn't a number"))
+    }
+  }
+
+  expect total == model.app().profile.water
+}
+
+fn length_in(cell: Str) -> Cm { Cm.read(cell) else panic("it isn't a length") }
 
 test "a temperature's row has its place, and the gradient down to the next" (model: Wall) {
   readings = model.readings()

@@ -9,19 +9,25 @@ import terminal
 import extra/term_ui as ui
 import ./app { App, Stage }
 import ./export
-import ./measure { Datum }
+import ./grid
+import ./measure { Datum, Thickness }
 import ./sheet_file { SheetFile }
 import ./view
 
 // Records the layers, temperatures and density samples of a snow pit, and keeps them in FILE.
-// To print a table instead: snowpit --csv temps pit.json > temps.csv
+// To print a table instead: snowpit --csv grid --step 5 pit.json > grid.csv
 data Options {
   file: cli.File,
   csv: export.Table?,  // print this table as CSV, and leave FILE as it is
-  from: Datum?,  // print depths from the surface or heights from the floor, and not as FILE has it
-} where from is none or csv is not none, "--from needs --csv"
+  step: Thickness?,    // make the grid's rows this thick, and not 10 cm
+  from: Datum?,        // print on this ruler, and not the one that FILE remembers
+}
+  where step is none or csv == some(:grid), "--step needs --csv grid",
+    from is none or csv is not none, "--from needs --csv"
 
-Options is cli.Cli { file as "FILE", csv as "--csv TABLE", from as "--from RULER" }
+Options is cli.Cli {
+  file as "FILE", csv as "--csv TABLE", step as "--step CM", from as "--from RULER"
+}
 
 // How long the program has to finish after a signal such as SIGTERM.
 const time_to_stop = 5s
@@ -57,7 +63,7 @@ fn run_on_screen(edit state: State) -> ui.Ending {
   ending
 }
 
-fn print_table(path: Path, table: export.Table, from: Datum?) -> u8 {
+fn print_table(path: Path, table: export.Table, step: Thickness, from: Datum?) -> u8 {
   claim never uses files except [files.read]
 
   var sheet = sheet_file.read(path) catch e {
@@ -65,7 +71,7 @@ fn print_table(path: Path, table: export.Table, from: Datum?) -> u8 {
   }
 
   if from is some(datum) { sheet.datum = datum }
-  io.with_stdout(add => export.write(sheet, table, add)) catch e {
+  io.with_stdout(add => export.write(sheet, table, step, add)) catch e {
     return io.report(1, "snowpit: can't print the table: {e}")
   }
 
@@ -74,7 +80,14 @@ fn print_table(path: Path, table: export.Table, from: Datum?) -> u8 {
 
 fn main() -> u8 {
   options = cli.read<Options>("snowpit") catch e { return cli.report(e) }
-  if options.csv is some(table) { return print_table(options.file.path(), table, options.from) }
+  if options.csv is some(table) {
+    return print_table(
+      options.file.path(),
+      table,
+      options.step else grid.default_step,
+      options.from,
+    )
+  }
 
   (file, saved) = sheet_file.open(options.file.path()) catch e {
     return io.report(1, "snowpit: can't open the sheet: {e}")

@@ -376,6 +376,7 @@ const profile_columns =
   "celsius,steep,density_kg_m3,sampled_cm,mixed_cm,inferred_cm,unknown_cm,water_mm"
 
 const layers_header = "layer,top_depth_cm,bottom_depth_cm,grain,hardness,{profile_columns}"
+const grid_header = "top_depth_cm,bottom_depth_cm,{profile_columns}"
 
 test "the layers are printed with their profile, and what isn't known is empty" with scenarios {
   scenarios.run(main, autostart: false, () => {
@@ -391,10 +392,49 @@ test "the layers are printed with their profile, and what isn't known is empty" 
   })
 }
 
+test "the grid is printed in steps of 10 cm, or of the size that's asked for" with scenarios {
+  scenarios.run(main, autostart: false, () => {
+    record(pit_a)
+    expect_table("--csv grid", [
+      grid_header,
+      "0,10,-24.3,yes,350.0,3,0,7,0,35",
+      "10,20,-23.3,no,357.0,1,1,9,0,35.7",
+      "20,30,-22.8,no,284.0,5,2,5,0,28.4",
+      "30,40,,,,3,0,5,2,18.5",
+      "40,45,,,,0,0,0,5,",
+    ])
+
+    for step in ["100", "500000"] {
+      expect_table("--csv grid --step {step}", [grid_header, "0,45,-22.9,yes,,12,3,26,7,117.6"])
+    }
+
+    expect run_command("--csv grid --step 0.1 pit.json").stdout.lines().size == 1 + 450
+  })
+}
+
+test "from the floor, the grid's short row is at the surface" with scenarios {
+  scenarios.run(main, autostart: false, () => {
+    record(pit_a)
+    expect_table("--csv grid --step 20 --from floor", [
+      "top_height_cm,bottom_height_cm,{profile_columns}",
+      "45,40,-24.6,yes,350.0,0,0,5,0,17.5",
+      "40,20,-23.3,yes,345.5,6,3,14,0,69.1",
+      "20,0,,,,6,0,7,7,31",
+    ])
+  })
+}
+
 test "printed water is exact, where the Water line is rounded" with scenarios {
   scenarios.run(main, autostart: false, () => {
     record("10\ra\r5\rrg\rp\ra\r\rfc\r4f\r3a1\r3\r99\r30\ra3\r3\r100\r25.25\r")
     press(start(), "", "16.9 mm so far")
+    expect_table("--csv grid --step 3.5", [
+      grid_header,
+      "0,3.5,,,299.4,2.5,0.5,1,0,10.479",
+      "3.5,7,,,,2.5,2.5,0,1,6.439",
+      "7,10,,,,0,0,0,3,",
+    ])
+
     expect_table("--csv layers", [
       layers_header,
       "1,0,5,RG,P,,,303.0,4,2,1,0,14.393",
@@ -493,7 +533,14 @@ test "a file that's missing or isn't a sheet prints nothing, and is left alone" 
 test "a wrong option exits with 2, and only says why" with scenarios {
   mistakes = [
     ("--csv water", "--csv has to be one of"),
-    ("--csv temps --from top", "--from has to be one of"),
+    ("--csv grid --step 0", "--step must be more than 0 and at most 500000"),
+    ("--csv grid --step 0.25", "--step has to be a number with at most 1 decimal"),
+    ("--csv grid --step -5", "--step must be more than 0 and at most 500000"),
+    ("--csv grid --step 500000.1", "--step must be more than 0 and at most 500000"),
+    ("--csv grid --step ten", "--step has to be a number"),
+    ("--csv layers --step 5", "--step needs --csv grid"),
+    ("--step 10", "--step needs --csv grid"),
+    ("--csv grid --from top", "--from has to be one of"),
     ("--from floor", "--from needs --csv"),
   ]
 
@@ -533,5 +580,13 @@ test "a table is printed whole while the sheet is being saved, and costs it noth
     program.type_text("q")
     expect program.wait_for_exit(5s) == 0
     expect run_command("--csv temps pit.json").stdout == header + "5,-7.00,,\n"
+  })
+}
+
+test "the help shows how to print a table" with scenarios {
+  scenarios.run(main, autostart: false, () => {
+    result = run_command("--help")
+    expect result.exit_code == 0 and result.stdout.contains("snowpit --csv grid --step 5 pit.json")
+    expect result.stdout.contains("layers, grid, temps, samples")
   })
 }

@@ -38,6 +38,14 @@ pub proof fn spans_are_their_millimetres(span: Span, other: Span) {
   prove if span.overlaps(other) { span.has(max(span.top.units, other.top.units)) }
 }
 
+// The spans run from the surface down to `depth`, and each begins where the one above it ends.
+pub spec fn tile(spans: [Span], depth: Cm) -> Bool {
+  spans.size > 0
+    and spans[0].top == 0
+    and spans[spans.size - 1].bottom == depth
+    and every i in 1..spans.size { spans[i - 1].bottom == spans[i].top }
+}
+
 // Where the ruler's zero is. A span's near edge is the one that's closer to that zero.
 pub table Datum | position_name: Str | near_edge_name: Str {
   surface       | "Depth"            | "Top"
