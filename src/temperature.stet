@@ -74,8 +74,11 @@ pub fn is_steep_in(readings: [Reading], span: Span) -> Bool? {
 
   claim result == steepness(readings, span)
 
+  proof readings_are_in_order(readings)
   next = readings.partition_point(reading => reading.depth <= span.top)
   for index in max(next, 1)..readings.size {
+    invariant every i in 1..min(index, readings.size) { not is_steep_above(readings, i, span) }
+
     if readings[index - 1].depth >= span.bottom { break }
     if Gradient.between(readings[index - 1], readings[index]).is_steep() { return true }
   }
@@ -85,15 +88,26 @@ pub fn is_steep_in(readings: [Reading], span: Span) -> Bool? {
 }
 
 pub spec fn steepness(readings: [Reading], span: Span) -> Bool? {
-  has_steep_snow = any i in 1..readings.size {
-    max(readings[i - 1].depth, span.top) < min(readings[i].depth, span.bottom)
-      and changes_steeply(readings[i - 1], readings[i])
-  }
-
+  has_steep_snow = any i in 1..readings.size { is_steep_above(readings, i, span) }
   is_between = readings.size > 0
     and readings[0].depth <= span.top
     and span.bottom <= readings[readings.size - 1].depth
   if has_steep_snow { true } else if is_between { false } else { none }
+}
+
+// Whether the span has snow between this reading and the one above it, and that snow is steep.
+spec fn is_steep_above(readings: [Reading], index: Int, span: Span) -> Bool {
+  0 < index < readings.size
+    and max(readings[index - 1].depth, span.top) < min(readings[index].depth, span.bottom)
+    and changes_steeply(readings[index - 1], readings[index])
+}
+
+proof fn readings_are_in_order(readings: [Reading]) {
+  require is_top_down(readings)
+
+  claim every upper in 0..readings.size {
+    every lower in upper + 1..readings.size { readings[upper].depth < readings[lower].depth }
+  }
 }
 
 // Returns the temperature halfway down a span, on a straight line between the readings on either

@@ -35,6 +35,10 @@ spec fn credited_to(samples: [Sample], layer: Layer) -> [Sample] {
   if layer.snow == Snow {} { [] } else { density.cut_inside(samples, layer.span) }
 }
 
+spec fn has_straddler(samples: [Sample], layer: Span) -> Bool {
+  any sample in samples { not layer.contains(sample.span) }
+}
+
 proof fn slice_is_uniform(pit: Pit, index: Size, samples: [Sample], slice: Span) {
   require index < pit.layers.size and pit.layers[index].span.contains(slice)
   require samples == pit.samples.filter(sample => sample.span.overlaps(pit.layers[index].span))
@@ -42,12 +46,15 @@ proof fn slice_is_uniform(pit: Pit, index: Size, samples: [Sample], slice: Span)
 
   claim takers(pit, slice.top.units) == samples.filter(sample => sample.span.contains(slice))
   claim from_same_layer(pit, slice.top.units) == credited_to(samples, pit.layers[index])
+  claim is_mixed_at(pit, slice.top.units)
+    == has_straddler(takers(pit, slice.top.units), pit.layers[index].span)
   claim is_uniform(pit, slice.top.units, slice.bottom.units)
 
   mark_is_like_slice(pit, index, samples, slice, slice.top.units)
   prove every mark in slice.top.units..slice.bottom.units {
     takers(pit, mark) == takers(pit, slice.top.units)
       and from_same_layer(pit, mark) == from_same_layer(pit, slice.top.units)
+      and is_mixed_at(pit, mark) == is_mixed_at(pit, slice.top.units)
   } by {
     mark_is_like_slice(pit, index, samples, slice, mark)
   }
@@ -61,6 +68,7 @@ proof fn mark_is_like_slice(pit: Pit, index: Size, samples: [Sample], slice: Spa
 
   claim takers(pit, mark) == samples.filter(sample => sample.span.contains(slice))
   claim from_same_layer(pit, mark) == credited_to(samples, pit.layers[index])
+  claim is_mixed_at(pit, mark) == has_straddler(takers(pit, mark), pit.layers[index].span)
 
   layer = pit.layers[index].span
   layers_are_in_order(pit)
