@@ -1,6 +1,7 @@
 // What the joined profile says about one stretch of the wall, whichever layers that's in.
 import ./density { Density, KgPerCubicMetre }
-import ./measure { Span }
+import ./grid
+import ./measure { Datum, Span, Thickness }
 import ./pit { Pit }
 import ./profile { Profile }
 import ./temperature { RoughCelsius }
@@ -47,4 +48,52 @@ pub fn of_layer(sliced: SlicedPit, index: Size) -> Section {
 pub spec fn describes(section: Section, pit: Pit, span: Span) -> Bool {
   section.is_steep == temperature.steepness(pit.readings, span)
     and water.is_total(section.water, pit, span.top.units, span.bottom.units)
+}
+
+pub proof fn layers_add_up(sliced: SlicedPit, waters: [Water]) {
+  require waters.size == sliced.pit.layers.size
+  require every i, one in waters { one == of_layer(sliced, i).water }
+
+  claim water.is_sum_of(water.of_pit(sliced.pit), waters)
+
+  water.parts_add_up(sliced.pit, sliced.pit.layers.map(layer => layer.span), waters)
+}
+
+pub proof fn grid_adds_up(sliced: SlicedPit, step: Thickness, datum: Datum, waters: [Water]) {
+  require waters.size == grid.rows(sliced.pit.depth, step, datum).size
+  require every i, span in grid.rows(sliced.pit.depth, step, datum) {
+    waters[i] == of_span(sliced, span).water
+  }
+
+  claim water.is_sum_of(water.of_pit(sliced.pit), waters)
+
+  water.parts_add_up(sliced.pit, grid.rows(sliced.pit.depth, step, datum), waters)
+}
+
+// One millimetre that nobody weighed, in a layer that has no density, leaves a row with none.
+pub proof fn unknown_snow_has_no_density(sliced: SlicedPit, span: Span, index: Size, mark: Int) {
+  require span.bottom <= sliced.pit.depth and span.has(mark)
+  require index < sliced.pit.layers.size and sliced.pit.layers[index].span.has(mark)
+  require of_layer(sliced, index).density is none
+  require every sample in sliced.pit.samples { not sample.span.has(mark) }
+
+  claim of_span(sliced, span).density is none
+  claim of_span(sliced, span).water.unknown > 0
+
+  water.unweighed_snow_is_unknown(sliced.water_in(span), sliced.pit, span, index, mark)
+}
+
+// If only mixed samples reach a layer, they give it no density, and all that they took is mixed.
+pub proof fn mixed_samples_are_not_its_own(sliced: SlicedPit, index: Size) {
+  require index < sliced.pit.layers.size
+  require every sample in sliced.pit.samples {
+    not sliced.pit.layers[index].span.contains(sample.span)
+  }
+
+  claim {
+    row = of_layer(sliced, index)
+    row.density is none and row.water.inferred == 0 and row.water.mixed == row.water.sampled
+  }
+
+  water.straddlers_count_as_mixed(of_layer(sliced, index).water, sliced.pit, index)
 }

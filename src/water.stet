@@ -217,6 +217,24 @@ pub proof fn total_is_like_the_samples(pit: Pit, low: Density, high: Density) {
   sum_is_like_the_samples(pit, low, high, pit.depth.units)
 }
 
+// However the wall is divided, its parts add up to the pit's own total.
+pub proof fn parts_add_up(pit: Pit, spans: [Span], parts: [Water]) {
+  require measure.tile(spans, pit.depth) and parts.size == spans.size
+  require every i, span in spans { is_total(parts[i], pit, span.top.units, span.bottom.units) }
+
+  claim is_sum_of(of_pit(pit), parts)
+
+  first_parts_add_up(pit, spans, parts, spans.size)
+}
+
+pub spec fn is_sum_of(whole: Water, parts: [Water]) -> Bool {
+  whole.amount.units == parts.sum(one => one.amount.units)
+    and whole.sampled.units == parts.sum(one => one.sampled.units)
+    and whole.mixed.units == parts.sum(one => one.mixed.units)
+    and whole.inferred.units == parts.sum(one => one.inferred.units)
+    and whole.unknown.units == parts.sum(one => one.unknown.units)
+}
+
 // Nothing is inferred for snow that has neither a grain shape nor a hardness. Unless a sample took
 // it, it's unknown.
 pub proof fn blank_snow_is_never_inferred(pit: Pit, index: Size, mark: Int) {

@@ -127,6 +127,59 @@ spec fn PitSlice.counted_as(self, basis: Basis) -> Cm {
   if @basis == basis { @span.thickness() } else { 0 }
 }
 
+proof fn first_parts_add_up(pit: Pit, spans: [Span], parts: [Water], count: Size) {
+  require measure.tile(spans, pit.depth) and 0 < count <= spans.size == parts.size
+  require every i, span in spans { is_total(parts[i], pit, span.top.units, span.bottom.units) }
+
+  claim {
+    marks = range_list(0, spans[count - 1].bottom.units)
+    first = parts[..count]
+    first.sum(one => one.amount.units) == marks.sum(mark => tenths_at(pit, mark))
+      and first.sum(one => one.sampled.units)
+        == marks.count(mark => basis_at(pit, mark) is :sampled)
+      and first.sum(one => one.mixed.units) == marks.count(mark => is_mixed_at(pit, mark))
+      and first.sum(one => one.inferred.units)
+        == marks.count(mark => basis_at(pit, mark) is :inferred)
+      and first.sum(one => one.unknown.units)
+        == marks.count(mark => basis_at(pit, mark) is :unknown)
+  }
+
+  if count > 1 { first_parts_add_up(pit, spans, parts, count - 1) }
+  range_list_join(0, spans[count - 1].top.units, spans[count - 1].bottom.units)
+}
+
+pub proof fn unweighed_snow_is_unknown(water: Water, pit: Pit, span: Span, index: Size, mark: Int) {
+  require is_total(water, pit, span.top.units, span.bottom.units) and span.has(mark)
+  require index < pit.layers.size and pit.layers[index].span.has(mark)
+  require density.of_layer(pit.samples, pit.layers[index].span, pit.layers[index].snow) is none
+  require every sample in pit.samples { not sample.span.has(mark) }
+
+  claim water.unknown > 0
+
+  layers_are_in_order(pit)
+  prove basis_at(pit, mark) is :unknown
+  prove range_list(span.top.units, span.bottom.units)[mark - span.top.units] == mark
+}
+
+pub proof fn straddlers_count_as_mixed(water: Water, pit: Pit, index: Size) {
+  require index < pit.layers.size
+  require is_total(
+    water,
+    pit,
+    pit.layers[index].span.top.units,
+    pit.layers[index].span.bottom.units,
+  )
+  require every sample in pit.samples { not pit.layers[index].span.contains(sample.span) }
+
+  claim water.inferred == 0 and water.mixed == water.sampled
+
+  layers_are_in_order(pit)
+  marks = range_list(pit.layers[index].span.top.units, pit.layers[index].span.bottom.units)
+  prove every mark in marks { basis_at(pit, mark) is not :inferred }
+  prove every mark in marks { is_mixed_at(pit, mark) == (basis_at(pit, mark) is :sampled) }
+  count_same(marks, mark => is_mixed_at(pit, mark), mark => basis_at(pit, mark) is :sampled)
+}
+
 proof fn sum_is_like_the_samples(pit: Pit, low: Density, high: Density, end: Size) {
   require every sample in pit.samples { low <= sample.density() <= high }
 
