@@ -42,15 +42,7 @@ pub fn SlicedPit.new(pit: Pit) -> SlicedPit {
   claim result.pit == pit
 
   var slices = List<PitSlice>()
-  for index in 0..pit.layers.size {
-    invariant are_slices(
-      slices,
-      pit,
-      if index == 0 { 0 } else { pit.layers[index - 1].span.bottom },
-    )
-
-    slice_layer(edit slices, pit, index)
-  }
+  for index in 0..pit.layers.size { slice_layer(edit slices, pit, index) }
 
   SlicedPit { pit, slices }
 }

@@ -177,7 +177,6 @@ pub proof fn straddlers_count_as_mixed(water: Water, pit: Pit, index: Size) {
   marks = range_list(pit.layers[index].span.top.units, pit.layers[index].span.bottom.units)
   prove every mark in marks { basis_at(pit, mark) is not :inferred }
   prove every mark in marks { is_mixed_at(pit, mark) == (basis_at(pit, mark) is :sampled) }
-  count_same(marks, mark => is_mixed_at(pit, mark), mark => basis_at(pit, mark) is :sampled)
 }
 
 proof fn sum_is_like_the_samples(pit: Pit, low: Density, high: Density, end: Size) {
