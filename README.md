@@ -61,6 +61,41 @@ In a form, Enter goes to the next field and accepts from the last, and Esc cance
 - **Water** is in mm, which is kg/m². *Sampled* snow counts at the density of the samples that took it, mixed or not. *Inferred* snow counts at its layer's density. *Unknown* snow has neither, and is left out.
 - **Long findings.** A Steep or To sample line that doesn't fit ends `and N more`. The Temps and Needed tables have them all.
 
+## Printing a table
+`--csv` prints one table, with a header and then its rows from the surface down. It needs no terminal and never changes the file, so the sheet can stay open elsewhere.
+
+    tmp/main --csv layers pit.json > layers.csv
+    tmp/main --csv grid --step 5 --from floor pit.json > grid.csv
+
+| Table | Its columns |
+|-|-|
+| `layers` | `layer`, `top_depth_cm`, `bottom_depth_cm`, `grain`, `hardness`, and then the profile columns |
+| `grid` | `top_depth_cm`, `bottom_depth_cm`, and then the profile columns |
+| `temps` | `depth_cm`, `celsius`, `gradient_c_per_m`, `steep` |
+| `samples` | `top_depth_cm`, `bottom_depth_cm`, `volume_cm3`, `mass_g`, `density_kg_m3`, `layer` |
+
+- **Grid.** A row is 10 cm of the wall, or what `--step CM` gives, in tenths from 0.1 to 500000. Steps start at the ruler's zero, and the row at the other end may be shorter.
+- **Temps.** The gradient and `steep`, which is `yes` or `no`, are for the stretch down to the next reading. So they're empty in the last row.
+- **Samples.** `layer` is a number, or `mixed 1-3` for a sample that reaches from layer 1 to layer 3.
+- **Ruler.** Positions are on the ruler that the file remembers, unless `--from surface` or `--from floor` chooses one for this run. From the floor, `depth` in the headers becomes `height`. A top is always the edge nearer the surface.
+
+The profile columns describe a row's snow:
+
+| Column | What it says |
+|-|-|
+| `celsius` | The temperature at its middle, as `~°C` in the Layers table |
+| `steep` | `yes` if any of it is steep, and `no` if none is and it all lies between the first and last readings. Otherwise it's empty |
+| `density_kg_m3` | For a layer, what the Layers table shows. For a grid row, its water over its thickness, to the nearest 0.1 with ties going up, and empty if any of the row is unknown |
+| `sampled_cm` | How much of it a sample took |
+| `mixed_cm` | The part of `sampled_cm` that at least one mixed sample took. A step's edge never makes a sample mixed |
+| `inferred_cm` | How much of it counts at its layer's density |
+| `unknown_cm` | How much of it is neither sampled nor inferred |
+| `water_mm` | The exact water in its sampled and inferred snow, which takes up to four decimal places. It's empty if the whole row is unknown |
+
+What isn't known or recorded is an empty field, and nothing is quoted. Lengths, volumes, masses and water have no trailing zeros. Readings have two decimal places, and densities, gradients and a middle's temperature have one.
+
+It exits with 1 if the file is missing or isn't a sheet, or if the table can't be written, and with 2 for a wrong option. The reason goes to standard error.
+
 ## What's proved
 The proofs are about the records and what's worked out from them. They start once your typing has been read as numbers and codes, and stop before anything is turned into text, drawn or saved.
 
@@ -71,6 +106,8 @@ The proofs are about the records and what's worked out from them. They start onc
 - **Density.** A sample's is its mass over its volume, and a described layer's is the mean of those inside it, each to the nearest 0.1 kg/m³. A blank layer has none. A layer is never lighter or heavier than all of its own samples.
 - **Water.** The amount, and the sampled, inferred and unknown thicknesses, are exactly what counting each millimetre once gives, as "Reading the sheet" describes. Blank snow is sampled or unknown, and never inferred. Unknown snow adds nothing, and the rest averages between the lightest sample and the heaviest.
 - **Steep changes.** A gradient is the change between neighbouring readings over their distance, rounded down. It's classed as steep exactly when it's 10 °C/m or more, and so is each layer that it reaches. The steep zones take in all such snow, and no other.
+- **Printed layers and grid.** The grid's rows cover the pit exactly once, at any step, and start at either ruler's zero. A layer's or a grid row's water and its four thicknesses are what counting each of its millimetres gives, and either table's add up exactly to the pit's own. `steep` and the density are as "Printing a table" describes. A grid row with any unknown snow has no density, and nor has a layer that only mixed samples reach. Putting these values in their cells, and leaving `water_mm` empty, is only tested.
+- **Printing** does nothing to any file but read it. That `--csv` leads only to the printing is tested.
 - **Entries.** A refused entry leaves the sheet as it was. An accepted one adds or replaces one record, or moves the floor, and keeps every other temperature, sample and layer description. Editing is aimed at the selected row. Which changes a pit accepts is proved too, but that a form lets a good answer through is only tested.
 - **Digging** deeper puts the new snow in a layer that has no description and no sample of its own. That the amount of water stays the same is only tested.
 - **Deleting** removes the selected record and no other. The layer that takes a deleted one's place keeps its description.
@@ -83,15 +120,17 @@ A file is checked when it's opened: its layers have to cover the pit, and its re
 - **The screen.** The four tables with their interpolated temperatures, the Water, Steep and To sample lines, and the drawing's marks for steep snow and samples are compared with a plain model, on generated pits and both rulers. So is how those lines are shortened at each width, with no part of a number and a true count of what's left out. The rest of the screen has examples, random keys and random screen sizes.
 - **Typing.** That covers what each key does, reading numbers and codes, the wording of refusals, and that any record reads back from its own form.
 - **Saving.** That covers generated sheets, a full or failing disk, a power cut at each point in a save, two copies on one file, and a file that's replaced, removed or cut short while the sheet is open. It also covers that an unsaved sheet, once printed, opens as the same sheet.
-- **The built program** is run through a whole session, and on a 5 km pit with 6,000 records.
+- **The printed tables.** Every cell of all four is compared with the plain model, on generated pits, steps and both rulers, and the printed water and thicknesses are added up. The headers, the options, the exit codes and printing at each point in another copy's save have examples.
+- **The built program** is run through a whole session, and on a 5 km pit with 6,000 records. It prints each of that pit's tables within 10 seconds, prints its grid at the finest step, and reports a full disk.
 
 ## Files in src/
 | Files | What they have |
 |-|-|
 | measure, snow, pit, sheet | What's recorded, and the rules that it keeps |
-| temperature, density, water, profile | What's worked out from it |
+| temperature, density, water, profile, section, grid | What's worked out from it |
 | form, entry, app | Forms, and what the user can do |
 | view, form_view, tables, summary, chart, window, dots | The screen and its keys |
-| sheet_file, main | Opening and saving |
+| export | The tables as CSV |
+| sheet_file, main | The command line, opening and saving |
 | changes, proofs/ | What the claims allow an entry or a deletion to do, and the steps of the water's proof |
-| wall.tests | Generated pits, and the plain model that the screen is compared with |
+| wall.tests | Generated pits, and the plain model that the screen and the CSV are compared with |
