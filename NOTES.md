@@ -1,7 +1,7 @@
 # Notes
 
 ## Open questions about the spec
-None.
+- What should To sample say when `--cutter` leaves every layer off it, but some of their snow is unknown? An empty list reads `none`, which rule 8 forbids. For now the layers stay off, and it says `only layers that are thinner than the 3 cm cutter`.
 
 ## Rules that must always hold
 1. My layers cover the pit from the surface to the floor, with no gap and no overlap.
@@ -16,6 +16,8 @@ None.
 10. The printed layers, and the grid at any step on either ruler, cover the pit exactly once. Their water and their sampled, inferred and unknown thicknesses add up exactly to the pit's own, before the Water line rounds it.
 11. No printed table passes off unknown snow as measured, or a mixed sample as one layer's own.
 12. Printing never changes my file.
+13. A layer that needs a sample, and that my cutter fits in, is always on the list. So is a blank layer, however thin.
+14. The cutter never changes a record, a density or the water.
 
 ## Other rules
 - Lengths are in steps of 0.1 cm, temperatures 0.01 °C, masses 0.01 g and volumes 0.1 cm³. A finer number is refused, and never rounded.
@@ -23,6 +25,8 @@ None.
 - Layers are numbered and listed from the surface down, on either ruler. A form asks for a layer's or a sample's top when depths are shown, and its bottom when heights are.
 - Grain shapes are the international classification's nine main classes, and hardness is the six steps of the hand test. Either may be `?`, for not yet recorded.
 - A blank layer's row in the Needed table ends `not described` if a sample lies entirely inside it. Any other row there counts the mixed samples that reach its layer.
+- If only layers that are thinner than the cutter need a sample, the Needed table says `What's left is too thin for the cutter.` To sample then says `none` only if mixed samples took all of their snow, so that none of it is unknown.
+- A new sample's form offers the height and the volume of the deepest sample, even with `--cutter`, since the two belong to one cutter and the option gives no volume.
 - A new layer has to lie within one existing layer, and can't be the whole of one that's described.
 - Editing a layer stretches or shrinks its neighbours, and is refused if one would vanish.
 - A deleted layer's place goes to the layer above, or to the one below if that's blank or there's none above.
