@@ -33,6 +33,8 @@ pub data OpenForm { subject: Subject, form: Form }
 pub type App {
   pub readonly sheet: Sheet,
   pub readonly profile: Profile,
+  // The height of the cutter, if it was given. It's no part of the sheet, so it isn't saved.
+  pub readonly cutter: Thickness?,
   pub tab: Tab = :layers,
   selected_rows: Map<Tab, Size> = Map(),
   magnification: Int = 1,
@@ -53,7 +55,9 @@ pub type Stage = opening(Form) | recording(App)
 
 pub fn Stage.new() -> Stage { :opening(entry.depth_form(none)) }
 
-pub fn App.new(take sheet: Sheet) -> App { App { profile: Profile(sheet.pit), sheet } }
+pub fn App.new(take sheet: Sheet, cutter: Thickness? = none) -> App {
+  App { profile: Profile(sheet.pit), sheet, cutter }
+}
 
 pub fn App.switch_datum(edit self) {
   claim @sheet.pit == old @sheet.pit and @sheet.datum != old @sheet.datum
@@ -62,12 +66,28 @@ pub fn App.switch_datum(edit self) {
   @sheet.switch_datum()
 }
 
+// Returns the indexes of the layers to list. One that the cutter can't fit in is left off, unless
+// it still has to be described.
+pub fn App.layers_to_sample(self) -> List<Size> {
+  unsampled = @profile.unsampled_layers()
+  height = @cutter else return unsampled
+  unsampled.filter(index => {
+    layer = @sheet.pit.layers[index]
+    layer.snow.is_blank() or layer.span.thickness() >= height
+  })
+}
+
+// An empty list isn't enough, since a layer that was left off it may have snow that's unknown.
+pub fn App.is_sampling_done(self) -> Bool {
+  @layers_to_sample().is_empty() and @profile.water.unknown == 0
+}
+
 pub fn App.row_count(self) -> Size {
   match @tab {
     :layers => @sheet.pit.layers.size
     :temperatures => @sheet.pit.readings.size
     :samples => @sheet.pit.samples.size
-    :to_sample => @profile.unsampled_layers().size
+    :to_sample => @layers_to_sample().size
   }
 }
 
@@ -89,7 +109,7 @@ pub fn App.selected_span(self) -> Span? {
     :layers => @sheet.pit.layers[@selected()].span
     :temperatures => none
     :samples => @sheet.pit.samples[@selected()].span
-    :to_sample => @sheet.pit.layers[@profile.unsampled_layers()[@selected()]].span
+    :to_sample => @sheet.pit.layers[@layers_to_sample()[@selected()]].span
   }
 }
 

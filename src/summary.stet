@@ -46,10 +46,14 @@ fn steep_line(app: App, room: Int) {
 }
 
 fn to_sample_line(app: App, room: Int) {
-  layers = app.profile.unsampled_layers()
-  if layers.is_empty() { return line("To sample", "none", room) }
-  numbers = layers.map(index => "{index + 1}")
-  finding = list_to_fit("{layers.size.with_noun("layer", "layers")}: #", numbers, "", room)
+  if app.is_sampling_done() { return line("To sample", "none", room) }
+  numbers = app.layers_to_sample().map(index => "{index + 1}")
+  finding = if numbers.is_empty() {
+    "only layers that are thinner than the cutter"
+  } else {
+    list_to_fit("{numbers.size.with_noun("layer", "layers")}: #", numbers, "", room)
+  }
+
   line("To sample", finding, room, Style { color: :yellow })
 }
 

@@ -33,19 +33,33 @@ test "the Steep line has every run of steep snow, and no other" (model: Wall) {
     }
 }
 
-test "the To sample line has every layer that's blank or has no sample of its own" (model: Wall) {
-  numbers = model.unsampled().map(number => "{number}")
+fn check_to_sample_line(model: Wall) {
+  numbers = model.listed().map(number => "{number}")
   expect finding(model, "To sample") == match numbers.size {
+    0 if every_step().any(step => model.is_unknown(step)) =>
+      "only layers that are thinner than the cutter"
     0 => "none"
     1 => "1 layer: #{numbers[0]}"
     count => "{count} layers: #{numbers.join(", ")}"
   }
 }
 
+test "the To sample line has every layer that's blank or has no sample of its own" (model: Wall) {
+  check_to_sample_line(Wall { ..model, cutter: none })
+}
+
+test "the To sample line leaves off just the described layers that are thinner than the cutter" (
+  model: Wall,
+) {
+  check_to_sample_line(model)
+
+  // With no blank layer, the list is often empty.
+  check_to_sample_line(Wall { ..model, descriptions: [:both; 5] })
+}
+
 test "the Water line says how much snow was counted in each way" (model: Wall) {
   untaken = every_step().filter(step => not model.cuts.any(cut => cut.stretch().has(step)))
-  layers = model.layers()
-  unknown = untaken.count(step => model.unsampled().any(number => layers[number - 1].has(step)))
+  unknown = every_step().count(step => model.is_unknown(step))
   sampled = wall.cm_text(steps - untaken.size)
   parts = "{sampled} cm sampled, {wall.cm_text(untaken.size - unknown)} cm inferred"
   found = finding(model, "Water")

@@ -34,7 +34,7 @@ pub fn of_tab(app: App) -> Table {
     )
     :to_sample => (
       [("#", :right), ("cm", :left), ("Thick", :right), ("So far", :left)],
-      app.profile.unsampled_layers().map(index => to_sample_row(app, index)),
+      app.layers_to_sample().map(index => to_sample_row(app, index)),
     )
   }
 
@@ -45,10 +45,12 @@ pub fn of_tab(app: App) -> Table {
     Column { title, align, width: max(widest, title.char_count()) }
   })
 
-  if_empty = if app.tab is :to_sample {
+  if_empty = if app.tab is not :to_sample {
+    "Press a to add the first."
+  } else if app.profile.unsampled_layers().is_empty() {
     "Every layer has a sample."
   } else {
-    "Press a to add the first."
+    "What's left is too thin for the cutter."
   }
 
   Table { name: app.tab.name, columns, rows, if_empty }

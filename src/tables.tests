@@ -85,10 +85,8 @@ test "a sample's row has its place, and every layer that it has snow from" (mode
   })
 }
 
-test "the layers to sample are blank or have none of their own, and each row says why" (
-  model: Wall,
-) {
-  expect rows_of(model, :to_sample).map(row => row.cells) == model.unsampled().map(number => {
+fn check_needed_rows(model: Wall) {
+  expect rows_of(model, :to_sample).map(row => row.cells) == model.listed().map(number => {
     so_far = match model.cuts.count(cut => model.sources(cut).has(number)) {
       _ if not model.own_samples(number).is_empty() => "not described"
       0 => "nothing"
@@ -98,4 +96,28 @@ test "the layers to sample are blank or have none of their own, and each row say
 
     layer_cells(model, number) + [so_far]
   })
+}
+
+test "the layers to sample are blank or have none of their own, and each row says why" (
+  model: Wall,
+) {
+  check_needed_rows(Wall { ..model, cutter: none })
+}
+
+test "the Needed table leaves off just the described layers that are thinner than the cutter" (
+  model: Wall,
+) {
+  check_needed_rows(model)
+}
+
+test "adding from a row of the Needed table offers a place in that row's layer" (model: Wall) {
+  var shown = model.app()
+  shown.tab = :to_sample
+  for row, number in model.listed() {
+    shown.select(row)
+    shown.start_adding()
+    open = shown.open_form else panic("a form was opened")
+    place = shown.sheet.datum.span_at(open.form.length(0), 0.1, shown.sheet.pit.depth)
+    expect place is some(span) and shown.sheet.pit.layer_containing(span) == some(number - 1)
+  }
 }

@@ -420,3 +420,24 @@ test "- zooms back out, and no further than the whole pit" {
 test "each tab keeps its own selection" {
   expect screen_after("{full_sheet}1{up}\x1b[C{up}{up}\x1b[De").contains("Layer 2")
 }
+
+// Opens the sheet that the keys record, with a cutter that's this high.
+fn with_cutter(keys: Str, height: measure.Thickness) -> Driver {
+  Driver { stage: :recording(App(sheet_after(keys), height)) }
+}
+
+test "To sample doesn't say none while a layer that's left off has unknown snow" {
+  var driver = with_cutter("{three_layers}3a10\r3\r100\r30\ra60\r\r\r25\r", 3)
+  unknown = driver.press("4")
+  expect unknown.contains("(1 cm unknown,")
+  expect unknown.contains("To sample only layers that are thinner than the cutter\n")
+  expect unknown.contains("What's left is too thin for the cutter.\n")
+
+  // A mixed sample takes all of the crust, which still has no sample of its own.
+  mixed = driver.press("a29\r\r\r50\r")
+  expect mixed.contains("To sample none\n") and not mixed.contains("unknown")
+  expect mixed.contains("What's left is too thin for the cutter.\n")
+
+  own = driver.press("a30\r1\r10\r9\r")
+  expect own.contains("To sample none\n") and own.contains("Every layer has a sample.\n")
+}

@@ -2,7 +2,7 @@
 // model works in whole steps down the wall, and calls none of the program's own calculations.
 import ./app { App }
 import ./density { Grams, Sample }
-import ./measure { Cm, Datum, Length, Span }
+import ./measure { Cm, Datum, Length, Span, Thickness }
 import ./pit { Layer, Pit }
 import ./sheet { Sheet }
 import ./snow { Snow }
@@ -16,6 +16,9 @@ type Step = Int where 0 <= it < steps
 
 // Hundredths of a degree below zero. Five in one step is just steep.
 pub type Chill = Int where 0 <= it <= 40
+
+// In millimetres, so that a layer can be just too thin. The highest fits in no layer.
+type CutterHeight = Int where 1 <= it <= 5 * steps + 1
 
 // `kg` is the sample's density in kg/m³.
 pub data Cut { first: Step, last: Step, kg: Int } where 1 <= kg <= 1000
@@ -36,6 +39,7 @@ pub data Wall {
   descriptions: [Description; 5] = [:blank; 5],
   chills: List<(Edge, Chill)>,
   cuts: List<Cut>,
+  cutter: CutterHeight? = none,
 }
 
 pub fn Cut.stretch(self) -> Stretch {
@@ -93,6 +97,18 @@ pub fn Wall.unsampled(self) -> List<Int> {
     .filter(number => @credited_samples(number).is_empty())
 }
 
+pub fn Wall.is_left_off(self, number: Int) -> Bool {
+  millimetres = 5 * @layers()[number - 1].steps().size
+  @cutter is some(height) and millimetres < height and @description(number) is not :blank
+}
+
+pub fn Wall.listed(self) -> List<Int> { @unsampled().filter(number => not @is_left_off(number)) }
+
+pub fn Wall.is_unknown(self, step: Int) -> Bool {
+  not @cuts.any(cut => cut.stretch().has(step))
+    and @unsampled().any(number => @layers()[number - 1].has(step))
+}
+
 pub fn Wall.is_steep(self, step: Int) -> Bool {
   readings = @readings()
   upper = readings.last_where(reading => reading.0 <= step) else return false
@@ -133,7 +149,7 @@ pub fn Wall.app(self) -> App {
     })
   }
 
-  App(Sheet { datum: @datum, pit: entered })
+  App(Sheet { datum: @datum, pit: entered }, @cutter.map(height => Thickness(Cm.units(height))))
 }
 
 fn depth_of(edge: Int) -> Length { Cm.units(5 * edge) }
