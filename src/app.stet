@@ -51,9 +51,9 @@ pub type App {
   claim @profile == Profile.new(@sheet.pit)
 
 // A new sheet begins by asking how deep the pit is.
-pub type Stage = opening(Form) | recording(App)
+pub type Stage = opening(Form, cutter: Thickness?) | recording(App)
 
-pub fn Stage.new() -> Stage { :opening(entry.depth_form(none)) }
+pub fn Stage.new(cutter: Thickness? = none) -> Stage { :opening(entry.depth_form(none), cutter) }
 
 pub fn App.new(take sheet: Sheet, cutter: Thickness? = none) -> App {
   App { profile: Profile(sheet.pit), sheet, cutter }

@@ -1,4 +1,4 @@
-// snowpit [--csv TABLE] FILE
+// snowpit [--cutter CM | --csv TABLE] FILE
 //
 // A field sheet for a snow pit. It's saved in FILE as it changes, and if FILE is already there, the
 // sheet carries on from it. With --csv, one of its tables is printed instead.
@@ -18,15 +18,22 @@ import ./view
 // To print a table instead: snowpit --csv grid --step 5 pit.json > grid.csv
 data Options {
   file: cli.File,
+  // your cutter's height: don't list thinner layers to sample, unless they're blank
+  cutter: Thickness?,
   csv: export.Table?,  // print this table as CSV, and leave FILE as it is
   step: Thickness?,    // make the grid's rows this thick, and not 10 cm
   from: Datum?,        // print on this ruler, and not the one that FILE remembers
 }
   where step is none or csv == some(:grid), "--step needs --csv grid",
-    from is none or csv is not none, "--from needs --csv"
+    from is none or csv is not none, "--from needs --csv",
+    cutter is none or csv is none, "--cutter can't be used with --csv"
 
 Options is cli.Cli {
-  file as "FILE", csv as "--csv TABLE", step as "--step CM", from as "--from RULER"
+  file as "FILE",
+  cutter as "--cutter CM",
+  csv as "--csv TABLE",
+  step as "--step CM",
+  from as "--from RULER"
 }
 
 // How long the program has to finish after a signal such as SIGTERM.
@@ -93,7 +100,12 @@ fn main() -> u8 {
     return io.report(1, "snowpit: can't open the sheet: {e}")
   }
 
-  stage = if saved is some(sheet) { Stage.recording(App(sheet)) } else { Stage.new() }
+  stage = if saved is some(sheet) {
+    Stage.recording(App(sheet, options.cutter))
+  } else {
+    Stage.new(options.cutter)
+  }
+
   var state = State { stage, file }
   exit_code: u8 = match run_on_screen(edit state) {
     :quit => 0

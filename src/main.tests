@@ -590,3 +590,159 @@ test "the help shows how to print a table" with scenarios {
     expect result.stdout.contains("layers, grid, temps, samples")
   })
 }
+
+// Layers 2 and 4 are crusts of 1 and 2.9 cm, layer 3 is just 3 cm, and layer 6 is 2 cm and blank.
+const pit_b = "60\ra\r20\rrg\rp\ra\r1\rif\ri\ra\r3\rfc\r4f\ra\r2.9\rmf\rk\ra\r31.1\rdh\rf\r"
+  + "3a5\r3\r100\r35\ra19\r3\r100\r42\r"
+
+fn start_with_cutter(height: Str) -> HostProcess {
+  start_command("--cutter {height} pit.json", has_terminal: true)
+}
+
+// Returns the screen, with each run of spaces made into one.
+fn words_on(program: HostProcess) -> Text {
+  screen(program).lines().map(line => line.words().list().join(" ")).join("\n")
+}
+
+// Types the keys, and waits for the To sample line to say just this.
+fn expect_list(program: HostProcess, keys: Str, finding: Str) {
+  program.type_text(keys)
+  expect becomes_true(5s, () => words_on(program).contains("To sample {finding}\n"))
+}
+
+// Types the keys, and waits for the Needed table to have just these rows.
+fn expect_needed(program: HostProcess, keys: Str, rows: [Str]) {
+  program.type_text(keys)
+  expect becomes_true(5s, () => {
+    shown = words_on(program)
+      .lines()
+      .filter(line => line.ends_with(" nothing") or line.ends_with(" mixed sample"))
+      .map(line => Text(line))
+    shown.size == rows.size and rows.all(row => shown.any(line => line.ends_with(" {row}")))
+  })
+}
+
+test "a cutter leaves thinner layers off the list on either ruler, and the water as it was"
+    with scenarios {
+  water = "79.1 mm so far (38 cm unknown, 6 cm sampled, 16 cm inferred)"
+  scenarios.run(main, autostart: false, () => {
+    record(pit_b)
+    press(start(), "", water)
+    program = start_with_cutter("3")
+    press(program, "", water)
+    expect_list(program, "", "3 layers: #3, 5, 6")
+    expect_needed(program, "4", [
+      "3 21–24 3 1 mixed sample",
+      "5 26.9–58 31.1 nothing",
+      "6 58–60 2 nothing",
+    ])
+    expect_needed(program, "h", [
+      "3 36–39 3 1 mixed sample",
+      "5 2–33.1 31.1 nothing",
+      "6 0–2 2 nothing",
+    ])
+    expect_list(program, "", "3 layers: #3, 5, 6")
+  })
+}
+
+test "a layer that's as thick as the cutter is listed, and so is a blank one of any thickness"
+    with scenarios {
+  (options, finding) = each(
+    ("--cutter 3.1 ", "2 layers: #5, 6"),
+    ("--cutter 1 ", "5 layers: #2, 3, 4, 5, 6"),
+    ("", "5 layers: #2, 3, 4, 5, 6"),
+    ("--cutter 0.1 ", "5 layers: #2, 3, 4, 5, 6"),
+    ("--cutter 500000 ", "1 layer: #6"),
+  )
+
+  scenarios.run(main, autostart: false, () => {
+    record(pit_b)
+    expect_list(start_command("{options}pit.json", has_terminal: true), "", finding)
+  })
+}
+
+test "a sample from the Needed table is saved, and the cutter isn't" with scenarios {
+  scenarios.run(main, autostart: false, () => {
+    record(pit_b)
+    program = start_with_cutter("3")
+    press(program, "4a", "New sample")
+    expect ["Top 21 ", "Cutter height 3 ", "Volume 100 "].all(
+      offer => words_on(program).contains(offer)
+    )
+    expect_list(program, "\r\r\r28\r", "2 layers: #5, 6")
+    program.type_text("q")
+    expect program.wait_for_exit(5s) == 0
+    expect_list(start(), "", "4 layers: #2, 4, 5, 6")
+  })
+}
+
+test "with a cutter, the list follows each entry, deletion and undo" with scenarios {
+  down = "\x1b[B"
+  scenarios.run(main, autostart: false, () => {
+    record(pit_b + each("", "h"))
+    program = start_with_cutter("3")
+    edge = if saved()?.datum == some(:floor) { "33" } else { "" }
+    expect_list(program, "{down.repeat(3)}e{edge}\r3\r\r\r", "4 layers: #3, 4, 5, 6")
+    expect_list(program, "u", "3 layers: #3, 5, 6")
+    expect_list(program, "{down.repeat(2)}e\r\rif\r\r", "2 layers: #3, 5")
+
+    // Layer 4 takes the place of the one below it.
+    expect_list(program, "\x1b[Ax", "2 layers: #3, 4")
+    expect_list(program, "u", "2 layers: #3, 5")
+  })
+}
+
+test "a sample that's smaller than the cutter can be recorded in a layer that's left off"
+    with scenarios {
+  scenarios.run(main, autostart: false, () => {
+    record(pit_b)
+    program = start_with_cutter("3")
+    press(program, "3a24.5\r2\r50\r20\r", "400.0 kg/m³, from layer 4.")
+    press(program, "1", "Thick")
+    expect words_on(program).contains("4 24–26.9 2.9 MF K 400.0\n")
+    expect_list(program, "", "3 layers: #3, 5, 6")
+  })
+}
+
+test "a long list counts just the layers that the cutter fits in, in a new file too"
+    with scenarios {
+  finding = "30 layers: #2, 4, 6, 8, 10, 12, 14, 16, 18, 20, 22, 24 and 18 more"
+  scenarios.run(main, autostart: false, () => {
+    program = start_with_cutter("3")
+    expect_list(program, "300\r" + "a\r1\rif\ri\ra\r9\rrg\rp\r".repeat(30), finding)
+    program.type_text("q")
+    expect program.wait_for_exit(5s) == 0
+    expect_list(start_with_cutter("3"), "", finding)
+  })
+}
+
+test "a wrong cutter exits with 2 and only says why, before the file is looked at" with scenarios {
+  mistakes = [
+    ("--cutter 0", "--cutter must be more than 0 and at most 500000"),
+    ("--cutter -3", "--cutter must be more than 0 and at most 500000"),
+    ("--cutter 500000.1", "--cutter must be more than 0 and at most 500000"),
+    ("--cutter 0.25", "--cutter has to be a number with at most 1 decimal"),
+    ("--cutter wide", "--cutter has to be a number"),
+    ("--cutter 3 --csv layers", "--cutter can't be used with --csv"),
+  ]
+
+  scenarios.run(main, autostart: false, () => {
+    record(pit_b)
+    write_file("list.txt", "shopping list")
+    for name in ["pit.json", "list.txt", "missing.json"] {
+      before = read_file(name)
+      for (options, reason) in mistakes {
+        result = run_command("{options} {name}")
+        expect result.exit_code == 2 and result.stdout.is_empty() and result.stderr.contains(reason)
+        expect read_file(name) == before
+      }
+    }
+  })
+}
+
+test "the help describes the cutter" with scenarios {
+  scenarios.run(main, autostart: false, () => {
+    help = run_command("--help").stdout
+    expect help.contains("--cutter CM") and help.contains("your cutter's height")
+  })
+}

@@ -5,7 +5,7 @@ import ./app { App, Stage, Tab }
 import ./chart
 import ./form { Form }
 import ./form_view
-import ./measure { plain }
+import ./measure { Thickness, plain }
 import ./pit { Pit }
 import ./sheet { Sheet }
 import ./summary
@@ -20,12 +20,14 @@ const min_rows_for_findings = 5
 // This runs again after every key or timer, so it changes the state only inside a handler.
 pub fn show(edit stage: Stage) {
   match edit stage {
-    :opening(form) => if ask_for_depth(edit form) is some(app) { stage = :recording(app) }
+    :opening(form, cutter) => if ask_for_depth(edit form, cutter) is some(app) {
+      stage = :recording(app)
+    }
     :recording(app) => show_sheet(edit app)
   }
 }
 
-fn ask_for_depth(edit form: Form) -> App? {
+fn ask_for_depth(edit form: Form, cutter: Thickness?) -> App? {
   match form_view.show(edit form) {
     :editing => {}
     :canceled => ui.quit()
@@ -35,7 +37,7 @@ fn ask_for_depth(edit form: Form) -> App? {
         return none
       }
 
-      return App(Sheet { pit: Pit(depth) })
+      return App(Sheet { pit: Pit(depth) }, cutter)
     }
   }
 

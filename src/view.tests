@@ -422,7 +422,7 @@ test "each tab keeps its own selection" {
 }
 
 // Opens the sheet that the keys record, with a cutter that's this high.
-fn with_cutter(keys: Str, height: measure.Thickness) -> Driver {
+fn with_cutter(keys: Str, height: Thickness) -> Driver {
   Driver { stage: :recording(App(sheet_after(keys), height)) }
 }
 
