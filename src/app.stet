@@ -6,6 +6,8 @@ import ./measure { Length, Span, Thickness }
 import ./pit { Conflict, Layer, Pit }
 import ./profile { Profile }
 import ./sheet { Sheet }
+import ./snow { Snow }
+import ./water
 import ./window
 
 // On a usual terminal, this much of the wall gives each millimetre a row of its own.
@@ -48,7 +50,8 @@ pub type App {
   earlier_pits: List<Frozen<Pit>> = [],
 }
   // What's shown is never left over from before a change.
-  claim @profile == Profile.new(@sheet.pit)
+  claim Profile.new(@sheet.pit) returns _ and @profile == Profile.new(@sheet.pit)
+  claim every method { @cutter == old @cutter }
 
 // A new sheet begins by asking how deep the pit is.
 pub type Stage = opening(Form, cutter: Thickness?) | recording(App)
@@ -56,6 +59,8 @@ pub type Stage = opening(Form, cutter: Thickness?) | recording(App)
 pub fn Stage.new(cutter: Thickness? = none) -> Stage { :opening(entry.depth_form(none), cutter) }
 
 pub fn App.new(take sheet: Sheet, cutter: Thickness? = none) -> App {
+  claim result.sheet == sheet and result.cutter == cutter
+
   App { profile: Profile(sheet.pit), sheet, cutter }
 }
 
@@ -69,6 +74,14 @@ pub fn App.switch_datum(edit self) {
 // Returns the indexes of the layers to list. One that the cutter can't fit in is left off, unless
 // it still has to be described.
 pub fn App.layers_to_sample(self) -> List<Size> {
+  claim every index in result { index < @sheet.pit.layers.size }
+  claim every i, layer in @sheet.pit.layers {
+    result.has(i)
+      == (layer.snow == Snow {}
+        or (@profile.layers[i].density is none
+          and layer.span.bottom - layer.span.top >= (@cutter else 0.1)))
+  }
+
   unsampled = @profile.unsampled_layers()
   height = @cutter else return unsampled
   unsampled.filter(index => {
@@ -77,8 +90,26 @@ pub fn App.layers_to_sample(self) -> List<Size> {
   })
 }
 
+// If the cutter can take any stretch of a layer that has no sample of its own, that layer is
+// listed.
+pub proof fn layer_that_can_be_cut_is_listed(app: App, index: Size, cut: Span) {
+  require index < app.sheet.pit.layers.size
+  require app.cutter is none or app.cutter == some(cut.thickness())
+  require app.sheet.pit.layers[index].span.contains(cut)
+  require every sample in app.sheet.pit.samples {
+    not app.sheet.pit.layers[index].span.contains(sample.span)
+  }
+
+  claim if app.layers_to_sample() returns listed { listed.has(index) }
+}
+
 // An empty list isn't enough, since a layer that was left off it may have snow that's unknown.
 pub fn App.is_sampling_done(self) -> Bool {
+  claim result == (water.of_pit(@sheet.pit).unknown == 0 and @layers_to_sample().is_empty())
+  claim if @profile.unsampled_layers().is_empty() { result } by {
+    profile.unknown_snow_leaves_a_layer_to_sample(@sheet.pit)
+  }
+
   @layers_to_sample().is_empty() and @profile.water.unknown == 0
 }
 

@@ -441,3 +441,21 @@ test "To sample doesn't say none while a layer that's left off has unknown snow"
   own = driver.press("a30\r1\r10\r9\r")
   expect own.contains("To sample none\n") and own.contains("Every layer has a sample.\n")
 }
+
+test "outside the Needed table, a cutter changes nothing but the To sample line" (
+  height: Thickness,
+  steps: List<Step>,
+) {
+  start = sheet_after(full_sheet)
+  var without = Driver { stage: :recording(App(start)) }
+  var driver = Driver { stage: :recording(App(start, height)) }
+  for step in steps.first_items(15) {
+    // These two keys can lead to the Needed table.
+    if ["4", "\x1b[C"].has(step.keys()) { continue }
+    expected = without.take_step(step)
+    screen = driver.take_step(step)
+    expect screen.lines().filter(line => not line.starts_with("To sample "))
+      == expected.lines().filter(line => not line.starts_with("To sample "))
+    expect driver.sheet() == without.sheet()
+  }
+}
