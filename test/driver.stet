@@ -6,7 +6,7 @@ import tasks
 import extra/tui
 
 // Opens pit.json, types each group of keys and waits for the screen to show its text, and quits.
-pub fn play(steps: [(Str, Str)]) {
+pub fn play(steps: [(Str, Str)], cutter: Int? = none) {
   program = settings.program("PROGRAM") else panic("PROGRAM isn't set")
   options = exec.Start {
     input: :terminal,
@@ -16,7 +16,15 @@ pub fn play(steps: [(Str, Str)]) {
     input_permit: exec.any_input(),
   }
 
-  :started(child) = exec.start("{program} pit.json", options) else panic("it didn't start")
+  started = if cutter is some(height) {
+    // An option can't follow an interpolated program, so the shell adds it.
+    line = "exec \"$PROGRAM\" --cutter {height} pit.json"
+    exec.start("sh -c {exec.any_argument(line)}", options)
+  } else {
+    exec.start("{program} pit.json", options)
+  }
+
+  :started(child) = started else panic("it didn't start")
   terminal = Exec.stream(child, :input) else panic("it has no terminal")
   var screen = tui.Pane.new(80, 24, 0)
   for (keys, expected) in steps {

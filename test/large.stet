@@ -47,4 +47,17 @@ fn main() {
     ("", "2,000 layers: #1, 2, 3, 4, 5, 6, 7, 8, 9, 10, 11, 12 and 1988 more"),
     ("4\x1b[F", "499750–500000   250 not described"),
   ])
+
+  // With no samples, the cutter decides which layers are listed.
+  io.save("pit.json", sheet.replace(samples.join(","), ""))
+  driver.play(
+    [
+      ("", "2,000 layers: #1, 2, 3, 4, 5, 6, 7, 8, 9, 10, 11, 12 and 1988 more"),
+      ("e\r249.9\r\r\r", "1,999 layers: #2, 3, 4, 5, 6, 7, 8, 9, 10, 11, 12, 13 and 1987 more"),
+      ("4\x1b[F", "499750–500000   250 nothing"),
+    ],
+    cutter: layer_cm,
+  )
+
+  driver.play([("", "only layers that are thinner than the cutter")], cutter: 500_000)
 }
