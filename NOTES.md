@@ -26,6 +26,7 @@
 - Grain shapes are the international classification's nine main classes, and hardness is the six steps of the hand test. Either may be `?`, for not yet recorded.
 - A blank layer's row in the Needed table ends `not described` if a sample lies entirely inside it. Any other row there counts the mixed samples that reach its layer.
 - If only layers that are thinner than the cutter need a sample, the Needed table says `What's left is too thin for the cutter.` To sample then says `none` only if mixed samples took all of their snow, so that none of it is unknown.
+- While the Needed table is shown, the drawing's `▶` and its zoom follow the selected row, so they pass over layers that the cutter leaves off.
 - A new sample's form offers the height and the volume of the deepest sample, even with `--cutter`, since the two belong to one cutter and the option gives no volume.
 - A new layer has to lie within one existing layer, and can't be the whole of one that's described.
 - Editing a layer stretches or shrinks its neighbours, and is refused if one would vanish.

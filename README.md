@@ -61,6 +61,15 @@ In a form, Enter goes to the next field and accepts from the last, and Esc cance
 - **Water** is in mm, which is kg/m². *Sampled* snow counts at the density of the samples that took it, mixed or not. *Inferred* snow counts at its layer's density. *Unknown* snow has neither, and is left out.
 - **Long findings.** A Steep or To sample line that doesn't fit ends `and N more`. The Temps and Needed tables have them all.
 
+## Your cutter
+    tmp/main --cutter 3 pit.json
+
+`--cutter CM` gives your cutter's height, in tenths from 0.1 to 500000. A layer that's thinner is left off the To sample line and the Needed table, unless it's blank, since you still have to describe it. One that's exactly as thick is listed, and layers keep their numbers.
+
+If that empties the list while some snow is still unknown, To sample says `only layers that are thinner than the cutter`, and not `none`.
+
+The cutter is for this run only, and isn't saved. It changes no record, density or water, and you can still record a sample of any height anywhere. A bad height, or `--cutter` with `--csv`, exits with 2.
+
 ## Printing a table
 `--csv` prints one table, with a header and then its rows from the surface down. It needs no terminal and never changes the file, so the sheet can stay open elsewhere.
 
@@ -102,7 +111,8 @@ The proofs are about the records and what's worked out from them. They start onc
 - **Layers** cover the pit with no gap or overlap, and every temperature and sample is inside it.
 - **Depth and height.** Switching changes no record, and a position on either ruler converts back to exactly the same snow. An accepted layer, temperature or sample is at the position that was typed, on the ruler that's in use.
 - **Mixed samples.** A sample that straddles layers is classed as mixed from just those that it has snow from, and has no effect on any layer's density.
-- **To sample.** A layer is listed exactly when it's blank or no sample lies entirely inside it. The list is never empty while any snow is unknown.
+- **To sample.** A layer is listed exactly when it's blank, or when no sample lies entirely inside it and it's no thinner than the cutter, if there is one. Sampling counts as done exactly when the list is empty and no snow is unknown. With no cutter, the list is never empty while any snow is unknown. That the line says `none` just when it's done is only tested.
+- **The cutter.** The densities and the water are worked out from the records alone, and what an entry, a deletion or an undo does to the records is proved for any cutter. That `--cutter` reaches the list, and isn't saved, is only tested.
 - **Density.** A sample's is its mass over its volume, and a described layer's is the mean of those inside it, each to the nearest 0.1 kg/m³. A blank layer has none. A layer is never lighter or heavier than all of its own samples.
 - **Water.** The amount, and the sampled, inferred and unknown thicknesses, are exactly what counting each millimetre once gives, as "Reading the sheet" describes. Blank snow is sampled or unknown, and never inferred. Unknown snow adds nothing, and the rest averages between the lightest sample and the heaviest.
 - **Steep changes.** A gradient is the change between neighbouring readings over their distance, rounded down. It's classed as steep exactly when it's 10 °C/m or more, and so is each layer that it reaches. The steep zones take in all such snow, and no other.
@@ -117,11 +127,11 @@ The proofs are about the records and what's worked out from them. They start onc
 A file is checked when it's opened: its layers have to cover the pit, and its records have to be inside it and within their limits. Indexes and arithmetic that aren't proved safe are checked as they run, so it isn't proved that the program never panics.
 
 ## What's only tested
-- **The screen.** The four tables with their interpolated temperatures, the Water, Steep and To sample lines, and the drawing's marks for steep snow and samples are compared with a plain model, on generated pits and both rulers. So is how those lines are shortened at each width, with no part of a number and a true count of what's left out. The rest of the screen has examples, random keys and random screen sizes.
+- **The screen.** The four tables with their interpolated temperatures, the Water, Steep and To sample lines, and the drawing's marks for steep snow and samples are compared with a plain model, on generated pits and cutters, and both rulers. So is how those lines are shortened at each width, with no part of a number and a true count of what's left out. The first three tables, the drawing and the other findings are also compared with and without a cutter, under random keys. The rest of the screen has examples, random keys and random screen sizes.
 - **Typing.** That covers what each key does, reading numbers and codes, the wording of refusals, and that any record reads back from its own form.
 - **Saving.** That covers generated sheets, a full or failing disk, a power cut at each point in a save, two copies on one file, and a file that's replaced, removed or cut short while the sheet is open. It also covers that an unsaved sheet, once printed, opens as the same sheet.
 - **The printed tables.** Every cell of all four is compared with the plain model, on generated pits, steps and both rulers, and the printed water and thicknesses are added up. The headers, the options, the exit codes and printing at each point in another copy's save have examples.
-- **The built program** is run through a whole session, and on a 5 km pit with 6,000 records. It prints each of that pit's tables within 10 seconds, prints its grid at the finest step, and reports a full disk.
+- **The built program** is run through a whole session, and on a 5 km pit with 6,000 records. It opens that pit's 2,000 layers with a cutter too. It prints each of that pit's tables within 10 seconds, prints its grid at the finest step, and reports a full disk.
 
 ## Files in src/
 | Files | What they have |
