@@ -106,21 +106,21 @@ What isn't known or recorded is an empty field, and nothing is quoted. Lengths, 
 It exits with 1 if the file is missing or isn't a sheet, or if the table can't be written, and with 2 for a wrong option. The reason goes to standard error.
 
 ## What's proved
-The proofs are about the records and what's worked out from them. They start once your typing has been read as numbers and codes, and stop before anything is turned into text, drawn or saved.
+The proofs are about the records and what's worked out from them. They start once your typing has been read as numbers and codes, and stop before anything is turned into text, drawn or saved. So it's only tested that each key and option does the right job, that a form offers the right values and accepts a good answer, and that the screen and the CSV show what was worked out. The temperature at the middle of a layer or a grid row is only tested too.
 
 - **Layers** cover the pit with no gap or overlap, and every temperature and sample is inside it.
 - **Depth and height.** Switching changes no record, and a position on either ruler converts back to exactly the same snow. An accepted layer, temperature or sample is at the position that was typed, on the ruler that's in use.
-- **Mixed samples.** A sample that straddles layers is classed as mixed from just those that it has snow from, and has no effect on any layer's density.
-- **To sample.** A layer is listed exactly when it's blank, or when no sample lies entirely inside it and it's no thinner than the cutter, if there is one. Sampling counts as done exactly when the list is empty and no snow is unknown. With no cutter, the list is never empty while any snow is unknown. That the line says `none` just when it's done is only tested.
-- **The cutter.** The densities and the water are worked out from the records alone, and what an entry, a deletion or an undo does to the records is proved for any cutter. That `--cutter` reaches the list, and isn't saved, is only tested.
-- **Density.** A sample's is its mass over its volume, and a described layer's is the mean of those inside it, each to the nearest 0.1 kg/m³. A blank layer has none. A layer is never lighter or heavier than all of its own samples.
-- **Water.** The amount, and the sampled, inferred and unknown thicknesses, are exactly what counting each millimetre once gives, as "Reading the sheet" describes. Blank snow is sampled or unknown, and never inferred. Unknown snow adds nothing, and the rest averages between the lightest sample and the heaviest.
-- **Steep changes.** A gradient is the change between neighbouring readings over their distance, rounded down. It's classed as steep exactly when it's 10 °C/m or more, and so is each layer that it reaches. The steep zones take in all such snow, and no other.
-- **Printed layers and grid.** The grid's rows cover the pit exactly once, at any step, and start at either ruler's zero. A layer's or a grid row's water and its four thicknesses are what counting each of its millimetres gives, and either table's add up exactly to the pit's own. `steep` and the density are as "Printing a table" describes. A grid row with any unknown snow has no density, and nor has a layer that only mixed samples reach. Putting these values in their cells, and leaving `water_mm` empty, is only tested.
-- **Printing** does nothing to any file but read it. That `--csv` leads only to the printing is tested.
-- **Entries.** A refused entry leaves the sheet as it was. An accepted one adds or replaces one record, or moves the floor, and keeps every other temperature, sample and layer description. Editing is aimed at the selected row. Which changes a pit accepts is proved too, but that a form lets a good answer through is only tested.
+- **Mixed samples.** A sample that straddles layers counts as mixed, from just the layers that it reaches. It has no effect on any layer's density.
+- **To sample.** The list has every blank layer, every layer that has no sample of its own and is no thinner than your cutter, and no other. With no cutter, it's never empty while any snow is unknown. Sampling counts as done exactly when the list is empty and no snow is unknown.
+- **The cutter** has no part in the densities or the water, and the rules below for entries, deleting and undo hold with any cutter.
+- **Density.** A sample's is its mass over its volume, to the nearest 0.1 kg/m³. A described layer's is the mean of those figures for its own samples, rounded again, and is never lighter or heavier than all of them. A blank layer has none.
+- **Water.** The amount, and the sampled, inferred and unknown thicknesses, are what counting each millimetre once gives, as "Reading the sheet" describes. The amount is exact for the rounded densities. Nothing is inferred for a blank layer, and unknown snow adds nothing. The rest averages between the lightest sample and the heaviest.
+- **Steep changes.** A gradient is the change between neighbouring readings over their distance, rounded down. It's steep exactly when it's 10 °C/m or more, and a layer is steep exactly when a steep gradient reaches it. The steep zones take in all such snow, and no other.
+- **Printed layers and grid.** The grid covers the pit exactly once, at any step, starting from either ruler's zero. Each row's water and thicknesses are counted as the pit's are, and each table's add up exactly to the pit's. `steep` and the density are as "Printing a table" describes. So a grid row with any unknown snow has no density, and nor has a layer that only mixed samples reach.
+- **Printing** does nothing to any file but read it. That doesn't protect the pit's file if you send the output there with `>` or `>>`.
+- **Entries.** A refused entry leaves the sheet as it was. An accepted one adds a record, replaces the selected one, or moves the floor. Every other temperature, sample and layer description is kept, though a layer may shrink or stretch to meet the new one.
 - **Digging** deeper puts the new snow in a layer that has no description and no sample of its own. That the amount of water stays the same is only tested.
-- **Deleting** removes the selected record and no other. The layer that takes a deleted one's place keeps its description.
+- **Deleting** removes the selected record and no other. A deleted layer's snow goes to a neighbour, which keeps its own description. That snow then counts as the neighbour's even if it was blank, so the water can change.
 - **Undo.** Each entry or deletion that changes the pit adds one step, and undoing it brings back exactly the pit before. The profile is never left over from before a change.
 
 ## What's checked at run time
@@ -129,7 +129,7 @@ A file is checked when it's opened: its layers have to cover the pit, and its re
 ## What's only tested
 - **The screen.** The four tables with their interpolated temperatures, the Water, Steep and To sample lines, and the drawing's marks for steep snow and samples are compared with a plain model, on generated pits and cutters, and both rulers. So is how those lines are shortened at each width, with no part of a number and a true count of what's left out. The first three tables, the drawing and the other findings are also compared with and without a cutter, under random keys. The rest of the screen has examples, random keys and random screen sizes.
 - **Typing.** That covers what each key does, reading numbers and codes, the wording of refusals, and that any record reads back from its own form.
-- **Saving.** That covers generated sheets, a full or failing disk, a power cut at each point in a save, two copies on one file, and a file that's replaced, removed or cut short while the sheet is open. It also covers that an unsaved sheet, once printed, opens as the same sheet.
+- **Saving.** That covers generated sheets, a full or failing disk, a power cut at each point in a save, two copies on one file, and a file that's replaced, removed or cut short while the sheet is open. It also covers that an unsaved sheet, once printed, opens as the same sheet, and that the cutter isn't saved.
 - **The printed tables.** Every cell of all four is compared with the plain model, on generated pits, steps and both rulers, and the printed water and thicknesses are added up. The headers, the options, the exit codes and printing at each point in another copy's save have examples.
 - **The built program** is run through a whole session, and on a 5 km pit with 6,000 records. It opens that pit's 2,000 layers with a cutter too. It prints each of that pit's tables within 10 seconds, prints its grid at the finest step, and reports a full disk.
 
