@@ -33,3 +33,31 @@ All of it was on the built program, with a real terminal for the screen.
 - **Typing.** Keys that arrive together, pastes, the mouse and resizing in a form, odd numbers, wrong options, and 40 runs of random keys on screens from 1 by 1 to 400 by 200.
 - **Files.** Symbolic, dangling and hard links, odd names, a missing folder, files that were edited by hand, doubled or cut short, and one that's emptied or removed while it's open. Also two copies at once, a closed terminal, signals, and Ctrl-Z. A real full disk and a refused permission weren't tried.
 - **Size.** In a 5 km pit with 6,000 records, a key takes about 0.05 s at most. With 70,000 it takes under 1 s, and about 0.35 s for each arrow in the Needed table.
+
+## 2027-01-07, a second review, at be88eb5
+One very small bug, which needs a file that was edited by hand. I found no wrong number, no panic, and no saved record that was lost. The first review's bug is still there.
+
+### Bug: in a file whose samples are out of order, a new sample isn't offered the deepest one's cutter
+**Input.** Pit B's samples are each 3 cm high and 100 cm³, and the deepest is at 19–22 cm.
+1. In its file, add a forgotten one at the end of `samples`: `{"span": {"top_depth_cm": 1, "bottom_depth_cm": 2}, "volume_cm3": 25, "mass_g": 5}`.
+2. Open it, and type `3a40⏎⏎⏎20⏎`.
+
+**Right answer.** The form offers a height of 3 and a volume of 100, so the sample is at 40–43 cm and is 200.0 kg/m³. NOTES.md says that it "offers the height and the volume of the deepest sample", and it allows for a file that "was edited to list them otherwise".
+
+**What it did.** It offered 1 and 25, from the shallowest sample. So it recorded 40–41 cm at 800.0 kg/m³, which became layer 5's density. The offer is on the screen, so a careful user would notice. The Samples table is out of order too: 5–8, 19–22, 1–2, 40–41.
+
+### For the owner to decide
+README.md and NOTES.md allow these, but they could hurt a user.
+
+1. **Editing a blank layer gives undescribed snow a density, with no notice.** A 100 cm pit is RG P at 0–30 cm and blank below, with 30 g at 10–13 cm and 20 g at 70–73, each in 100 cm³. To describe the depth hoar at the bottom, select the blank layer and type `e60⏎40⏎dh⏎f⏎`. Layer 1 stretches to 60 cm, Water says `260 mm` and To sample says `none`, though nobody described 30–60 cm (rule 8). The same answers after `a` give `170 mm so far`, with 30 cm unknown. It's like the first review's case 2, but deleting at least says that a layer grew. Should the rest of a blank layer stay blank?
+2. **One `u` too many loses a record for good.** In pit B, type `3a40⏎⏎⏎25⏎2a0⏎-5⏎uu`. The second `u` removes the sample while the Temps table is shown, and says only `Undone.` That's saved at once, and there's no redo. Should undo say what it took back, or be reversible?
+3. **`NOT SAVED` can be shown when no record is at risk.** Record a temperature in one copy and leave it open. Open a second, record another and quit. The first says `NOT SAVED`, prints its sheet and exits with 1, though the file has all of its records. Someone who rescues that sheet into the same file loses the second temperature. Pressing just `h` and `q` in a write-protected pit also ends that way, though switching the ruler "counts as only looking". Should the warning tell these from a real loss?
+4. **A narrow table cuts numbers.** In a 200 cm pit with twelve layers of 10.5 cm and steep temperatures, on 36 columns, a density of 350.0 reads `35…`. On 38 it's whole. Rule 9 covers only the findings. Should it cover the tables?
+
+### What I tried
+All of it was on the built program, with a real terminal for the screen. I didn't repeat the first review's checks of the findings, the CSV's cells or the largest pits, or go through what README.md calls proved.
+- **The drawing.** About 600 screens of random pits, on both rulers, at six zooms and from 34 to 132 columns. The ruler, `▶`, the bars and their labels matched a model written for this review, and the temperature line did to within about a dot.
+- **Saving.** A write-protected file and folder, an unreadable file, a limit on the file's size, a name of 255 bytes, a link that's pointed elsewhere, and a folder that's made late, renamed or removed. Each saved or said why not. A real full disk still wasn't tried.
+- **Crashes and races.** After each of 60 `kill -9`s around a save, the file opened and had no fewer temperatures. In 25 races between two copies, one always saved, and the other exited with 1. An entry typed just before a hang-up was saved. While a terminal takes no output, keys wait: they're all recorded if it comes back, and dropped if it hangs up.
+- **Files edited by hand.** Repeated keys, nulls, numbers that are too fine, a gap and unsorted temperatures are all refused. A byte-order mark is accepted, and `--csv` reads from a pipe.
+- **Keys.** Arrows, Delete, clicks and the wheel don't reach the sheet behind a form, and a paste outside a form changes no record. Esc with the next key in the same instant cancels the form, unless the two begin an escape sequence, as with `[` or `O`.
