@@ -1,7 +1,7 @@
 # Notes
 
 ## Open questions about the spec
-- What should To sample say when `--cutter` leaves every layer off it, but some of their snow is unknown? An empty list reads `none`, which rule 8 forbids. For now the layers stay off, and it says `only layers that are thinner than the cutter`.
+None.
 
 ## Rules that must always hold
 1. My layers cover the pit from the surface to the floor, with no gap and no overlap.
