@@ -459,3 +459,50 @@ test "outside the Needed table, a cutter changes nothing but the To sample line"
     expect driver.sheet() == without.sheet()
   }
 }
+
+// Opens the sheet that the keys record, with nothing to undo.
+fn opened(keys: Str) -> Driver { Driver { stage: :recording(App(sheet_after(keys))) } }
+
+fn Driver.layers(self) -> Text {
+  rows = @sheet().pit.layers.map(layer => {
+    snow = "{layer.snow.grain?.code else "?"} {layer.snow.hardness?.code else "?"}"
+    "{plain(layer.span.top)}–{plain(layer.span.bottom)} {snow}"
+  })
+
+  rows.join(", ")
+}
+
+// It's blank below 30 cm, and each of its two layers has a sample.
+const pit_c = "100\ra\r30\rrg\rp\r3a10\r3\r100\r30\ra70\r\r\r20\r"
+
+test "describing the bottom of a blank layer leaves its top blank, on either ruler" {
+  (ruler, edge) = each(("", "60"), ("h", "0"))
+  var driver = opened(pit_c + ruler)
+  screen = driver.press("{down}e{edge}\r40\rdh\rf\r")
+  expect driver.layers() == "0–30 RG P, 30–60 ? ?, 60–100 DH F"
+  expect screen.contains("Water 170 mm so far (30 cm unknown, 6 cm sampled, 64 cm inferred)\n")
+  expect screen.contains("To sample 1 layer: #2\n") and screen.contains("▶3 DH")
+
+  _ = driver.press("u")
+  expect driver.sheet() == sheet_after(pit_c + ruler)
+}
+
+test "describing the top of a blank layer leaves the rest blank, down to the floor" {
+  var driver = opened(pit_c)
+  screen = driver.press("{down}e\r20\rfc\r4f\r")
+  expect driver.layers() == "0–30 RG P, 30–50 FC 4F, 50–100 ? ?"
+  expect screen.contains("Water 96 mm so far (67 cm unknown, 6 cm sampled, 27 cm inferred)\n")
+  expect screen.contains("To sample 2 layers: #2, 3\n")
+}
+
+const blank_on_top = "100\ra30\r30\rrg\rp\ra\r\rdh\rf\r"
+
+test "a layer can't be moved so far that a described neighbour would cover blank snow" {
+  var driver = opened(blank_on_top)
+  screen = driver.press("{down}e5\r5\r\r\r")
+  expect driver.layers() == "0–30 ? ?, 30–60 RG P, 60–100 DH F"
+  expect screen.contains("That would stretch layer 3 over blank snow.")
+
+  _ = driver.press("{escape}e20\r30\r\r\r")
+  expect driver.layers() == "0–20 ? ?, 20–50 RG P, 50–100 DH F"
+}
