@@ -1,9 +1,9 @@
 // The state of the interface, and what the user can do to it.
-import ./changes { is_deleted, is_entered }
+import ./changes { entered_layer, is_deleted, is_entered }
 import ./entry
 import ./form { Form }
 import ./measure { Length, Span, Thickness }
-import ./pit { Conflict, Layer, Pit }
+import ./pit { Conflict, Layer, Pit, keeps_blank }
 import ./profile { Profile }
 import ./sheet { Sheet }
 import ./snow { Snow }
@@ -212,6 +212,10 @@ pub fn App.start_editing(edit self) {
 pub fn App.submit(edit self, subject: Subject, form: Form) {
   claim if fails { @sheet == old @sheet }
   claim if succeeds { is_entered(old @sheet, subject, form, @sheet.pit) }
+  claim if succeeds {
+    keeps_blank(old @sheet.pit, @sheet.pit, entered_layer(old @sheet, subject, form))
+  }
+
   claim @sheet.datum == old @sheet.datum
   claim @can_undo_to(old self)
 
@@ -243,6 +247,11 @@ fn apply(edit changed: Pit, sheet: Sheet, subject: Subject, form: Form) -> Size?
   proved require changed == sheet.pit
 
   claim if succeeds { is_entered(sheet, subject, form, changed) }
+  claim if succeeds {
+    keeps_blank(sheet.pit, changed, entered_layer(sheet, subject, form))
+  }
+
+  proof pit.layers_are_in_order(sheet.pit)
 
   match subject {
     :pit_depth => {

@@ -50,6 +50,15 @@ pub spec fn is_deleted(before: Pit, tab: Tab, row: Size, after: Pit) -> Bool {
   }
 }
 
+// The layer that the user described in this form, if it's a layer's.
+pub spec fn entered_layer(sheet: Sheet, subject: Subject, form: Form) -> Layer? {
+  if subject is :new_layer | :layer(_) and entry.read_layer(sheet, form) returns layer {
+    return layer
+  }
+
+  none
+}
+
 spec fn only_wall_differs(before: Pit, after: Pit) -> Bool {
   after.readings == before.readings and after.samples == before.samples
 }

@@ -49,6 +49,17 @@ pub fn Pit.new(depth: Thickness) -> Pit {
   Pit { depth, layers: [Layer { span: Span { top: 0, bottom: depth } }] }
 }
 
+// Snow that was blank is still blank, unless it's in the layer that was entered over it.
+pub spec fn keeps_blank(before: Pit, after: Pit, entered: Layer?) -> Bool {
+  every was in before.layers {
+    every now in after.layers {
+      if was.snow == Snow {} and now.span.overlaps(was.span) {
+        now.snow == Snow {} or some(now) == entered
+      }
+    }
+  }
+}
+
 // Returns the index of the layer that holds all of the span, if one does.
 pub fn Pit.layer_containing(self, span: Span) -> Size? {
   claim if result is some(index) { index < @layers.size and @layers[index].span.contains(span) }
@@ -81,9 +92,11 @@ pub fn Pit.add_layer(edit self, layer: Layer) -> Size {
       or @layers[i + @layers.size - old @layers.size] == other
   }
 
+  claim keeps_blank(old self, self, layer)
   claim @depth == old @depth and @readings == old @readings and @samples == old @samples
   claim if fails { self == old self }
 
+  proof layers_are_in_order(self)
   if layer.span.bottom > @depth { fail Conflict.below_floor }
   var index = @layer_containing(layer.span) else fail Conflict.crosses_boundary
   host = @layers[index]
@@ -128,9 +141,11 @@ pub fn Pit.change_layer(edit self, index: Size, layer: Layer) {
     i == index or i == index + 1 or @layers[i].span.top == (old @layers)[i].span.top
   }
 
+  claim keeps_blank(old self, self, layer)
   claim @depth == old @depth and @readings == old @readings and @samples == old @samples
   claim if fails { self == old self }
 
+  proof layers_are_in_order(self)
   is_first = index == 0
   is_last = index == @layers.size - 1
   if layer.span.bottom > @depth { fail Conflict.below_floor }
@@ -234,9 +249,11 @@ pub fn Pit.set_depth(edit self, depth: Thickness) {
   }
 
   claim @layers.size <= old @layers.size + 1
+  claim keeps_blank(old self, self, none)
   claim @readings == old @readings and @samples == old @samples
   claim if fails { self == old self }
 
+  proof layers_are_in_order(self)
   last = @layers.size - 1
   if depth <= @layers[last].span.top { fail Conflict.erases_layer(last) }
   if @readings.any(reading => reading.depth > depth) { fail Conflict.strands_reading }
