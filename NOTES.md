@@ -18,6 +18,7 @@ None.
 12. Printing never changes my file.
 13. A layer that needs a sample, and that my cutter fits in, is always on the list. So is a blank layer, however thin.
 14. The cutter never changes a record, a density or the water.
+15. Apart from undo, blank snow gets a description only from a layer that I enter over it.
 
 ## Other rules
 - Lengths are in steps of 0.1 cm, temperatures 0.01 °C, masses 0.01 g and volumes 0.1 cm³. A finer number is refused, and never rounded.
@@ -29,7 +30,9 @@ None.
 - While the Needed table is shown, the drawing's `▶` and its zoom follow the selected row, so they pass over layers that the cutter leaves off.
 - A new sample's form offers the height and the volume of the deepest sample, even with `--cutter`, since the two belong to one cutter and the option gives no volume.
 - A new layer has to lie within one existing layer, and can't be the whole of one that's described.
-- Editing a layer stretches or shrinks its neighbours, and is refused if one would vanish.
+- Editing a described layer stretches or shrinks its neighbours. It's refused if a described neighbour would stretch over blank snow.
+- Editing a blank layer can shrink a neighbour, but never stretches one. Each gap that's left becomes a blank layer of its own, even at the surface or the floor. If the layer moves right into a neighbour, the gap includes the part of that neighbour that it passed.
+- An edit is refused if a neighbour would vanish.
 - A deleted layer's place goes to the layer above, or to the one below if that's blank or there's none above.
 - `d` moves the floor, on either ruler. Every record keeps its depth, so its height changes.
 - Digging deeper adds blank snow that has no density. It's a layer of its own, unless the bottom layer has neither a description nor a sample of its own.

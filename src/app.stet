@@ -259,10 +259,7 @@ fn apply(edit changed: Pit, sheet: Sheet, subject: Subject, form: Form) -> Size?
       none
     }
     :new_layer => changed.add_layer(entry.read_layer(sheet, form))
-    :layer(index) => {
-      changed.change_layer(index, entry.read_layer(sheet, form))
-      index
-    }
+    :layer(index) => changed.change_layer(index, entry.read_layer(sheet, form))
     :new_reading => changed.add_reading(entry.read_reading(sheet, form))
     :reading(index) => {
       changed.remove_reading(index)

@@ -18,8 +18,8 @@ pub spec fn is_entered(sheet: Sheet, subject: Subject, form: Form, after: Pit) -
       and is_cut_from(before.layers, layer, after.layers)
     :layer(index) => entry.read_layer(sheet, form) returns layer
       and only_layers_differ(before, after)
-      and after.layers.get(index) == some(layer)
-      and pit.keeps_descriptions(before.layers, index, after.layers)
+      and index < before.layers.size
+      and after.layers == pit.edited(before.layers, index, layer)
     :new_reading => entry.read_reading(sheet, form) returns reading
       and only_readings_differ(before, after)
       and has_one_more(after.readings, reading, before.readings)

@@ -152,6 +152,7 @@ pub fn explain(conflict: Conflict) -> Refusal {
     :gap_at_surface => "The top layer has to reach the surface."
     :gap_at_floor => "The bottom layer has to reach the floor."
     :erases_layer(index) => "That would leave nothing of layer {index + 1}."
+    :covers_blank(index) => "That would stretch layer {index + 1} over blank snow."
     :only_layer => "A pit needs at least one layer."
     :second_reading => "There's already a temperature there. Edit it instead."
     :strands_reading => "That would leave a temperature below the floor."

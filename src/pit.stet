@@ -38,6 +38,7 @@ pub type Conflict =
   | gap_at_surface
   | gap_at_floor
   | erases_layer(Size)
+  | covers_blank(Size)
   | only_layer
   | second_reading
   | strands_reading
@@ -128,62 +129,141 @@ pub spec fn remnant(host: Layer, top: Length, bottom: Length) -> [Layer] {
   if top < bottom { [Layer { span: Span { top, bottom }, snow: host.snow }] } else { [] }
 }
 
-// Replaces a layer. Its neighbours stretch or shrink to meet it, but never vanish.
-pub fn Pit.change_layer(edit self, index: Size, layer: Layer) {
+// Replaces a layer, and returns its new index. Its neighbours shrink to meet it, but never vanish.
+// They stretch too, unless it was blank, and then what it leaves is a blank layer of its own.
+pub fn Pit.change_layer(edit self, index: Size, layer: Layer) -> Size {
   require index < @layers.size
 
   claim succeeds == (old self).has_room_for(index, layer.span)
-  claim if succeeds { @layers.get(index) == some(layer) }
-  claim keeps_descriptions(old @layers, index, @layers)
-
-  // No boundary moves but this layer's own two.
-  claim every i in 1..@layers.size {
-    i == index or i == index + 1 or @layers[i].span.top == (old @layers)[i].span.top
-  }
-
+  claim if succeeds { @layers.get(result) == some(layer) }
+  claim if succeeds { @layers == edited(old @layers, index, layer) }
   claim keeps_blank(old self, self, layer)
   claim @depth == old @depth and @readings == old @readings and @samples == old @samples
   claim if fails { self == old self }
 
   proof layers_are_in_order(self)
-  is_first = index == 0
-  is_last = index == @layers.size - 1
-  if layer.span.bottom > @depth { fail Conflict.below_floor }
-  if is_first and layer.span.top > 0 { fail Conflict.gap_at_surface }
-  if is_last and layer.span.bottom < @depth { fail Conflict.gap_at_floor }
-  if not is_first and layer.span.top <= @layers[index - 1].span.top {
-    fail Conflict.erases_layer(index - 1)
+  span = layer.span
+  was = @layers[index]
+  @check_room(index, span)
+  if not was.snow.is_blank() { return @replace_layer(index, layer) }
+
+  // The blank snow grows to hold the new layer, which is then cut from it.
+  reach = Span { top: min(span.top, was.span.top), bottom: max(span.bottom, was.span.bottom) }
+  _ = @replace_layer(index, Layer { span: reach })
+  proof layers_are_in_order(self)
+  @add_layer(layer)
+}
+
+// Fails unless the layer can be given this span.
+fn Pit.check_room(self, index: Size, span: Span) {
+  require index < @layers.size
+
+  claim succeeds == @has_room_for(index, span)
+
+  proof layers_are_in_order(self)
+  was = @layers[index]
+  above = @layers.get(index - 1)
+  below = @layers.get(index + 1)
+  if span.bottom > @depth { fail Conflict.below_floor }
+  if not was.snow.is_blank() {
+    if above is none and span.top > 0 { fail Conflict.gap_at_surface }
+    if below is none and span.bottom < @depth { fail Conflict.gap_at_floor }
   }
 
-  if not is_last and layer.span.bottom >= @layers[index + 1].span.bottom {
+  if above is some(upper) and span.top <= upper.span.top { fail Conflict.erases_layer(index - 1) }
+  if below is some(lower) and span.bottom >= lower.span.bottom {
     fail Conflict.erases_layer(index + 1)
   }
 
-  if not is_first { @layers[index - 1].span.bottom = layer.span.top }
-  if not is_last { @layers[index + 1].span.top = layer.span.bottom }
+  // If it moves clear of its old place and into one neighbour, the other stretches after it.
+  if was.snow.is_blank() { return }
+  (some(upper), some(lower)) = (above, below) else return
+  if span.top > was.span.bottom and lower.snow.is_blank() and not upper.snow.is_blank() {
+    fail Conflict.covers_blank(index - 1)
+  }
+
+  if span.bottom < was.span.top and upper.snow.is_blank() and not lower.snow.is_blank() {
+    fail Conflict.covers_blank(index + 1)
+  }
+}
+
+// Moves the neighbours' edges to meet the new layer, and returns its index.
+fn Pit.replace_layer(edit self, index: Size, layer: Layer) -> Size {
+  require index < @layers.size
+  proved require if @layers.get(index - 1) is some(above) {
+    above.span.top < layer.span.top
+  } else {
+    layer.span.top == 0
+  }
+
+  proved require if @layers.get(index + 1) is some(below) {
+    layer.span.bottom < below.span.bottom
+  } else {
+    layer.span.bottom == @depth
+  }
+
+  if index > 0 { @layers[index - 1].span.bottom = layer.span.top }
+  if index + 1 < @layers.size { @layers[index + 1].span.top = layer.span.bottom }
   @layers[index] = layer
+  index
 }
 
-// Every layer is still there, and only the changed one may be described differently.
-pub spec fn keeps_descriptions(before: [Layer], changed: Size, after: [Layer]) -> Bool {
-  after.size == before.size and every i, was in before { i == changed or after[i].snow == was.snow }
+// What the layers become when one is edited. No boundary moves but that layer's own two, and every
+// other layer keeps its description.
+pub spec fn edited(before: [Layer], index: Size, layer: Layer) -> [Layer] {
+  require index < before.size
+
+  was = before[index]
+  top = if was.snow == Snow {} { min(was.span.top, layer.span.top) } else { layer.span.top }
+  bottom = if was.snow == Snow {} {
+    max(was.span.bottom, layer.span.bottom)
+  } else {
+    layer.span.bottom
+  }
+
+  above = if before.get(index - 1) is some(upper) {
+    before[..index - 1] + remnant(upper, upper.span.top, top)
+  } else {
+    []
+  }
+
+  below = if before.get(index + 1) is some(lower) {
+    remnant(lower, bottom, lower.span.bottom) + before[index + 2..]
+  } else {
+    []
+  }
+
+  above + pieces(Layer { span: Span { top, bottom } }, layer) + below
 }
 
-// Whether a layer could take this span, and leave no gap and something of each neighbour.
+// Whether a layer could take this span, and leave something of each neighbour. One that's described
+// also has to leave no gap, and no blank snow for a described neighbour to stretch over.
 pub spec fn Pit.has_room_for(self, index: Size, span: Span) -> Bool {
+  require index < @layers.size
+
+  is_blank = @layers[index].snow == Snow {}
   top_fits = if @layers.get(index - 1) is some(above) {
     above.span.top < span.top
+      and (is_blank or above.snow == Snow {} or @is_described(above.span.bottom, span.top))
   } else {
-    span.top == 0
+    is_blank or span.top == 0
   }
 
   bottom_fits = if @layers.get(index + 1) is some(below) {
     span.bottom < below.span.bottom
+      and (is_blank or below.snow == Snow {} or @is_described(span.bottom, below.span.top))
   } else {
-    span.bottom == @depth
+    span.bottom == @depth or (is_blank and span.bottom < @depth)
   }
 
   top_fits and bottom_fits
+}
+
+// Whether no snow is blank from `top` down to `bottom`.
+pub spec fn Pit.is_described(self, top: Length, bottom: Length) -> Bool {
+  every layer in @layers {
+    layer.snow != Snow {} or max(top, layer.span.top) >= min(bottom, layer.span.bottom)
+  }
 }
 
 // Gives a layer's place to a neighbour, and returns that neighbour's new index. It's the one above,

@@ -36,17 +36,40 @@ test "a new layer can't overlap two, replace a described one or pass the floor" 
 
 test "neighbours meet a layer that's changed" {
   var pit = three_layers()
-  pit.change_layer(1, layer(40, 45, crust))
-  expect pit.layers == [layer(0, 40, rounded), layer(40, 45, crust), layer(45, 100, blank)]
+  expect pit.change_layer(1, layer(31, 45, crust)) == 1
+  expect pit.layers == [layer(0, 31, rounded), layer(31, 45, crust), layer(45, 100, blank)]
+
+  _ = pit.add_layer(layer(45, 100, rounded))
+  expect pit.change_layer(1, layer(50, 55, crust)) == 1
+  expect pit.layers == [layer(0, 50, rounded), layer(50, 55, crust), layer(55, 100, rounded)]
+}
+
+test "a described neighbour can't follow a layer into blank snow" {
+  var pit = three_layers()
+  expect pit.change_layer(1, layer(each(31.1, 40), 45, crust)) fails :covers_blank(0)
+}
+
+test "what a blank layer leaves is blank, even at the surface or the floor" {
+  var pit = Pit.new(100)
+  expect pit.change_layer(0, layer(30, 31, crust)) == 1
+  expect pit.layers == [layer(0, 30, blank), layer(30, 31, crust), layer(31, 100, blank)]
+}
+
+test "a blank layer that moves into a neighbour leaves the whole gap blank" {
+  var pit = three_layers()
+  expect pit.change_layer(2, layer(30.2, 30.5, rounded)) == 2
+  expect pit.layers[1..]
+    == [layer(30, 30.2, crust), layer(30.2, 30.5, rounded), layer(30.5, 100, blank)]
 }
 
 test "a change can't leave a gap or erase a neighbour" {
   var pit = three_layers()
   expect pit.change_layer(0, layer(1, 30, rounded)) fails :gap_at_surface
-  expect pit.change_layer(2, layer(31, 99, rounded)) fails :gap_at_floor
   expect pit.change_layer(2, layer(31, 100.1, rounded)) fails :below_floor
   expect pit.change_layer(0, layer(0, 31, rounded)) fails :erases_layer(1)
   expect pit.change_layer(2, layer(30, 100, rounded)) fails :erases_layer(1)
+  _ = pit.add_layer(layer(31, 100, rounded))
+  expect pit.change_layer(2, layer(31, 99, rounded)) fails :gap_at_floor
 }
 
 test "a removed layer goes back to the blank snow, or else to the layer above" {

@@ -32,7 +32,7 @@ test "a sheet is the same after it's saved and opened again" {
 
 test "any sheet is the same after it's saved and opened again" (model: Wall, described: Snow) {
   var sheet = copy model.app().sheet
-  sheet.pit.change_layer(0, Layer { ..sheet.pit.layers[0], snow: described })
+  _ = sheet.pit.change_layer(0, Layer { ..sheet.pit.layers[0], snow: described })
   var file = open("pit.json").0
   file.save(sheet)
   expect open("pit.json").1 == sheet

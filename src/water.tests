@@ -4,7 +4,7 @@ import ./snow { Snow }
 import ./wall { Wall }
 
 fn describe(edit made: Pit, index: Size, snow: Snow) {
-  made.change_layer(index, Layer { ..made.layers[index], snow })
+  _ = made.change_layer(index, Layer { ..made.layers[index], snow })
 }
 
 // Every layer is of rounded grains.
