@@ -506,3 +506,29 @@ test "a layer can't be moved so far that a described neighbour would cover blank
   _ = driver.press("{escape}e20\r30\r\r\r")
   expect driver.layers() == "0–20 ? ?, 20–50 RG P, 50–100 DH F"
 }
+
+// It was dug to 100 cm, described and sampled, and then dug to 200.
+const pit_d = "100\ra\r\rrg\rp\r3a10\r3\r100\r30\rd200\r"
+
+test "deleting newly dug snow is refused, and adds no water" {
+  var driver = opened(pit_d)
+  screen = driver.press("{down}x")
+  expect screen.contains("Water 300 mm so far (100 cm unknown, 3 cm sampled, 97 cm inferred)\n")
+  expect screen.contains(
+    "Blank snow can't join a described layer. Describe it, or raise the floor (d).\n"
+  )
+  expect driver.sheet() == sheet_after(pit_d) and driver.press("u").contains("nothing to undo")
+}
+
+// Its second layer is blank, from 30 to 60 cm.
+const blank_between = "{pit_c}1a60\r40\rdh\rf\r"
+
+test "a blank layer that's above a described one can't be deleted either" {
+  (start, row) = each((blank_between, 1), (blank_on_top, 0))
+  var driver = opened(start)
+  screen = driver.press("{select_row(1, row)}x")
+  expect driver.sheet() == sheet_after(start)
+  expect screen.contains(
+    "Blank snow can't join a described layer. Describe it, or edit one over it.\n"
+  )
+}
