@@ -52,6 +52,10 @@ pub type App {
   // What's shown is never left over from before a change.
   claim Profile.new(@sheet.pit) returns _ and @profile == Profile.new(@sheet.pit)
   claim every method { @cutter == old @cutter }
+  // Only undo, or a layer that's entered, can give blank snow a description.
+  claim every method except [submit, undo, record, set_pit] {
+    @sheet.pit == old @sheet.pit or keeps_blank(old @sheet.pit, @sheet.pit, none)
+  }
 
 // A new sheet begins by asking how deep the pit is.
 pub type Stage = opening(Form, cutter: Thickness?) | recording(App)

@@ -284,8 +284,10 @@ pub fn Pit.remove_layer(edit self, index: Size) -> Size {
 
   claim if succeeds { @layers[result].span.contains((old @layers)[index].span) }
   claim if succeeds { keeps_others(old @layers, index, @layers) }
+  claim keeps_blank(old self, self, none)
   claim if fails { self == old self }
 
+  proof layers_are_in_order(self)
   if @layers.size == 1 { fail Conflict.only_layer }
   freed = @layers[index].span
   is_blank_below = index + 1 < @layers.size and @layers[index + 1].snow.is_blank()
