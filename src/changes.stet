@@ -37,10 +37,10 @@ pub spec fn is_entered(sheet: Sheet, subject: Subject, form: Form, after: Pit) -
   }
 }
 
-// The record in this row is gone, and no other. A pit's only layer can't be deleted.
+// The record in this row is gone, and no other. A layer stays if no neighbour may take its snow.
 pub spec fn is_deleted(before: Pit, tab: Tab, row: Size, after: Pit) -> Bool {
   match tab {
-    :layers if before.layers.size > 1 =>
+    :layers if row < before.layers.size and pit.can_remove(before.layers, row) =>
       only_layers_differ(before, after) and pit.keeps_others(before.layers, row, after.layers)
     :temperatures if row < before.readings.size =>
       only_readings_differ(before, after) and after.readings == before.readings.without(row)

@@ -154,6 +154,10 @@ pub fn explain(conflict: Conflict) -> Refusal {
     :erases_layer(index) => "That would leave nothing of layer {index + 1}."
     :covers_blank(index) => "That would stretch layer {index + 1} over blank snow."
     :only_layer => "A pit needs at least one layer."
+    :no_blank_neighbour(is_last) => {
+      instead = if is_last { "raise the floor (d)" } else { "edit one over it" }
+      "Blank snow can't join a described layer. Describe it, or {instead}."
+    }
     :second_reading => "There's already a temperature there. Edit it instead."
     :strands_reading => "That would leave a temperature below the floor."
     :strands_sample => "That would leave a sample below the floor."

@@ -40,6 +40,7 @@ pub type Conflict =
   | erases_layer(Size)
   | covers_blank(Size)
   | only_layer
+  | no_blank_neighbour(is_last: Bool)
   | second_reading
   | strands_reading
   | strands_sample
@@ -267,11 +268,11 @@ pub spec fn Pit.is_described(self, top: Length, bottom: Length) -> Bool {
 }
 
 // Gives a layer's place to a neighbour, and returns that neighbour's new index. It's the one above,
-// unless there's none or the one below is blank.
+// unless there's none or the one below is blank. A blank layer's can only go to a blank one.
 pub fn Pit.remove_layer(edit self, index: Size) -> Size {
   require index < @layers.size
 
-  claim fails == (old @layers.size == 1)
+  claim succeeds == can_remove(old @layers, index)
   claim @depth == old @depth and @readings == old @readings and @samples == old @samples
   claim if succeeds {
     @layers.size == old @layers.size - 1 and result < @layers.size
@@ -290,7 +291,13 @@ pub fn Pit.remove_layer(edit self, index: Size) -> Size {
   proof layers_are_in_order(self)
   if @layers.size == 1 { fail Conflict.only_layer }
   freed = @layers[index].span
-  is_blank_below = index + 1 < @layers.size and @layers[index + 1].snow.is_blank()
+  is_last = index == @layers.size - 1
+  is_blank_above = index > 0 and @layers[index - 1].snow.is_blank()
+  is_blank_below = not is_last and @layers[index + 1].snow.is_blank()
+  if @layers[index].snow.is_blank() and not is_blank_above and not is_blank_below {
+    fail Conflict.no_blank_neighbour(is_last)
+  }
+
   _ = @layers.remove(index)
   if index == 0 or is_blank_below {
     @layers[index].span.top = freed.top
@@ -299,6 +306,15 @@ pub fn Pit.remove_layer(edit self, index: Size) -> Size {
     @layers[index - 1].span.bottom = freed.bottom
     index - 1
   }
+}
+
+// Whether the layer has a neighbour that may take its snow.
+pub spec fn can_remove(layers: [Layer], index: Size) -> Bool {
+  require index < layers.size
+
+  [index - 1, index + 1].any(beside => {
+    layers.get(beside) is some(heir) and (layers[index].snow != Snow {} or heir.snow == Snow {})
+  })
 }
 
 // Every layer but the removed one is still there, with its description and all of its snow.

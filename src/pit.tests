@@ -75,8 +75,16 @@ test "a change can't leave a gap or erase a neighbour" {
 test "a removed layer goes back to the blank snow, or else to the layer above" {
   var pit = three_layers()
   expect pit.remove_layer(1) == 1 and pit.layers == [layer(0, 30, rounded), layer(30, 100, blank)]
+  _ = pit.add_layer(layer(30, 100, crust))
   expect pit.remove_layer(1) == 0 and pit.layers == [layer(0, 100, rounded)]
   expect pit.remove_layer(0) fails :only_layer
+}
+
+test "a blank layer can only be removed into a blank neighbour" {
+  var pit = three_layers()
+  expect pit.remove_layer(2) fails :no_blank_neighbour(true)
+  _ = pit.add_layer(layer(50, 100, blank))
+  expect pit.remove_layer(each(2, 3)) == 2 and pit == three_layers()
 }
 
 test "the layer that takes the top one's place keeps its description" {
