@@ -32,7 +32,7 @@ None.
 - A new layer has to lie within one existing layer, and can't be the whole of one that's described.
 - Editing a described layer stretches or shrinks its neighbours. It's refused if a described neighbour would stretch over blank snow.
 - Editing a blank layer can shrink a neighbour, but never stretches one. Each gap that's left becomes a blank layer of its own, even at the surface or the floor. If the layer moves right into a neighbour, the gap includes the part of that neighbour that it passed.
-- An edit is refused if a neighbour would vanish.
+- An edited layer may take in the whole of a blank neighbour, exactly to its far edge. Any other edit that would leave nothing of a neighbour is refused.
 - A deleted layer's place goes to the layer above, or to the one below if that's blank or there's none above. Deleting a blank layer is refused unless it has a blank neighbour.
 - `d` moves the floor, on either ruler. Every record keeps its depth, so its height changes.
 - Digging deeper adds blank snow that has no density. It's a layer of its own, unless the bottom layer has neither a description nor a sample of its own.

@@ -130,14 +130,24 @@ pub spec fn remnant(host: Layer, top: Length, bottom: Length) -> [Layer] {
   if top < bottom { [Layer { span: Span { top, bottom }, snow: host.snow }] } else { [] }
 }
 
-// Replaces a layer, and returns its new index. Its neighbours shrink to meet it, but never vanish.
-// They stretch too, unless it was blank, and then what it leaves is a blank layer of its own.
+// Replaces a layer, and returns its new index. Its neighbours shrink to meet it, and a blank one
+// goes if it's taken in whole. They stretch too, unless the layer was blank, and then what it
+// leaves is a blank layer of its own.
 pub fn Pit.change_layer(edit self, index: Size, layer: Layer) -> Size {
   require index < @layers.size
 
   claim succeeds == (old self).has_room_for(index, layer.span)
   claim if succeeds { @layers.get(result) == some(layer) }
   claim if succeeds { @layers == edited(old @layers, index, layer) }
+
+  // No other described layer is lost.
+  claim every i, other in old @layers {
+    i == index or other.snow == Snow {} or any now in @layers {
+      now.snow == other.snow
+        and (now.span.top == other.span.top or now.span.bottom == other.span.bottom)
+    }
+  }
+
   claim keeps_blank(old self, self, layer)
   claim @depth == old @depth and @readings == old @readings and @samples == old @samples
   claim if fails { self == old self }
@@ -171,9 +181,14 @@ fn Pit.check_room(self, index: Size, span: Span) {
     if below is none and span.bottom < @depth { fail Conflict.gap_at_floor }
   }
 
-  if above is some(upper) and span.top <= upper.span.top { fail Conflict.erases_layer(index - 1) }
+  if above is some(upper) and span.top <= upper.span.top {
+    is_taken_in = span.top == upper.span.top and span.contains(upper.span)
+    if not (is_taken_in and upper.snow.is_blank()) { fail Conflict.erases_layer(index - 1) }
+  }
+
   if below is some(lower) and span.bottom >= lower.span.bottom {
-    fail Conflict.erases_layer(index + 1)
+    is_taken_in = span.bottom == lower.span.bottom and span.contains(lower.span)
+    if not (is_taken_in and lower.snow.is_blank()) { fail Conflict.erases_layer(index + 1) }
   }
 
   // If it moves clear of its old place and into one neighbour, the other stretches after it.
@@ -188,24 +203,35 @@ fn Pit.check_room(self, index: Size, span: Span) {
   }
 }
 
-// Moves the neighbours' edges to meet the new layer, and returns its index.
+// Moves the neighbours' edges to meet the new layer, drops any that has nothing left, and returns
+// the layer's new index.
 fn Pit.replace_layer(edit self, index: Size, layer: Layer) -> Size {
   require index < @layers.size
   proved require if @layers.get(index - 1) is some(above) {
-    above.span.top < layer.span.top
+    above.span.top <= layer.span.top
   } else {
     layer.span.top == 0
   }
 
   proved require if @layers.get(index + 1) is some(below) {
-    layer.span.bottom < below.span.bottom
+    layer.span.bottom <= below.span.bottom
   } else {
     layer.span.bottom == @depth
   }
 
-  if index > 0 { @layers[index - 1].span.bottom = layer.span.top }
-  if index + 1 < @layers.size { @layers[index + 1].span.top = layer.span.bottom }
   @layers[index] = layer
+  if @layers.get(index + 1)?.span.bottom == some(layer.span.bottom) {
+    _ = @layers.remove(index + 1)
+  } else if index + 1 < @layers.size {
+    @layers[index + 1].span.top = layer.span.bottom
+  }
+
+  if @layers.get(index - 1)?.span.top == some(layer.span.top) {
+    _ = @layers.remove(index - 1)
+    return index - 1
+  }
+
+  if index > 0 { @layers[index - 1].span.bottom = layer.span.top }
   index
 }
 
@@ -237,27 +263,33 @@ pub spec fn edited(before: [Layer], index: Size, layer: Layer) -> [Layer] {
   above + pieces(Layer { span: Span { top, bottom } }, layer) + below
 }
 
-// Whether a layer could take this span, and leave something of each neighbour. One that's described
-// also has to leave no gap, and no blank snow for a described neighbour to stretch over.
+// Whether a layer could take this span. It has to leave something of each neighbour, or take in
+// just the whole of a blank one. A layer that's described also has to leave no gap, and no blank
+// snow for a described neighbour to stretch over.
 pub spec fn Pit.has_room_for(self, index: Size, span: Span) -> Bool {
   require index < @layers.size
 
   is_blank = @layers[index].snow == Snow {}
   top_fits = if @layers.get(index - 1) is some(above) {
-    above.span.top < span.top
+    (above.span.top < span.top or (above.span.top == span.top and is_blank_within(above, span)))
       and (is_blank or above.snow == Snow {} or @is_described(above.span.bottom, span.top))
   } else {
     is_blank or span.top == 0
   }
 
   bottom_fits = if @layers.get(index + 1) is some(below) {
-    span.bottom < below.span.bottom
+    (span.bottom < below.span.bottom
+        or (span.bottom == below.span.bottom and is_blank_within(below, span)))
       and (is_blank or below.snow == Snow {} or @is_described(span.bottom, below.span.top))
   } else {
     span.bottom == @depth or (is_blank and span.bottom < @depth)
   }
 
   top_fits and bottom_fits
+}
+
+pub spec fn is_blank_within(layer: Layer, span: Span) -> Bool {
+  layer.snow == Snow {} and span.contains(layer.span)
 }
 
 // Whether no snow is blank from `top` down to `bottom`.

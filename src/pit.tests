@@ -72,6 +72,24 @@ test "a change can't leave a gap or erase a neighbour" {
   expect pit.change_layer(2, layer(31, 99, rounded)) fails :gap_at_floor
 }
 
+test "a layer may take in the whole of a blank neighbour, on either side or both" {
+  (top, bottom, count): (Length, Length, Int) = each((0, 31, 2), (30, 100, 2), (0, 100, 1))
+  var pit = Pit.new(100)
+  _ = pit.add_layer(layer(30, 31, each(crust, blank)))
+  index = pit.change_layer(1, layer(top, bottom, rounded))
+  expect pit.layers[index] == layer(top, bottom, rounded) and pit.layers.size == count
+}
+
+test "a layer can't pass a blank neighbour, or reach its far edge without taking all of it" {
+  var pit = Pit.new(100)
+  for top in [Length(20), 40, 60, 80] { _ = pit.add_layer(layer(top, 100, blank)) }
+  _ = pit.add_layer(layer(40, 60, each(crust, blank)))
+  expect pit.change_layer(2, layer(19.9, 60, crust)) fails :erases_layer(1)
+  expect pit.change_layer(2, layer(20, 39.9, crust)) fails :erases_layer(1)
+  expect pit.change_layer(2, layer(40, 80.1, crust)) fails :erases_layer(3)
+  expect pit.change_layer(2, layer(60.1, 80, crust)) fails :erases_layer(3)
+}
+
 test "a removed layer goes back to the blank snow, or else to the layer above" {
   var pit = three_layers()
   expect pit.remove_layer(1) == 1 and pit.layers == [layer(0, 30, rounded), layer(30, 100, blank)]

@@ -532,3 +532,14 @@ test "a blank layer that's above a described one can't be deleted either" {
     "Blank snow can't join a described layer. Describe it, or edit one over it.\n"
   )
 }
+
+test "a layer can be edited over all of a blank neighbour, and no further" {
+  var driver = opened(blank_between)
+  expect driver.press("e\r61\r\r\r").contains("That would leave nothing of layer 2.")
+  expect driver.sheet() == sheet_after(blank_between)
+
+  screen = driver.press("{escape}e\r60\r\r\r")
+  expect driver.layers() == "0–60 RG P, 60–100 DH F"
+  expect screen.contains("Water 260 mm (6 cm sampled, 94 cm inferred)\n")
+  expect screen.contains("To sample none\n")
+}
