@@ -36,7 +36,7 @@ None.
 - A deleted layer's place goes to the layer above, or to the one below if that's blank or there's none above. Deleting a blank layer is refused unless it has a blank neighbour.
 - `d` moves the floor, on either ruler. Every record keeps its depth, so its height changes.
 - Digging deeper adds blank snow that has no density. It's a layer of its own, unless the bottom layer has neither a description nor a sample of its own.
-- The floor can't rise past a temperature, a sample's bottom or the last layer's top.
+- The floor can't rise past a temperature, a sample's bottom or the last layer's top. It can rise to exactly that top only if the layer is blank, which then goes.
 - There's one temperature for each depth. None is estimated above the first reading or below the last.
 - Steep is 10 °C/m or more, in either direction, between neighbouring readings.
 - A gradient is shown without its sign, and rounded down. Steep stretches that touch are listed as one zone.

@@ -12,7 +12,7 @@ pub spec fn is_entered(sheet: Sheet, subject: Subject, form: Form, after: Pit) -
     :pit_depth => form.thickness(0) returns depth
       and after.depth == depth
       and only_wall_differs(before, after)
-      and pit.keeps_tops(before.layers, after.layers)
+      and pit.keeps_tops(before, after)
     :new_layer => entry.read_layer(sheet, form) returns layer
       and only_layers_differ(before, after)
       and is_cut_from(before.layers, layer, after.layers)

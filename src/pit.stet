@@ -357,15 +357,18 @@ pub spec fn keeps_others(before: [Layer], removed: Size, after: [Layer]) -> Bool
   }
 }
 
-// Moves the floor. Snow that's newly dug is blank, since nobody has looked at it yet.
+// Moves the floor. Snow that's newly dug is blank, since nobody has looked at it yet. A blank last
+// layer goes if the floor rises to its top.
 pub fn Pit.set_depth(edit self, depth: Thickness) {
   claim succeeds
-    == ((every layer in old @layers { layer.span.top < depth })
+    == ((every layer in old @layers {
+      layer.span.top < depth or is_filled_in(layer, depth, old @depth)
+    })
       and (every reading in @readings { reading.depth <= depth })
       and (every sample in @samples { sample.span.bottom <= depth }))
 
-  claim if succeeds { @depth == depth and @layers.size >= old @layers.size }
-  claim keeps_tops(old @layers, @layers)
+  claim if succeeds { @depth == depth }
+  claim keeps_tops(old self, self)
   claim every layer in @layers {
     if layer.span.bottom > old @depth { layer.snow == Snow {} }
   }
@@ -385,14 +388,17 @@ pub fn Pit.set_depth(edit self, depth: Thickness) {
 
   proof layers_are_in_order(self)
   last = @layers.size - 1
-  if depth <= @layers[last].span.top { fail Conflict.erases_layer(last) }
+  lowest = @layers[last]
+  drops_lowest = depth == lowest.span.top and lowest.snow.is_blank()
+  if depth <= lowest.span.top and not drops_lowest { fail Conflict.erases_layer(last) }
   if @readings.any(reading => reading.depth > depth) { fail Conflict.strands_reading }
   if @samples.any(sample => sample.span.bottom > depth) { fail Conflict.strands_sample }
 
-  lowest = @layers[last]
   has_own_sample = @samples.any(sample => lowest.span.contains(sample.span))
   is_untouched = lowest.snow.is_blank() and not has_own_sample
-  if depth > @depth and not is_untouched {
+  if drops_lowest {
+    _ = @layers.remove(last)
+  } else if depth > @depth and not is_untouched {
     @layers.push(Layer { span: Span { top: @depth, bottom: depth } })
   } else {
     @layers[last].span.bottom = depth
@@ -401,11 +407,19 @@ pub fn Pit.set_depth(edit self, depth: Thickness) {
   @depth = depth
 }
 
-// Every layer is still there, with its description, and begins where it did.
-pub spec fn keeps_tops(before: [Layer], after: [Layer]) -> Bool {
-  after.size >= before.size and every i, was in before {
-    after[i].snow == was.snow and after[i].span.top == was.span.top
+// Every layer that wasn't filled in is still there, with its description, and begins where it did.
+pub spec fn keeps_tops(before: Pit, after: Pit) -> Bool {
+  every i, was in before.layers {
+    is_filled_in(was, after.depth, before.depth)
+      or (after.layers.get(i) is some(now)
+        and now.snow == was.snow
+        and now.span.top == was.span.top)
   }
+}
+
+// Whether the layer is blank, and is all that lies between the new floor and the old one.
+pub spec fn is_filled_in(layer: Layer, new_floor: Thickness, old_floor: Thickness) -> Bool {
+  layer.snow == Snow {} and layer.span.top == new_floor and layer.span.bottom == old_floor
 }
 
 // Returns the reading's index.

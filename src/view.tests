@@ -543,3 +543,16 @@ test "a layer can be edited over all of a blank neighbour, and no further" {
   expect screen.contains("Water 260 mm (6 cm sampled, 94 cm inferred)\n")
   expect screen.contains("To sample none\n")
 }
+
+test "d takes the digging back, unless it would pass a temperature" {
+  var driver = opened(pit_d)
+  expect driver.press("d99\r").contains("That would leave nothing of layer 2.")
+  screen = driver.press("{escape}{down}d100\r")
+  expect driver.layers() == "0–100 RG P" and screen.contains("To sample none\n")
+  expect screen.contains("Water 300 mm (3 cm sampled, 97 cm inferred)\n")
+
+  _ = driver.press("u")
+  expect driver.sheet() == sheet_after(pit_d)
+  expect driver.press("2a150\r-5\rd100\r").contains("would leave a temperature below the floor")
+  expect driver.sheet().pit.depth == 200
+}
