@@ -746,3 +746,26 @@ test "the help describes the cutter" with scenarios {
     expect help.contains("--cutter CM") and help.contains("your cutter's height")
   })
 }
+
+// Types the keys, and waits for a new sample's form to offer just these.
+fn expect_offers(program: HostProcess, keys: Str, offers: [Str]) {
+  press(program, keys, "New sample")
+  expect becomes_true(5s, () => offers.all(offer => words_on(program).contains("│ {offer} │")))
+}
+
+test "my own cutter is offered after I've borrowed another" with scenarios {
+  scenarios.run(main, autostart: false, () => {
+    record(pit_b)
+    program = start_with_cutter("3")
+    expect_offers(program, "3a24.5\r2\r50\r20\r4a", ["Top 21", "Cutter height 3", "Volume 100"])
+    expect_list(program, "\r\r\r28\r1", "2 layers: #5, 6")
+    expect becomes_true(5s, () => words_on(program).contains("3 21–24 3 FC 4F 280.0\n"))
+  })
+}
+
+test "a cutter that has taken no sample is offered with no volume" with scenarios {
+  scenarios.run(main, autostart: false, () => {
+    record(pit_b)
+    expect_offers(start_with_cutter("2"), "4a", ["Top 21.5", "Cutter height 2", "Volume"])
+  })
+}
