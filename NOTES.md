@@ -19,6 +19,7 @@ None.
 13. A layer that needs a sample, and that my cutter fits in, is always on the list. So is a blank layer, however thin.
 14. The cutter never changes a record, a density or the water.
 15. Apart from undo, blank snow gets a description only from a layer that I enter over it.
+16. With `--cutter`, a new sample is never offered another cutter's height or volume.
 
 ## Other rules
 - Lengths are in steps of 0.1 cm, temperatures 0.01 °C, masses 0.01 g and volumes 0.1 cm³. A finer number is refused, and never rounded.
@@ -28,7 +29,8 @@ None.
 - A blank layer's row in the Needed table ends `not described` if a sample lies entirely inside it. Any other row there counts the mixed samples that reach its layer.
 - If only layers that are thinner than the cutter need a sample, the Needed table says `What's left is too thin for the cutter.` To sample then says `none` only if mixed samples took all of their snow, so that none of it is unknown.
 - While the Needed table is shown, the drawing's `▶` and its zoom follow the selected row, so they pass over layers that the cutter leaves off.
-- A new sample's form offers the height and the volume of the deepest sample, even with `--cutter`, since the two belong to one cutter and the option gives no volume.
+- Without `--cutter`, a new sample's form offers the height and the volume of the deepest sample. With it, the form offers that height, and the volume of the deepest sample of that height, or no volume if there's none. Typing another height doesn't change the volume that's offered.
+- From the Needed table, the form offers the place that puts a sample of the offered height in the middle of the layer. If it doesn't fit, that's the layer's edge.
 - A new layer has to lie within one existing layer, and can't be the whole of one that's described.
 - Editing a described layer stretches or shrinks its neighbours. It's refused if a described neighbour would stretch over blank snow.
 - Editing a blank layer can shrink a neighbour, but never stretches one. Each gap that's left becomes a blank layer of its own, even at the surface or the floor. If the layer moves right into a neighbour, the gap includes the part of that neighbour that it passed.

@@ -176,8 +176,8 @@ pub fn App.start_adding(edit self) {
     :layers =>
       (:new_layer, entry.layer_form(@sheet, "New layer", Layer { span: @next_layer_span() }))
     :temperatures => (:new_reading, entry.reading_form(@sheet, none))
-    :samples => (:new_sample, entry.new_sample_form(@sheet, none))
-    :to_sample => (:new_sample, entry.new_sample_form(@sheet, @selected_span()))
+    :samples => (:new_sample, entry.new_sample_form(@sheet, @cutter, none))
+    :to_sample => (:new_sample, entry.new_sample_form(@sheet, @cutter, @selected_span()))
   }
 
   @open_form = OpenForm { subject, form }

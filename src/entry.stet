@@ -82,10 +82,14 @@ pub fn read_reading(sheet: Sheet, form: Form) -> Reading {
 // The answers that a sample's form offers.
 data SampleDefaults { near_edge: Length?, height: Thickness?, volume: Volume?, mass: Mass? = none }
 
-// Offers the cutter of the deepest sample, and a place in the middle of `layer` if there is one.
-pub fn new_sample_form(sheet: Sheet, layer: Span?) -> Form {
-  model = sheet.pit.samples.last()
-  height = model.map(sample => sample.span.thickness())
+// Offers the height and the volume of the deepest sample, and a place in the middle of `layer` if
+// there is one. If the cutter's height is given, only samples of that height count.
+pub fn new_sample_form(sheet: Sheet, cutter: Thickness?, layer: Span?) -> Form {
+  model = sheet.pit.samples.last_where(sample => {
+    cutter is none or cutter == some(sample.span.thickness())
+  })
+
+  height = cutter else model.map(sample => sample.span.thickness())
   near_edge = layer.map(span => {
     spare = max(span.thickness() - (height else span.thickness()), 0)
     Length(sheet.near_edge(span) + spare.div(2, :down))

@@ -27,7 +27,7 @@ test "a form asks for a position in the words of the ruler that's in use" {
   deep = deepest(datum)
   firsts = [
     layer_form(deep, "", deep.pit.layers[0]),
-    new_sample_form(deep, none),
+    new_sample_form(deep, none, none),
     reading_form(deep, none),
   ].map(asked => asked.fields[0])
   expect firsts.map(field => field.label).join(" ") == "{edge} {edge} {position}"

@@ -426,6 +426,12 @@ fn with_cutter(keys: Str, height: Thickness) -> Driver {
   Driver { stage: :recording(App(sheet_after(keys), height)) }
 }
 
+test "a sample that takes what's offered has the cutter's height, and needs its volume" {
+  var driver = with_cutter(full_sheet, 2)
+  expect driver.press("3a50\r\r\r10\r").contains("Volume is needed.")
+  expect driver.press("50\r\r").contains("50–52 10/50 200.0 3")
+}
+
 test "To sample doesn't say none while a layer that's left off has unknown snow" {
   var driver = with_cutter("{three_layers}3a10\r3\r100\r30\ra60\r\r\r25\r", 3)
   unknown = driver.press("4")
@@ -442,16 +448,26 @@ test "To sample doesn't say none while a layer that's left off has unknown snow"
   expect own.contains("To sample none\n") and own.contains("Every layer has a sample.\n")
 }
 
-test "outside the Needed table, a cutter changes nothing but the To sample line" (
+// Types a height and a volume wherever the step would take the ones that are offered.
+fn Step.with_typed_cutter(self) -> Step {
+  :fill(opens, top, height, volume, mass) = self else return self
+  typed_height = if height is :offered { Answer.small } else { height }
+  typed_volume = if volume is :offered { Answer.floor } else { volume }
+  :fill(opens, top, typed_height, typed_volume, mass)
+}
+
+test "outside the Needed table, a cutter changes just the To sample line and a new sample's offer" (
   height: Thickness,
   steps: List<Step>,
 ) {
   start = sheet_after(full_sheet)
   var without = Driver { stage: :recording(App(start)) }
   var driver = Driver { stage: :recording(App(start, height)) }
-  for step in steps.first_items(15) {
+  for drawn in steps.first_items(15) {
     // These two keys can lead to the Needed table.
-    if ["4", "\x1b[C"].has(step.keys()) { continue }
+    if ["4", "\x1b[C"].has(drawn.keys()) { continue }
+    adds_sample = drawn.keys() == "a" and driver.stage is :recording(app) and app.tab is :samples
+    step = if adds_sample { drawn.with_typed_cutter() } else { drawn }
     expected = without.take_step(step)
     screen = driver.take_step(step)
     expect screen.lines().filter(line => not line.starts_with("To sample "))
