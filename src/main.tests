@@ -769,3 +769,26 @@ test "a cutter that has taken no sample is offered with no volume" with scenario
     expect_offers(start_with_cutter("2"), "4a", ["Top 21.5", "Cutter height 2", "Volume"])
   })
 }
+
+test "h in a copy that's only looking doesn't bring back a renamed file" with scenarios {
+  pause = each(0s, 5s)
+  scenarios.run(main, autostart: false, () => {
+    record(pit_b)
+    looker = start()
+    press(looker, "", "60 cm deep")
+    write_file("day1.json", read_file("pit.json") else panic("it was recorded"))
+    scenarios.remove_file("pit.json")
+    recorder = start()
+    press(recorder, "", "Pit depth")
+
+    looker.type_text("h")
+    scenarios.wait(pause)
+    expect not screen(looker).contains("NOT SAVED")
+    looker.type_text("q")
+    expect looker.wait_for_exit(5s) == 0 and read_file("pit.json") is none
+
+    recorder.type_text("50\r2a0\r-5\rq")
+    expect recorder.wait_for_exit(5s) == 0
+    expect saved()?.pit.depth == 50 and saved()?.pit.readings.size == 1
+  })
+}
