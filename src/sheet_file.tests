@@ -117,6 +117,44 @@ test "a copy that records nothing never costs either copy a save" (turns: List<T
   }
 }
 
+// What may become of a file while a copy is only looking at it.
+type Fate = recorded_in | removed | folder_removed | started_anew | put_back | spoiled
+
+const shared_path: Path = "pits/pit.json"
+
+fn meet(fate: Fate, original: Sheet) {
+  io.make_folders("pits")
+  match fate {
+    :recorded_in => {
+      var deeper = copy original
+      deeper.pit.set_depth(deeper.pit.depth + 1)
+      io.save(shared_path, to_json(deeper))
+    }
+    :removed => io.remove(shared_path)
+    :folder_removed => io.remove_tree("pits")
+    :started_anew => io.save(shared_path, to_json(Sheet { pit: Pit(9) }))
+    :put_back => io.save(shared_path, to_json(original))
+    :spoiled => io.save(shared_path, "shopping list")
+  }
+}
+
+test "whatever becomes of its file, looking never fails, and changes nothing but its pit's ruler" (
+  model: Wall,
+  turns: List<(Fate, Bool)>,
+) {
+  var seen = copy model.app().sheet
+  meet(:put_back, seen)
+  var looker = open(shared_path).0
+  for (fate, switches) in turns.first_items(8) {
+    meet(fate, seen)
+    before = copy Fs.files
+    if switches { seen.switch_datum() }
+    looker.keep(seen)
+    expect looker.holds(seen) and Fs.files.size == before.size
+    if fate is :put_back { expect read(shared_path) == seen } else { expect Fs.files == before }
+  }
+}
+
 test "a copy that looked at an old sheet can't record over a newer one" {
   io.save("pit.json", example)
   var (looker, seen) = reopen()
