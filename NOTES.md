@@ -20,6 +20,7 @@ None.
 14. The cutter never changes a record, a density or the water.
 15. Apart from undo, blank snow gets a description only from a layer that I enter over it.
 16. With `--cutter`, a new sample is never offered another cutter's height or volume.
+17. Switching the ruler never stops another copy from saving.
 
 ## Other rules
 - Lengths are in steps of 0.1 cm, temperatures 0.01 °C, masses 0.01 g and volumes 0.1 cm³. A finer number is refused, and never rounded.
@@ -50,7 +51,7 @@ None.
 - A file that isn't a valid sheet is left alone, and the program exits with 1.
 - A save that fails is shown as `NOT SAVED (q prints the sheet): ` and the reason, and is tried again. A file whose records another program has changed is never overwritten. If the sheet is still unsaved at the end, it's printed, and the program exits with 1. There's no spare file for it.
 - Every 2 seconds and at the end, a sheet that was changed is looked for in its file again. If the file is gone it's written anew, and if another program has changed it, the sheet counts as unsaved. A sheet that was only looked at isn't checked.
-- Switching the ruler counts as only looking. It never stops another copy from saving, and if that copy has recorded something since, the switch just isn't remembered.
+- Switching the ruler counts as only looking. In a copy that has changed no record, it never makes a file. If the file is gone, or has other records by then, the switch just isn't remembered, and there's no warning. A copy that has changed a record still writes a missing file anew, with or without a switch.
 - If the terminal is too narrow for both the drawing and a table, `p` switches between them.
 - On a terminal of 10 rows or fewer, the reason for a refusal may be below the edge of its form. Page Down scrolls to it.
 - On a short terminal, an open form's box covers some of the findings until it's closed.

@@ -792,3 +792,18 @@ test "h in a copy that's only looking doesn't bring back a renamed file" with sc
     expect saved()?.pit.depth == 50 and saved()?.pit.readings.size == 1
   })
 }
+
+test "a copy saves while others switch the ruler at the same moment" with scenarios {
+  position = each(0..3)
+  scenarios.run(main, autostart: false, () => {
+    write_sheet(120)
+    copies = [start(), start(), start()]
+    for program in copies { press(program, "", "120 cm deep") }
+    for index, program in copies {
+      program.type_text(if index == position { "d130\rq" } else { "hq" })
+    }
+
+    for program in copies { expect program.wait_for_exit(5s) == 0 }
+    expect saved()?.pit.depth == 130
+  })
+}

@@ -41,10 +41,7 @@ pub fn SheetFile.holds(self, sheet: Sheet) -> Bool {
 // failure, unless the ruler is all that there is to save.
 pub fn SheetFile.save(edit self, sheet: Sheet) {
   if @held?.pit != some(sheet.pit) { @has_recorded = true }
-  @overwrite(sheet) catch ChangedElsewhere(changed) {
-    if @has_recorded { fail changed }
-  }
-
+  if @has_recorded { @overwrite(sheet) } else { @save_ruler(sheet) }
   @held = sheet
   @attempted = none
 }
@@ -54,7 +51,7 @@ fn SheetFile.overwrite(edit self, sheet: Sheet) {
   path = copy @path
   io.update(path, wait: 1s, contents => {
     if contents is some(bytes) {
-      found = json.decode_saved<Sheet>(bytes) catch _ { fail ChangedElsewhere {} }
+      found = decode_own(bytes)
       is_ours = @held?.pit == some(found.pit) or @attempted == some(found.pit)
       if not is_ours { fail ChangedElsewhere {} }
       @held = found
@@ -63,6 +60,25 @@ fn SheetFile.overwrite(edit self, sheet: Sheet) {
     @attempted = sheet.pit
     to_json(sheet).into_bytes()
   })
+}
+
+// If the file is gone, or has other records by now, the ruler just isn't remembered.
+fn SheetFile.save_ruler(edit self, sheet: Sheet) {
+  path = copy @path
+  io.update(path, wait: 1s, contents => {
+    found = decode_own(contents else fail ChangedElsewhere {})
+    if found.pit != sheet.pit { fail ChangedElsewhere {} }
+    @attempted = sheet.pit
+    to_json(Sheet { ..found, datum: sheet.datum }).into_bytes()
+  }) catch e {
+    // An update can fail before it finds that the file is gone, as when its folder has gone too.
+    if e is io.Error(error) and io.stat(path) is not none { fail error }
+  }
+}
+
+// The file had a sheet when it was last opened or saved, so anything else is another program's.
+fn decode_own(bytes: [u8]) -> Sheet {
+  json.decode_saved<Sheet>(bytes) catch _ { fail ChangedElsewhere {} }
 }
 
 // Leaves the sheet in the file, or fails. Another program may have replaced or removed the file
