@@ -807,3 +807,44 @@ test "a copy saves while others switch the ruler at the same moment" with scenar
     expect saved()?.pit.depth == 130
   })
 }
+
+// Records pit B, and then puts a shallow sample last in its file. Returns the file's text.
+fn write_pit_b_with_late_sample() -> Text {
+  record(pit_b)
+  recorded = read_file("pit.json") else panic("it was recorded")
+  (start, some(end)) = recorded.cut_last(']') else panic("it has samples")
+  sample = `{"span": {"top_depth_cm": 1, "bottom_depth_cm": 2}, "volume_cm3": 25, "mass_g": 5}`
+  edited = "{start}, {sample}]{end}"
+  write_file("pit.json", edited)
+  edited
+}
+
+test "a sample that's added by hand takes its place by depth, and isn't offered as the deepest"
+    with scenarios {
+  scenarios.run(main, autostart: false, () => {
+    edited = write_pit_b_with_late_sample()
+    record("")
+    expect read_file("pit.json") == edited
+
+    program = start()
+    press(program, "3a40\r\r\r20\r", "200.0 kg/m³, from layer 5.")
+    shown = words_on(program)
+    rows = ["1–2 5/25", "5–8 35/100", "19–22 42/100", "40–43 20/100"]
+    places = rows.filter_map(row => shown.find_bytes(row))
+    expect places.size == rows.size and places.is_sorted()
+    expect shown.contains("128.6 mm so far (6.9 cm unknown, 10 cm sampled, 43.1 cm inferred)\n")
+
+    press(program, "1", "Thick")
+    expect words_on(program).contains("5 26.9–58 31.1 DH F 200.0\n")
+    program.type_text("q")
+    expect program.wait_for_exit(5s) == 0 and saved()?.pit.samples.size == 4
+  })
+}
+
+test "switching the ruler leaves the samples in the order that the file has them" with scenarios {
+  scenarios.run(main, autostart: false, () => {
+    edited = json.decode<Sheet>(write_pit_b_with_late_sample())
+    record("h")
+    expect saved() == Sheet { ..edited, datum: :floor }
+  })
+}
