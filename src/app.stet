@@ -51,6 +51,9 @@ pub type App {
 }
   // What's shown is never left over from before a change.
   claim Profile.new(@sheet.pit) returns _ and @profile == Profile.new(@sheet.pit)
+  // The Samples table is in the order of the tops, so its last row is the deepest sample.
+  claim @sheet.pit.has_sorted_samples()
+  claim every earlier in @earlier_pits { earlier.value.has_sorted_samples() }
   claim every method { @cutter == old @cutter }
   // Only undo, or a layer that's entered, can give blank snow a description.
   claim every method except [submit, undo, record, set_pit] {
@@ -63,6 +66,8 @@ pub type Stage = opening(Form, cutter: Thickness?) | recording(App)
 pub fn Stage.new(cutter: Thickness? = none) -> Stage { :opening(entry.depth_form(none), cutter) }
 
 pub fn App.new(take sheet: Sheet, cutter: Thickness? = none) -> App {
+  proved require sheet.pit.has_sorted_samples()
+
   claim result.sheet == sheet and result.cutter == cutter
 
   App { profile: Profile(sheet.pit), sheet, cutter }
@@ -251,6 +256,7 @@ fn apply(edit changed: Pit, sheet: Sheet, subject: Subject, form: Form) -> Size?
   proved require changed == sheet.pit
 
   claim if succeeds { is_entered(sheet, subject, form, changed) }
+  claim if sheet.pit.has_sorted_samples() { changed.has_sorted_samples() }
   claim if succeeds {
     keeps_blank(sheet.pit, changed, entered_layer(sheet, subject, form))
   }
@@ -329,6 +335,8 @@ pub fn App.undo(edit self) {
 }
 
 fn App.record(edit self, take changed: Pit) {
+  proved require changed.has_sorted_samples()
+
   claim @sheet.pit == changed and @sheet.datum == old @sheet.datum
   claim @can_undo_to(old self)
 
@@ -338,6 +346,8 @@ fn App.record(edit self, take changed: Pit) {
 }
 
 fn App.set_pit(edit self, take changed: Pit) {
+  proved require changed.has_sorted_samples()
+
   @sheet.pit = changed
   @profile = Profile(@sheet.pit)
 }

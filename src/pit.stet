@@ -449,6 +449,12 @@ pub fn Pit.remove_reading(edit self, index: Size) {
   _ = @readings.remove(index)
 }
 
+// Whether the samples are in the order of their tops. A file that was edited by hand may list them
+// in any order, so this isn't true of every pit.
+pub spec fn Pit.has_sorted_samples(self) -> Bool {
+  every i in 1..@samples.size { @samples[i - 1].span.top <= @samples[i].span.top }
+}
+
 // Returns the sample's index. Samples may overlap, since they can be cut side by side.
 pub fn Pit.add_sample(edit self, sample: Sample) -> Size {
   claim succeeds == (sample.span.bottom <= @depth)
@@ -456,6 +462,7 @@ pub fn Pit.add_sample(edit self, sample: Sample) -> Size {
     @samples == (old @samples)[..result] + [sample] + (old @samples)[result..]
   }
 
+  claim if (old self).has_sorted_samples() { @has_sorted_samples() }
   claim @depth == old @depth and @layers == old @layers and @readings == old @readings
   claim if fails { self == old self }
 
@@ -473,6 +480,7 @@ pub fn Pit.change_sample(edit self, index: Size, sample: Sample) -> Size {
   claim @samples.size == old @samples.size
   claim if succeeds { result < @samples.size and @samples[result] == sample }
   claim if succeeds { @samples.without(result) == (old @samples).without(index) }
+  claim if (old self).has_sorted_samples() { @has_sorted_samples() }
   claim @depth == old @depth and @layers == old @layers and @readings == old @readings
   claim if fails { self == old self }
 
@@ -490,6 +498,7 @@ pub fn Pit.remove_sample(edit self, index: Size) {
   require index < @samples.size
 
   claim @samples == (old @samples)[..index] + (old @samples)[index + 1..]
+  claim if (old self).has_sorted_samples() { @has_sorted_samples() }
   claim @depth == old @depth and @layers == old @layers and @readings == old @readings
 
   _ = @samples.remove(index)

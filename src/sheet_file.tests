@@ -69,6 +69,48 @@ test "a file that was edited to break a rule is refused" {
   expect open("pit.json") fails json.Error { .. }
 }
 
+// There are few tops, so that samples often share one.
+type Top = Int where 0 <= it <= 4
+
+// Each sample's volume is its place in the file, counting from 1.
+fn listing(tops: [Top]) -> Text {
+  samples = List.filled_by(tops.size, index => {
+    span = "\{\"top_depth_cm\": {tops[index]}, \"bottom_depth_cm\": {9 - index % 3}}"
+    "\{\"span\": {span}, \"volume_cm3\": {index + 1}, \"mass_g\": 1}"
+  })
+
+  wall = `"depth_cm": 9, "layers": [{"span": {"top_depth_cm": 0, "bottom_depth_cm": 9}}]`
+  "\{\"pit\": \{{wall}, \"samples\": [{samples.join(", ")}]}}"
+}
+
+test "samples open in the order of their tops, and the file keeps its own until a record changes" (
+  tops: List<Top>,
+) {
+  var places = List<Int>()
+  for depth in 0..=4 {
+    for index, top in tops {
+      if top == depth { places.push(index + 1) }
+    }
+  }
+
+  text = listing(tops)
+  io.save("pit.json", text)
+  var (recorder, recorded) = reopen()
+  var (looker, seen) = reopen()
+  expect seen.pit.samples.map(sample => sample.volume.units / 10) == places
+  looker.keep(seen)
+  expect io.read_text("pit.json") == text
+
+  seen.switch_datum()
+  looker.keep(seen)
+  expect json.decode<Sheet>(io.read("pit.json"))
+    == Sheet { ..json.decode<Sheet>(text), datum: :floor }
+
+  recorded.pit.set_depth(10)
+  recorder.keep(recorded)
+  expect json.decode<Sheet>(io.read("pit.json")) == recorded
+}
+
 test "a save that fails is made good by the next, whether or not it reached the file" {
   var file = open("pit.json").0
   simulate(
