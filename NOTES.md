@@ -57,6 +57,7 @@ None.
 - On a short terminal, an open form's box covers some of the findings until it's closed.
 - Esc cancels a form however soon the next key follows. So Alt with a key counts as Esc and then that key.
 - `--csv` prints what's in the file. It doesn't wait for a copy that has the sheet open, and doesn't see what that copy hasn't saved.
-- Printed samples are in the order of their tops, even if the file was edited to list them otherwise. Those with the same top keep the file's order.
+- Samples are shown and printed in the order of their tops, even if the file was edited to list them otherwise. Those with the same top keep the file's order, and the deepest sample is the last.
+- Such a file is only put in order once a record is changed. `h` saves the ruler in it, and leaves its samples as they're listed.
 - A wrong command line exits with 2 before FILE is looked at. One that names no FILE is wrong, with `--csv` as without it.
 - A table that can't be written exits with 1, and part of it may have been printed. If its reader stops early, as `head` does, the program ends quietly with 141.

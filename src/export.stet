@@ -14,6 +14,8 @@ const section_columns =
 
 // Passes on the header and then each row, as a whole line. Only the grid uses `step`.
 pub fn write<E>(sheet: Sheet, table: Table, step: Thickness, add: fn([u8]) fails E) {
+  proved require sheet.pit.has_sorted_samples()
+
   position = sheet.datum.position_name.lower_ascii()
   edges = "top_{position}_cm,bottom_{position}_cm"
   match table {
@@ -40,11 +42,7 @@ pub fn write<E>(sheet: Sheet, table: Table, step: Thickness, add: fn([u8]) fails
     }
     :samples => {
       add(line([edges, "volume_cm3,mass_g,density_kg_m3,layer"]))
-
-      // A file that was edited by hand may list them in any order.
-      for sample in sheet.pit.samples.sorted_by(sample => sample.span.top) {
-        add(line(sample_cells(sheet, sample)))
-      }
+      for sample in sheet.pit.samples { add(line(sample_cells(sheet, sample))) }
     }
   }
 }

@@ -455,6 +455,14 @@ pub spec fn Pit.has_sorted_samples(self) -> Bool {
   every i in 1..@samples.size { @samples[i - 1].span.top <= @samples[i].span.top }
 }
 
+// Samples with the same top keep their order.
+pub fn Pit.sort_samples(edit self) {
+  claim @has_sorted_samples() and is_permutation(@samples, old @samples)
+  claim @depth == old @depth and @layers == old @layers and @readings == old @readings
+
+  @samples.sort_by(sample => sample.span.top)
+}
+
 // Returns the sample's index. Samples may overlap, since they can be cut side by side.
 pub fn Pit.add_sample(edit self, sample: Sample) -> Size {
   claim succeeds == (sample.span.bottom <= @depth)

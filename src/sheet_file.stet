@@ -22,7 +22,13 @@ ChangedElsewhere is Shown {
 
 // A sheet that breaks a pit's rules is refused, and so is one with an unknown field, which the next
 // save would drop.
-pub fn read(path: Path) -> Sheet { json.decode_saved<Sheet>(io.read(path)) }
+pub fn read(path: Path) -> Sheet { sorted(json.decode_saved<Sheet>(io.read(path))) }
+
+// A file that was edited by hand may list its samples in any order.
+fn sorted(take sheet: Sheet) -> Sheet {
+  sheet.pit.sort_samples()
+  sheet
+}
 
 // Returns the file and its sheet, which is none if the file doesn't exist yet.
 pub fn open(path: Path) -> (SheetFile, Sheet?) {
@@ -51,7 +57,7 @@ fn SheetFile.overwrite(edit self, sheet: Sheet) {
   path = copy @path
   io.update(path, wait: 1s, contents => {
     if contents is some(bytes) {
-      found = decode_own(bytes)
+      found = sorted(decode_own(bytes))
       is_ours = @held?.pit == some(found.pit) or @attempted == some(found.pit)
       if not is_ours { fail ChangedElsewhere {} }
       @held = found
@@ -62,12 +68,13 @@ fn SheetFile.overwrite(edit self, sheet: Sheet) {
   })
 }
 
-// If the file is gone, or has other records by now, the ruler just isn't remembered.
+// Leaves the records as the file lists them. If it's gone, or has other records by now, the ruler
+// just isn't remembered.
 fn SheetFile.save_ruler(edit self, sheet: Sheet) {
   path = copy @path
   io.update(path, wait: 1s, contents => {
     found = decode_own(contents else fail ChangedElsewhere {})
-    if found.pit != sheet.pit { fail ChangedElsewhere {} }
+    if sorted(found).pit != sheet.pit { fail ChangedElsewhere {} }
     @attempted = sheet.pit
     to_json(Sheet { ..found, datum: sheet.datum }).into_bytes()
   }) catch e {
