@@ -60,4 +60,23 @@ fn main() {
   )
 
   driver.play([("", "only layers that are thinner than the cutter")], cutter: 500_000)
+
+  // The samples are listed from the floor up, and the snow is blank, so it's edited at both ends.
+  io.save(
+    "pit.json",
+    sheet.replace(samples.join(","), samples.reversed().join(",")).replace(", {snow}", ""),
+  )
+  driver.play(
+    [
+      ("", "80000 mm so far"),
+      ("e100\r50\rdh\r\r", "2,002 layers: #1, 2, 3,"),
+      ("e0\r250\r\r\r", "80960 mm so far"),
+      ("\x1b[Fe499750\r100\rdh\r\r", "81320 mm so far"),
+      ("\x1b[Fx", "Blank snow can't join a described layer."),
+      ("d499850\r", "499850 cm deep"),
+      ("3\x1b[F", "499750–499760"),
+      ("a499800\r\r\r80\r", "800.0 kg/m³, from layer 2000."),
+    ],
+    cutter: 10,
+  )
 }
