@@ -1,7 +1,8 @@
 # Notes
 
 ## Open questions about the spec
-None.
+- May an edited layer move right into a blank neighbour and end at its far edge, without taking in all of it? For now that's refused, as it was, since the ticket only allows taking in the whole.
+- Does "only looking leaves such a file as it is" cover `h`, in a file whose samples are out of order? For now `h` is remembered there, so the file is rewritten, but its samples keep their order.
 
 ## Rules that must always hold
 1. My layers cover the pit from the surface to the floor, with no gap and no overlap.

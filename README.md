@@ -58,6 +58,7 @@ In a form, Enter goes to the next field and accepts from the last, and Esc cance
 - **Layers.** A new pit is one blank layer, and each one that you add is cut from the layer it lies in. A bar's length is its hardness, and its colour is its grain shape. `+` after a number means that other layers share that row, so zoom in. `~°C` is interpolated at the layer's middle.
 - **Density.** A layer's is the mean of the samples that were cut entirely inside it. Any other sample is shown as *mixed*.
 - **Blank layers.** A layer with neither a grain shape nor a hardness has no density, and is always listed to sample. Its samples are kept, and give it its density once you enter either.
+- **Blank snow stays blank** until you enter a layer over it. If you edit a blank layer, what's left of it is blank. If you delete one, it has to join a blank neighbour. To be rid of any other, describe it, edit a neighbour to take in all of it, or raise the floor to its top with `d` if it's the last.
 - **Water** is in mm, which is kg/m². *Sampled* snow counts at the density of the samples that took it, mixed or not. *Inferred* snow counts at its layer's density. *Unknown* snow has neither, and is left out.
 - **Long findings.** A Steep or To sample line that doesn't fit ends `and N more`. The Temps and Needed tables have them all.
 
@@ -67,6 +68,8 @@ In a form, Enter goes to the next field and accepts from the last, and Esc cance
 `--cutter CM` gives your cutter's height, in tenths from 0.1 to 500000. A layer that's thinner is left off the To sample line and the Needed table, unless it's blank, since you still have to describe it. One that's exactly as thick is listed, and layers keep their numbers.
 
 If that empties the list while some snow is still unknown, To sample says `only layers that are thinner than the cutter`, and not `none`.
+
+A new sample's form offers your cutter's height, and the volume of the deepest sample of that height, if there is one. Without `--cutter`, it offers the deepest sample's height and volume.
 
 The cutter is for this run only, and isn't saved. It changes no record, density or water, and you can still record a sample of any height anywhere. A bad height, or `--cutter` with `--csv`, exits with 2.
 
@@ -118,20 +121,22 @@ The proofs are about the records and what's worked out from them. They start onc
 - **Steep changes.** A gradient is the change between neighbouring readings over their distance, rounded down. It's steep exactly when it's 10 °C/m or more, and a layer is steep exactly when a steep gradient reaches it. The steep zones take in all such snow, and no other.
 - **Printed layers and grid.** The grid covers the pit exactly once, at any step, starting from either ruler's zero. Each row's water and thicknesses are counted as the pit's are, and each table's add up exactly to the pit's. `steep` and the density are as "Printing a table" describes. So a grid row with any unknown snow has no density, and nor has a layer that only mixed samples reach.
 - **Printing** does nothing to any file but read it. That doesn't protect the pit's file if you send the output there with `>` or `>>`.
-- **Entries.** A refused entry leaves the sheet as it was. An accepted one adds a record, replaces the selected one, or moves the floor. Every other temperature, sample and layer description is kept, though a layer may shrink or stretch to meet the new one.
+- **Entries.** A refused entry leaves the sheet as it was. An accepted one adds a record, replaces the selected one, or moves the floor. Every other temperature, sample and described layer is kept, though a layer may shrink or stretch to meet the new one. A blank layer goes only if the new layer covers it or the floor rises to its top.
+- **Blank snow.** Apart from undo, it gets a description only from a layer that you enter over it. Editing a blank layer makes no neighbour grow, and each gap that's left is a blank layer.
+- **Sample order.** The open sheet's samples, and the printed ones, are in the order of their tops, however the file lists them. That those with the same top keep the file's order is only tested.
 - **Digging** deeper puts the new snow in a layer that has no description and no sample of its own. That the amount of water stays the same is only tested.
-- **Deleting** removes the selected record and no other. A deleted layer's snow goes to a neighbour, which keeps its own description. That snow then counts as the neighbour's even if it was blank, so the water can change.
+- **Deleting** removes the selected record and no other. A deleted layer's snow goes to a neighbour, which keeps its own description. That snow then counts as the neighbour's, so the water can change. A blank layer is deleted exactly when it has a blank neighbour, and its snow stays blank.
 - **Undo.** Each entry or deletion that changes the pit adds one step, and undoing it brings back exactly the pit before. The profile is never left over from before a change.
 
 ## What's checked at run time
 A file is checked when it's opened: its layers have to cover the pit, and its records have to be inside it and within their limits. Indexes and arithmetic that aren't proved safe are checked as they run, so it isn't proved that the program never panics.
 
 ## What's only tested
-- **The screen.** The four tables with their interpolated temperatures, the Water, Steep and To sample lines, and the drawing's marks for steep snow and samples are compared with a plain model, on generated pits and cutters, and both rulers. So is how those lines are shortened at each width, with no part of a number and a true count of what's left out. The first three tables, the drawing and the other findings are also compared with and without a cutter, under random keys. The rest of the screen has examples, random keys and random screen sizes.
-- **Typing.** That covers what each key does, reading numbers and codes, the wording of refusals, and that any record reads back from its own form.
-- **Saving.** That covers generated sheets, a full or failing disk, a power cut at each point in a save, two copies on one file, and a file that's replaced, removed or cut short while the sheet is open. It also covers that an unsaved sheet, once printed, opens as the same sheet, and that the cutter isn't saved.
+- **The screen.** The four tables with their interpolated temperatures, the Water, Steep and To sample lines, and the drawing's marks for steep snow and samples are compared with a plain model, on generated pits and cutters, and both rulers. So is how those lines are shortened at each width, with no part of a number and a true count of what's left out. The first three tables, the drawing and the other findings are also compared with and without a cutter, under random keys, with a new sample's height and volume typed in. The rest of the screen has examples, random keys and random screen sizes.
+- **Typing.** That covers what each key does, reading numbers and codes, the wording of refusals, and that any record reads back from its own form. The height and volume that a new sample is offered are compared with a plain model, on generated samples and cutters.
+- **Saving.** That covers generated sheets, a full or failing disk, a power cut at each point in a save, two copies on one file, and a file that's replaced, removed or cut short while the sheet is open. It also covers that an unsaved sheet, once printed, opens as the same sheet, and that the cutter isn't saved. Switching the ruler is tested while another copy saves, and after the file has been changed or removed, or lists its samples out of order.
 - **The printed tables.** Every cell of all four is compared with the plain model, on generated pits, steps and both rulers, and the printed water and thicknesses are added up. The headers, the options, the exit codes and printing at each point in another copy's save have examples.
-- **The built program** is run through a whole session, and on a 5 km pit with 6,000 records. It opens that pit's 2,000 layers with a cutter too. It prints each of that pit's tables within 10 seconds, prints its grid at the finest step, and reports a full disk.
+- **The built program** is run through a whole session, and on a 5 km pit with 6,000 records. It opens that pit's 2,000 layers with a cutter too, and edits them when they're blank and the samples are listed in reverse. It prints each of that pit's tables within 10 seconds, prints its grid at the finest step, and reports a full disk.
 
 ## Files in src/
 | Files | What they have |
