@@ -285,6 +285,8 @@ pub fn App.delete(edit self) {
   claim @sheet.datum == old @sheet.datum and @tab == old @tab
   claim @can_undo_to(old self)
 
+  // Layers that are left alone keep their blank snow, since no two overlap.
+  proof pit.layers_are_in_order(@sheet.pit)
   if @row_count() == 0 { return }
   var changed = copy @sheet.pit
   @notice = "Deleted. Press u to undo."
