@@ -1,27 +1,18 @@
 # Notes
 
-## Open questions about the spec
-- May an edited layer move right into a blank neighbour and end at its far edge, without taking in all of it? For now that's refused, as it was, since the ticket only allows taking in the whole.
-- Does "only looking leaves such a file as it is" cover `h`, in a file whose samples are out of order? For now `h` is remembered there, so the file is rewritten, but its samples keep their order.
-
 ## Rules that must always hold
 1. My layers cover the pit from the surface to the floor, with no gap and no overlap.
 2. Switching between depth and height loses nothing, and a position that I type in either is the position that I get back.
-3. A sample that straddles two layers is never shown as the density of either, and never takes one off my list of layers to sample.
-4. The water total counts no snow twice, and makes up nothing for snow that has no density.
+3. A sample that straddles two layers is never shown or printed as either one's own, and never takes one off my list of layers to sample.
+4. Nothing is made up about my snow. The water counts none of it twice, and unknown snow is never passed off as measured. Blank snow has no water inferred for it, and apart from undo it gets a description only from a layer that I enter over it.
 5. Every steep temperature change is marked, and no other.
 6. An entry that's refused changes nothing, and no entry silently drops another record.
 7. What I've recorded is in my file when I come back, or I'm told that it isn't.
-8. No water is inferred for snow that I haven't described, and To sample never says `none` while any snow is unknown.
-9. A finding never shows part of a number, and where it says `and N more`, those shown and those counted are all that there are.
-10. The printed layers, and the grid at any step on either ruler, cover the pit exactly once. Their water and their sampled, inferred and unknown thicknesses add up exactly to the pit's own, before the Water line rounds it.
-11. No printed table passes off unknown snow as measured, or a mixed sample as one layer's own.
-12. Printing never changes my file.
-13. A layer that needs a sample, and that my cutter fits in, is always on the list. So is a blank layer, however thin.
-14. The cutter never changes a record, a density or the water.
-15. Apart from undo, blank snow gets a description only from a layer that I enter over it.
-16. With `--cutter`, a new sample is never offered another cutter's height or volume.
-17. Switching the ruler never stops another copy from saving.
+8. Only looking does no harm. Printing never changes my file, and switching the ruler never stops another copy from saving.
+9. My list to sample has every blank layer, however thin, and every layer that needs a sample and that my cutter fits in. It never says `none` while any snow is unknown.
+10. With `--cutter`, a new sample is never offered another cutter's height or volume, and no record, density or water depends on the option.
+11. A finding never shows part of a number, and where it says `and N more`, those shown and those counted are all that there are.
+12. The printed layers, and the grid at any step on either ruler, cover the pit exactly once. Their water and their sampled, inferred and unknown thicknesses add up exactly to the pit's own, before the Water line rounds it.
 
 ## Other rules
 - Lengths are in steps of 0.1 cm, temperatures 0.01 °C, masses 0.01 g and volumes 0.1 cm³. A finer number is refused, and never rounded.
@@ -36,7 +27,7 @@
 - A new layer has to lie within one existing layer, and can't be the whole of one that's described.
 - Editing a described layer stretches or shrinks its neighbours. It's refused if a described neighbour would stretch over blank snow.
 - Editing a blank layer can shrink a neighbour, but never stretches one. Each gap that's left becomes a blank layer of its own, even at the surface or the floor. If the layer moves right into a neighbour, the gap includes the part of that neighbour that it passed.
-- An edited layer may take in the whole of a blank neighbour, exactly to its far edge. Any other edit that would leave nothing of a neighbour is refused.
+- An edited layer may take in the whole of a blank neighbour, exactly to its far edge. Any other edit that reaches a neighbour's far edge is refused, even one that moves the layer right into a blank neighbour and ends there.
 - A deleted layer's place goes to the layer above, or to the one below if that's blank or there's none above. Deleting a blank layer is refused unless it has a blank neighbour.
 - `d` moves the floor, on either ruler. Every record keeps its depth, so its height changes.
 - Digging deeper adds blank snow that has no density. It's a layer of its own, unless the bottom layer has neither a description nor a sample of its own.
