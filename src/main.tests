@@ -5,6 +5,7 @@ import extra/tui
 import server/scenarios {
   CommandResult, HostProcess, becomes_true, read_file, run_command, start_command, write_file,
 }
+import ./features/pits { crusted_pit }
 import ./measure { Datum, Thickness }
 import ./pit { Pit }
 import ./sheet { Sheet }
@@ -361,7 +362,7 @@ fn record(keys: Str) {
 }
 
 // Its last layer is blank, and its second sample reaches from the first layer to the third.
-const pit_a = "45\ra\r20\rrg\rp\ra\r1\rif\ri\ra\r14\rdh\r?\r"
+const partly_known_pit = "45\ra\r20\rrg\rp\ra\r1\rif\ri\ra\r14\rdh\r?\r"
   + "2a0\r-25\ra10\r-23.5\ra30\r-22.5\r"
   + "3a5\r3\r100\r35\ra19\r3\r100\r42\ra25\r3\r100\r25\ra36\r3\r100\r20\r"
 
@@ -380,7 +381,7 @@ const grid_header = "top_depth_cm,bottom_depth_cm,{profile_columns}"
 
 test "the layers are printed with their profile, and what isn't known is empty" with scenarios {
   scenarios.run(main, autostart: false, () => {
-    record(pit_a)
+    record(partly_known_pit)
     press(start(), "", "117.6 mm so far (7 cm unknown, 12 cm sampled, 26 cm inferred)")
     expect_table("--csv layers", [
       layers_header,
@@ -394,7 +395,7 @@ test "the layers are printed with their profile, and what isn't known is empty" 
 
 test "the grid is printed in steps of 10 cm, or of the size that's asked for" with scenarios {
   scenarios.run(main, autostart: false, () => {
-    record(pit_a)
+    record(partly_known_pit)
     expect_table("--csv grid", [
       grid_header,
       "0,10,-24.3,yes,350.0,3,0,7,0,35",
@@ -414,7 +415,7 @@ test "the grid is printed in steps of 10 cm, or of the size that's asked for" wi
 
 test "from the floor, the grid's short row is at the surface" with scenarios {
   scenarios.run(main, autostart: false, () => {
-    record(pit_a)
+    record(partly_known_pit)
     expect_table("--csv grid --step 20 --from floor", [
       "top_height_cm,bottom_height_cm,{profile_columns}",
       "45,40,-24.6,yes,350.0,0,0,5,0,17.5",
@@ -460,7 +461,7 @@ test "temperatures are printed on the ruler that the file remembers, or the one 
   ]
 
   scenarios.run(main, autostart: false, () => {
-    record(pit_a)
+    record(partly_known_pit)
     expect_table("--csv temps", depths)
     expect_table("--csv temps --from floor", heights)
     record("h")
@@ -473,7 +474,7 @@ const samples_header = "top_depth_cm,bottom_depth_cm,volume_cm3,mass_g,density_k
 
 test "a printed sample has its layer, or is called mixed" with scenarios {
   scenarios.run(main, autostart: false, () => {
-    record(pit_a)
+    record(partly_known_pit)
     record("h")
     expect_table("--csv samples --from surface", [
       samples_header,
@@ -545,7 +546,7 @@ test "a wrong option exits with 2, and only says why" with scenarios {
   ]
 
   scenarios.run(main, autostart: false, () => {
-    record(pit_a)
+    record(partly_known_pit)
     for (options, reason) in mistakes {
       result = run_command("{options} pit.json")
       expect result.exit_code == 2 and result.stdout.is_empty() and result.stderr.contains(reason)
@@ -591,10 +592,6 @@ test "the help shows how to print a table" with scenarios {
   })
 }
 
-// Layers 2 and 4 are crusts of 1 and 2.9 cm, layer 3 is just 3 cm, and layer 6 is 2 cm and blank.
-const pit_b = "60\ra\r20\rrg\rp\ra\r1\rif\ri\ra\r3\rfc\r4f\ra\r2.9\rmf\rk\ra\r31.1\rdh\rf\r"
-  + "3a5\r3\r100\r35\ra19\r3\r100\r42\r"
-
 fn start_with_cutter(height: Str) -> HostProcess {
   start_command("--cutter {height} pit.json", has_terminal: true)
 }
@@ -626,7 +623,7 @@ test "a cutter leaves thinner layers off the list on either ruler, and the water
     with scenarios {
   water = "79.1 mm so far (38 cm unknown, 6 cm sampled, 16 cm inferred)"
   scenarios.run(main, autostart: false, () => {
-    record(pit_b)
+    record(crusted_pit)
     press(start(), "", water)
     program = start_with_cutter("3")
     press(program, "", water)
@@ -656,14 +653,14 @@ test "a layer that's as thick as the cutter is listed, and so is a blank one of 
   )
 
   scenarios.run(main, autostart: false, () => {
-    record(pit_b)
+    record(crusted_pit)
     expect_list(start_command("{options}pit.json", has_terminal: true), "", finding)
   })
 }
 
 test "a sample from the Needed table is saved, and the cutter isn't" with scenarios {
   scenarios.run(main, autostart: false, () => {
-    record(pit_b)
+    record(crusted_pit)
     program = start_with_cutter("3")
     press(program, "4a", "New sample")
     expect ["Top 21 ", "Cutter height 3 ", "Volume 100 "].all(
@@ -679,7 +676,7 @@ test "a sample from the Needed table is saved, and the cutter isn't" with scenar
 test "with a cutter, the list follows each entry, deletion and undo" with scenarios {
   down = "\x1b[B"
   scenarios.run(main, autostart: false, () => {
-    record(pit_b + each("", "h"))
+    record(crusted_pit + each("", "h"))
     program = start_with_cutter("3")
     edge = if saved()?.datum == some(:floor) { "33" } else { "" }
     expect_list(program, "{down.repeat(3)}e{edge}\r3\r\r\r", "4 layers: #3, 4, 5, 6")
@@ -695,7 +692,7 @@ test "with a cutter, the list follows each entry, deletion and undo" with scenar
 test "a sample that's smaller than the cutter can be recorded in a layer that's left off"
     with scenarios {
   scenarios.run(main, autostart: false, () => {
-    record(pit_b)
+    record(crusted_pit)
     program = start_with_cutter("3")
     press(program, "3a24.5\r2\r50\r20\r", "400.0 kg/m³, from layer 4.")
     press(program, "1", "Thick")
@@ -727,7 +724,7 @@ test "a wrong cutter exits with 2 and only says why, before the file is looked a
   ]
 
   scenarios.run(main, autostart: false, () => {
-    record(pit_b)
+    record(crusted_pit)
     write_file("list.txt", "shopping list")
     for name in ["pit.json", "list.txt", "missing.json"] {
       before = read_file(name)
@@ -755,7 +752,7 @@ fn expect_offers(program: HostProcess, keys: Str, offers: [Str]) {
 
 test "my own cutter is offered after I've borrowed another" with scenarios {
   scenarios.run(main, autostart: false, () => {
-    record(pit_b)
+    record(crusted_pit)
     program = start_with_cutter("3")
     expect_offers(program, "3a24.5\r2\r50\r20\r4a", ["Top 21", "Cutter height 3", "Volume 100"])
     expect_list(program, "\r\r\r28\r1", "2 layers: #5, 6")
@@ -765,7 +762,7 @@ test "my own cutter is offered after I've borrowed another" with scenarios {
 
 test "a cutter that has taken no sample is offered with no volume" with scenarios {
   scenarios.run(main, autostart: false, () => {
-    record(pit_b)
+    record(crusted_pit)
     expect_offers(start_with_cutter("2"), "4a", ["Top 21.5", "Cutter height 2", "Volume"])
   })
 }
@@ -773,7 +770,7 @@ test "a cutter that has taken no sample is offered with no volume" with scenario
 test "h in a copy that's only looking doesn't bring back a renamed file" with scenarios {
   pause = each(0s, 5s)
   scenarios.run(main, autostart: false, () => {
-    record(pit_b)
+    record(crusted_pit)
     looker = start()
     press(looker, "", "60 cm deep")
     write_file("day1.json", read_file("pit.json") else panic("it was recorded"))
@@ -808,9 +805,10 @@ test "a copy saves while others switch the ruler at the same moment" with scenar
   })
 }
 
-// Records pit B, and then puts a shallow sample last in its file. Returns the file's text.
-fn write_pit_b_with_late_sample() -> Text {
-  record(pit_b)
+// Records the crusted pit, and then puts a shallow sample last in its file. Returns the file's
+// text.
+fn write_pit_with_late_sample() -> Text {
+  record(crusted_pit)
   recorded = read_file("pit.json") else panic("it was recorded")
   (start, some(end)) = recorded.cut_last(']') else panic("it has samples")
   sample = `{"span": {"top_depth_cm": 1, "bottom_depth_cm": 2}, "volume_cm3": 25, "mass_g": 5}`
@@ -822,7 +820,7 @@ fn write_pit_b_with_late_sample() -> Text {
 test "a sample that's added by hand takes its place by depth, and isn't offered as the deepest"
     with scenarios {
   scenarios.run(main, autostart: false, () => {
-    edited = write_pit_b_with_late_sample()
+    edited = write_pit_with_late_sample()
     record("")
     expect read_file("pit.json") == edited
 
@@ -843,7 +841,7 @@ test "a sample that's added by hand takes its place by depth, and isn't offered 
 
 test "switching the ruler leaves the samples in the order that the file has them" with scenarios {
   scenarios.run(main, autostart: false, () => {
-    edited = json.decode<Sheet>(write_pit_b_with_late_sample())
+    edited = json.decode<Sheet>(write_pit_with_late_sample())
     record("h")
     expect saved() == Sheet { ..edited, datum: :floor }
   })

@@ -1,17 +1,11 @@
 // A Session runs the view with no terminal.
+import ./features/pits {
+  crusted_pit, four_temperatures, full_sheet, half_described_pit, three_layers, two_samples,
+}
 
 const up = "\x1b[A"
 const down = "\x1b[B"
 const escape = "\x1b"
-
-// A 100 cm pit, with 30 cm of rounded grains, a 1 cm crust and then depth hoar.
-const three_layers = "100\ra\r30\rrg\rp\ra\r1\rIF\ri\ra\r\rdh\r4f\r"
-
-// Steep from the surface down to 30 cm, and gentle from there to 90 cm.
-const temperatures = "2a0\r-20\ra90\r-12\ra10\r-17.5\ra30\r-15.5\r"
-
-// One inside the top layer, and one through the crust.
-const samples = "3a10\r3\r100\r30\ra29\r\r\r50\r"
 
 type Driver { stage: Stage = Stage.new(), session: ui.Session = ui.Session.new((80, 24)) }
 
@@ -97,14 +91,14 @@ test "newly dug snow needs a sample, even below a sampled layer that isn't descr
 }
 
 test "temperatures are listed from the surface down, with the steep ones marked" {
-  screen = screen_after(three_layers + temperatures)
+  screen = screen_after(three_layers + four_temperatures)
   expect screen.contains("0 -20.00 25.0 ! steep") and screen.contains("10 -17.50 10.0 ! steep")
   expect screen.contains("30 -15.50 5.8\n") and screen.contains("or more at 0–30 cm")
-  expect screen_after("{three_layers}{temperatures}h").contains("or more at 70–100 cm")
+  expect screen_after("{three_layers}{four_temperatures}h").contains("or more at 70–100 cm")
 }
 
 test "every steep zone is listed, on either ruler" {
-  start = "{three_layers}{temperatures}a40\r-15\ra45\r-14\ra100\r-13\r"
+  start = "{three_layers}{four_temperatures}a40\r-15\ra45\r-14\ra100\r-13\r"
   expect screen_after(start).contains("or more at 0–30, 40–45, 90–100 cm\n")
   expect screen_after("{start}h").contains("or more at 70–100, 55–60, 0–10 cm\n")
 }
@@ -117,13 +111,13 @@ test "a Steep line that has no room for every zone shows that it's cut short" {
 }
 
 test "a layer has the temperature at its middle, and is marked only if a steep zone enters it" {
-  screen = screen_after("{three_layers}{temperatures}1")
+  screen = screen_after("{three_layers}{four_temperatures}1")
   expect screen.contains("1 0–30 30 RG P -17.0!")
   expect screen.contains("2 30–31 1 IF I -15.5") and not screen.contains("-15.5!")
 }
 
 test "a temperature can be moved or deleted, but not put on top of another" {
-  start = three_layers + temperatures
+  start = three_layers + four_temperatures
   expect screen_after("{start}e40\r\r").contains("40 -15.50 7.0")
   expect sheet_after("{start}x").pit.readings.map(reading => reading.depth) == [0, 10, 90]
   expect screen_after("{start}e10\r\r").contains("already a temperature there")
@@ -138,7 +132,7 @@ test "a temperature that snow can't have is refused" {
 
 test "a straddling sample is called mixed, and gives no layer its density" {
   var driver = Driver {}
-  screen = driver.press(three_layers + samples)
+  screen = driver.press(three_layers + two_samples)
   expect screen.contains("10–13 30/100 300.0 1") and screen.contains("29–32 50/100 500.0 mixed 1–3")
   expect screen.contains("500.0 kg/m³, mixed from layers 1–3, so it's no layer's density.")
   expect screen.contains("2 layers: #2, 3")
@@ -151,21 +145,21 @@ test "a straddling sample is called mixed, and gives no layer its density" {
 
 test "moving a boundary through a sample puts its layer back on the list" {
   var driver = Driver {}
-  screen = driver.press("{three_layers}{samples}1{up}{up}e\r12\r\r\r")
+  screen = driver.press("{three_layers}{two_samples}1{up}{up}e\r12\r\r\r")
   expect screen.contains("1 0–12 12 RG P –") and screen.contains("3 layers: #1, 2, 3")
   expect driver.press("3").contains("10–13 30/100 300.0 mixed 1–2")
 }
 
 test "the list of layers to sample offers a place in the middle of each" {
   var driver = Driver {}
-  screen = driver.press("{three_layers}{samples}{each("", "h")}4{down}\r\r\r\r25\r")
+  screen = driver.press("{three_layers}{two_samples}{each("", "h")}4{down}\r\r\r\r25\r")
   expect screen.contains("250.0 kg/m³, from layer 3.") and screen.contains("1 layer: #2")
   expect driver.sheet().pit.samples[2].span.top == 64
   expect driver.press("a\r1\r10\r9\r").contains("Every layer has a sample.")
 }
 
 test "a sample can be corrected or deleted" {
-  start = three_layers + samples
+  start = three_layers + two_samples
   expect screen_after("{start}e31\r\r\r\r").contains("31–34 50/100 500.0 3")
   expect sheet_after("{start}x").pit.samples.size == 1
   expect sheet_after("{start}4x") == sheet_after(start)
@@ -180,7 +174,7 @@ test "a sample that can't be snow is refused" {
 test "the water is called partial until all of the wall has a density" {
   var driver = Driver {}
   expect driver.press(three_layers).contains("Water not known until there's a sample")
-  expect driver.press(samples)
+  expect driver.press(two_samples)
     .contains("102 mm so far (68 cm unknown, 6 cm sampled, 26 cm inferred)")
   expect driver.press("a60\r\r\r25.01\r").contains("Water 272.1 mm (9 cm sampled, 91 cm inferred)")
 }
@@ -253,8 +247,6 @@ test "p gives the drawing the whole width, and the arrows still select" {
   expect screen.contains("▶2 IF") and not screen.contains("Thick")
   expect screen_after("{three_layers}p{up}p").contains("Thick")
 }
-
-const full_sheet = three_layers + temperatures + samples + "a10\r\r\r31\r"
 
 test "every table gives heights once they're selected" {
   (tab, depths, heights) = each(
@@ -488,23 +480,20 @@ fn Driver.layers(self) -> Text {
   rows.join(", ")
 }
 
-// It's blank below 30 cm, and each of its two layers has a sample.
-const pit_c = "100\ra\r30\rrg\rp\r3a10\r3\r100\r30\ra70\r\r\r20\r"
-
 test "describing the bottom of a blank layer leaves its top blank, on either ruler" {
   (ruler, edge) = each(("", "60"), ("h", "0"))
-  var driver = opened(pit_c + ruler)
+  var driver = opened(half_described_pit + ruler)
   screen = driver.press("{down}e{edge}\r40\rdh\rf\r")
   expect driver.layers() == "0–30 RG P, 30–60 ? ?, 60–100 DH F"
   expect screen.contains("Water 170 mm so far (30 cm unknown, 6 cm sampled, 64 cm inferred)\n")
   expect screen.contains("To sample 1 layer: #2\n") and screen.contains("▶3 DH")
 
   _ = driver.press("u")
-  expect driver.sheet() == sheet_after(pit_c + ruler)
+  expect driver.sheet() == sheet_after(half_described_pit + ruler)
 }
 
 test "describing the top of a blank layer leaves the rest blank, down to the floor" {
-  var driver = opened(pit_c)
+  var driver = opened(half_described_pit)
   screen = driver.press("{down}e\r20\rfc\r4f\r")
   expect driver.layers() == "0–30 RG P, 30–50 FC 4F, 50–100 ? ?"
   expect screen.contains("Water 96 mm so far (67 cm unknown, 6 cm sampled, 27 cm inferred)\n")
@@ -524,20 +513,21 @@ test "a layer can't be moved so far that a described neighbour would cover blank
 }
 
 // It was dug to 100 cm, described and sampled, and then dug to 200.
-const pit_d = "100\ra\r\rrg\rp\r3a10\r3\r100\r30\rd200\r"
+const newly_dug_pit = "100\ra\r\rrg\rp\r3a10\r3\r100\r30\rd200\r"
 
 test "deleting newly dug snow is refused, and adds no water" {
-  var driver = opened(pit_d)
+  var driver = opened(newly_dug_pit)
   screen = driver.press("{down}x")
   expect screen.contains("Water 300 mm so far (100 cm unknown, 3 cm sampled, 97 cm inferred)\n")
   expect screen.contains(
     "Blank snow can't join a described layer. Describe it, or raise the floor (d).\n"
   )
-  expect driver.sheet() == sheet_after(pit_d) and driver.press("u").contains("nothing to undo")
+  expect driver.sheet() == sheet_after(newly_dug_pit)
+    and driver.press("u").contains("nothing to undo")
 }
 
 // Its second layer is blank, from 30 to 60 cm.
-const blank_between = "{pit_c}1a60\r40\rdh\rf\r"
+const blank_between = "{half_described_pit}1a60\r40\rdh\rf\r"
 
 test "a blank layer that's above a described one can't be deleted either" {
   (start, row) = each((blank_between, 1), (blank_on_top, 0))
@@ -561,14 +551,14 @@ test "a layer can be edited over all of a blank neighbour, and no further" {
 }
 
 test "d takes the digging back, unless it would pass a temperature" {
-  var driver = opened(pit_d)
+  var driver = opened(newly_dug_pit)
   expect driver.press("d99\r").contains("That would leave nothing of layer 2.")
   screen = driver.press("{escape}{down}d100\r")
   expect driver.layers() == "0–100 RG P" and screen.contains("To sample none\n")
   expect screen.contains("Water 300 mm (3 cm sampled, 97 cm inferred)\n")
 
   _ = driver.press("u")
-  expect driver.sheet() == sheet_after(pit_d)
+  expect driver.sheet() == sheet_after(newly_dug_pit)
   expect driver.press("2a150\r-5\rd100\r").contains("would leave a temperature below the floor")
   expect driver.sheet().pit.depth == 200
 }
