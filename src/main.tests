@@ -5,7 +5,7 @@ import extra/tui
 import server/scenarios {
   CommandResult, HostProcess, becomes_true, read_file, run_command, start_command, write_file,
 }
-import ./features/pits { crusted_pit }
+import ./features/pits { crusted_pit, half_described_pit }
 import ./measure { Datum, Thickness }
 import ./pit { Pit }
 import ./sheet { Sheet }
@@ -58,6 +58,15 @@ test "the last change is saved when the terminal hangs up or the program is stop
     scenarios.wait(10ms)
     program.signal(if is_hangup { :hup } else { :term })
     expect becomes_true(1s, () => saved()?.pit.depth == 120)
+  })
+}
+
+test "Esc on a new file's first form quits, and makes no file" with scenarios {
+  scenarios.run(main, autostart: false, () => {
+    program = start()
+    press(program, "12", "Pit depth")
+    program.type_text("\x1b")
+    expect program.wait_for_exit(5s) == 0 and read_file("pit.json") is none
   })
 }
 
@@ -308,6 +317,19 @@ test "undoing a change that couldn't be saved doesn't make the sheet count as sa
   })
 }
 
+test "undo takes back a record and not a switch of the ruler, in the file too" with scenarios {
+  scenarios.run(main, autostart: false, () => {
+    record(half_described_pit)
+    recorded = saved() else panic("it was recorded")
+    program = start()
+    press(program, "2a10\r-5\rhu", "Undone.")
+    expect screen(program).contains("Height from the floor")
+    expect screen(program).contains("Press a to add the first.")
+    program.type_text("q")
+    expect program.wait_for_exit(5s) == 0 and saved() == Sheet { ..recorded, datum: :floor }
+  })
+}
+
 test "a copy that only looked at the sheet quits quietly after another changes it" with scenarios {
   scenarios.run(main, autostart: false, () => {
     write_sheet(120)
@@ -554,6 +576,13 @@ test "a wrong option exits with 2, and only says why" with scenarios {
   })
 }
 
+test "a command line with no FILE exits with 2, and prints nothing" with scenarios {
+  scenarios.run(main, autostart: false, () => {
+    result = run_command(each("--csv layers", ""))
+    expect result.exit_code == 2 and result.stdout.is_empty()
+  })
+}
+
 test "a table is printed whole while the sheet is being saved, and costs it nothing"
     with scenarios {
   last_operation = 40
@@ -764,6 +793,24 @@ test "a cutter that has taken no sample is offered with no volume" with scenario
   scenarios.run(main, autostart: false, () => {
     record(crusted_pit)
     expect_offers(start_with_cutter("2"), "4a", ["Top 21.5", "Cutter height 2", "Volume"])
+  })
+}
+
+test "a layer that's thinner than the offered height is offered its own edge" with scenarios {
+  scenarios.run(main, autostart: false, () => {
+    record(crusted_pit)
+    program = start()
+    expect_offers(program, "4a", ["Top 20", "Cutter height 3", "Volume 100"])
+    expect_offers(program, "\x1bha", ["Bottom 39"])
+  })
+}
+
+test "an offered sample that would pass the floor is refused" with scenarios {
+  scenarios.run(main, autostart: false, () => {
+    record(crusted_pit)
+    program = start_with_cutter("3")
+    expect_offers(program, "4\x1b[B\x1b[Ba", ["Top 58"])
+    press(program, "\r\r\r20\r", "Cutter height can be at most 2 cm there.")
   })
 }
 

@@ -72,6 +72,16 @@ test "a change can't leave a gap or erase a neighbour" {
   expect pit.change_layer(2, layer(31, 99, rounded)) fails :gap_at_floor
 }
 
+test "a change that breaks two rules is refused for a gap first, and for blank snow last" {
+  var pit = three_layers()
+  expect pit.change_layer(0, layer(1, 100.1, rounded)) fails :below_floor
+  expect pit.change_layer(0, layer(1, 31, rounded)) fails :gap_at_surface
+  expect pit.change_layer(1, layer(40, 100, crust)) fails :erases_layer(2)
+  _ = pit.add_layer(layer(31, 100, rounded))
+  expect pit.change_layer(2, layer(30, 99, rounded)) fails :gap_at_floor
+  expect pit.change_layer(1, layer(0, 100, crust)) fails :erases_layer(0)
+}
+
 test "a layer may take in the whole of a blank neighbour, on either side or both" {
   (top, bottom, count): (Length, Length, Int) = each((0, 31, 2), (30, 100, 2), (0, 100, 1))
   var pit = Pit.new(100)

@@ -74,6 +74,12 @@ test "deleting says which layer took the place, and can be undone" {
   expect screen_after("100\ru").contains("nothing to undo")
 }
 
+test "the only layer can't be deleted" {
+  var driver = Driver {}
+  expect driver.press("100\rx").contains("A pit needs at least one layer.\n")
+  expect driver.press("u").contains("There's nothing to undo.\n")
+}
+
 test "d moves the floor" {
   expect screen_after("{three_layers}d120\r").contains("4 100–120 20 ? ?")
   expect screen_after("{three_layers}d31\r").contains("That would leave nothing of layer 3.")
@@ -88,6 +94,17 @@ test "newly dug snow needs a sample, even below a sampled layer that isn't descr
   screen = driver.press("1e\r\rrg\rp\r")
   expect screen.contains("Water 300 mm so far (100 cm unknown, 3 cm sampled, 97 cm inferred)")
   expect screen.contains("To sample 1 layer: #2")
+}
+
+test "digging stretches a blank last layer, until that has a sample of its own" {
+  var driver = Driver {}
+  _ = driver.press("100\ra\r30\rrg\rp\r3a29\r3\r100\r30\rd120\r")
+  expect driver.layers() == "0–30 RG P, 30–120 ? ?"
+
+  screen = driver.press("a50\r\r\r20\rd150\r")
+  expect driver.layers() == "0–30 RG P, 30–120 ? ?, 120–150 ? ?"
+  expect screen.contains("Water 15 mm so far (144 cm unknown, 6 cm sampled, 0 cm inferred)\n")
+  expect screen.contains("To sample 3 layers: #1, 2, 3\n")
 }
 
 test "temperatures are listed from the surface down, with the steep ones marked" {
@@ -326,6 +343,20 @@ test "what's typed in a form that's canceled is dropped" {
     and driver.sheet() == sheet_after(full_sheet)
 }
 
+test "the arrows go back to correct an answer, and on again" {
+  readings = sheet_after("100\r2a10\r-5{up}\x7f\x7f20{down}\r").pit.readings
+  expect readings.map(reading => "{reading.celsius} at {plain(reading.depth)}") == ["-5.00 at 20"]
+}
+
+test "on a short screen, Page Down scrolls a form to the reason for a refusal" {
+  reason = "Grain shape must be one of the codes above, or ?."
+  var driver = opened(half_described_pit)
+  driver.session.resize((80, 10))
+  refused = driver.press("a10\r5\rzz\rk\r")
+  expect refused.contains("New layer") and not refused.contains(reason)
+  expect driver.press("\x1b[6~").contains(reason)
+}
+
 test "Delete does what x does" {
   expect sheet_after("{full_sheet}\x1b[3~") == sheet_after("{full_sheet}x")
 }
@@ -409,6 +440,11 @@ test "- zooms back out, and no further than the whole pit" {
   expect screen_after("{three_layers}p+") != whole and screen_after("{three_layers}p+--") == whole
 }
 
+test "= zooms in as + does" {
+  zoomed = screen_after("{crusted_pit}p++")
+  expect screen_after("{crusted_pit}p==") == zoomed and screen_after("{crusted_pit}p") != zoomed
+}
+
 test "each tab keeps its own selection" {
   expect screen_after("{full_sheet}1{up}\x1b[C{up}{up}\x1b[De").contains("Layer 2")
 }
@@ -422,6 +458,13 @@ test "a sample that takes what's offered has the cutter's height, and needs its 
   var driver = with_cutter(full_sheet, 2)
   expect driver.press("3a50\r\r\r10\r").contains("Volume is needed.")
   expect driver.press("50\r\r").contains("50–52 10/50 200.0 3")
+}
+
+test "typing another height keeps the volume that was offered" {
+  var driver = with_cutter(crusted_pit, 3)
+  screen = driver.press("3a40\r6\r\r25\r")
+  expect screen.contains("40–46 25/100 250.0 5\n") and screen.contains("250.0 kg/m³, from layer 5.")
+  expect screen.contains("To sample 2 layers: #3, 6\n")
 }
 
 test "To sample doesn't say none while a layer that's left off has unknown snow" {

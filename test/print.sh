@@ -57,3 +57,16 @@ check 10 50000 499990,500000,,,400.0,10,10,0,0,40 --csv grid
 
 # This table is so short that nothing is written until the program ends.
 check 10 1 0,500000,0.0,yes,400.0,500000,500000,0,0,2000000 --csv grid --step 500000
+
+# A reader that stops early ends the program quietly.
+echo '{"pit": {"depth_cm": 500000,
+  "layers": [{"span": {"top_depth_cm": 0, "bottom_depth_cm": 500000}}]}}' > pit.json
+{
+  code=0
+  "$PROGRAM" --csv grid --step 0.1 pit.json 2> error.txt || code=$?
+  echo $code > code.txt
+} | head -1 > table.csv
+columns=celsius,steep,density_kg_m3,sampled_cm,mixed_cm,inferred_cm,unknown_cm,water_mm
+[ "$(cat table.csv)" = "top_depth_cm,bottom_depth_cm,$columns" ] || fail "head didn't get the header"
+[ "$(cat code.txt)" -eq 141 ] || fail "after head, it exited with $(cat code.txt)"
+[ ! -s error.txt ] || fail "after head, it said $(cat error.txt)"
