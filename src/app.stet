@@ -1,9 +1,10 @@
 // The state of the interface, and what the user can do to it.
-import ./changes { entered_layer, is_deleted, is_entered }
+import ./app_changes { entered_layer, is_deleted, is_entered }
+import ./changes { keeps_blank }
 import ./entry
 import ./form { Form }
 import ./measure { Length, Span, Thickness }
-import ./pit { Conflict, Layer, Pit, keeps_blank }
+import ./pit { Conflict, Layer, Pit }
 import ./profile { Profile }
 import ./sheet { Sheet }
 import ./snow { Snow }

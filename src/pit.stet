@@ -1,5 +1,9 @@
 // Everything that was recorded in one pit. Layers are numbered from the surface down.
 import json { Json }
+import ./changes {
+  can_remove, edited, has_room_for, is_blank_between_floors, keeps_blank, keeps_others, keeps_tops,
+  pieces,
+}
 import ./density { Sample }
 import ./measure { Length, Span, Thickness }
 import ./snow { Snow }
@@ -49,17 +53,6 @@ pub type Conflict =
 // it's half described.
 pub fn Pit.new(depth: Thickness) -> Pit {
   Pit { depth, layers: [Layer { span: Span { top: 0, bottom: depth } }] }
-}
-
-// Snow that was blank is still blank, unless it's in the layer that was entered over it.
-pub spec fn keeps_blank(before: Pit, after: Pit, entered: Layer?) -> Bool {
-  every was in before.layers {
-    every now in after.layers {
-      if was.snow == Snow {} and now.span.overlaps(was.span) {
-        now.snow == Snow {} or some(now) == entered
-      }
-    }
-  }
 }
 
 // Returns the index of the layer that holds all of the span, if one does.
@@ -119,24 +112,13 @@ pub fn Pit.add_layer(edit self, layer: Layer) -> Size {
   index
 }
 
-// What a layer becomes when another is cut from it.
-pub spec fn pieces(host: Layer, cut: Layer) -> [Layer] {
-  remnant(host, host.span.top, cut.span.top)
-    + [cut]
-    + remnant(host, cut.span.bottom, host.span.bottom)
-}
-
-pub spec fn remnant(host: Layer, top: Length, bottom: Length) -> [Layer] {
-  if top < bottom { [Layer { span: Span { top, bottom }, snow: host.snow }] } else { [] }
-}
-
 // Replaces a layer, and returns its new index. Its neighbours shrink to meet it, and a blank one
 // goes if it's taken in whole. They stretch too, unless the layer was blank, and then what it
 // leaves is a blank layer of its own.
 pub fn Pit.change_layer(edit self, index: Size, layer: Layer) -> Size {
   require index < @layers.size
 
-  claim succeeds == (old self).has_room_for(index, layer.span)
+  claim succeeds == has_room_for(old self, index, layer.span)
   claim if succeeds { @layers.get(result) == some(layer) }
   claim if succeeds { @layers == edited(old @layers, index, layer) }
 
@@ -169,7 +151,7 @@ pub fn Pit.change_layer(edit self, index: Size, layer: Layer) -> Size {
 fn Pit.check_room(self, index: Size, span: Span) {
   require index < @layers.size
 
-  claim succeeds == @has_room_for(index, span)
+  claim succeeds == has_room_for(self, index, span)
 
   proof layers_are_in_order(self)
   was = @layers[index]
@@ -235,70 +217,6 @@ fn Pit.replace_layer(edit self, index: Size, layer: Layer) -> Size {
   index
 }
 
-// What the layers become when one is edited. No boundary moves but that layer's own two, and every
-// other layer keeps its description.
-pub spec fn edited(before: [Layer], index: Size, layer: Layer) -> [Layer] {
-  require index < before.size
-
-  was = before[index]
-  top = if was.snow == Snow {} { min(was.span.top, layer.span.top) } else { layer.span.top }
-  bottom = if was.snow == Snow {} {
-    max(was.span.bottom, layer.span.bottom)
-  } else {
-    layer.span.bottom
-  }
-
-  above = if before.get(index - 1) is some(upper) {
-    before[..index - 1] + remnant(upper, upper.span.top, top)
-  } else {
-    []
-  }
-
-  below = if before.get(index + 1) is some(lower) {
-    remnant(lower, bottom, lower.span.bottom) + before[index + 2..]
-  } else {
-    []
-  }
-
-  above + pieces(Layer { span: Span { top, bottom } }, layer) + below
-}
-
-// Whether a layer could take this span. It has to leave something of each neighbour, or take in
-// just the whole of a blank one. A layer that's described also has to leave no gap, and no blank
-// snow for a described neighbour to stretch over.
-pub spec fn Pit.has_room_for(self, index: Size, span: Span) -> Bool {
-  require index < @layers.size
-
-  is_blank = @layers[index].snow == Snow {}
-  top_fits = if @layers.get(index - 1) is some(above) {
-    (above.span.top < span.top or (above.span.top == span.top and is_blank_within(above, span)))
-      and (is_blank or above.snow == Snow {} or @is_described(above.span.bottom, span.top))
-  } else {
-    is_blank or span.top == 0
-  }
-
-  bottom_fits = if @layers.get(index + 1) is some(below) {
-    (span.bottom < below.span.bottom
-        or (span.bottom == below.span.bottom and is_blank_within(below, span)))
-      and (is_blank or below.snow == Snow {} or @is_described(span.bottom, below.span.top))
-  } else {
-    span.bottom == @depth or (is_blank and span.bottom < @depth)
-  }
-
-  top_fits and bottom_fits
-}
-
-pub spec fn is_blank_within(layer: Layer, span: Span) -> Bool {
-  layer.snow == Snow {} and span.contains(layer.span)
-}
-
-// Whether no snow is blank from `top` down to `bottom`.
-pub spec fn Pit.is_described(self, top: Length, bottom: Length) -> Bool {
-  every layer in @layers {
-    layer.snow != Snow {} or max(top, layer.span.top) >= min(bottom, layer.span.bottom)
-  }
-}
-
 // Gives a layer's place to a neighbour, and returns that neighbour's new index. It's the one above,
 // unless there's none or the one below is blank. A blank layer's can only go to a blank one.
 pub fn Pit.remove_layer(edit self, index: Size) -> Size {
@@ -340,29 +258,12 @@ pub fn Pit.remove_layer(edit self, index: Size) -> Size {
   }
 }
 
-// Whether the layer has a neighbour that may take its snow.
-pub spec fn can_remove(layers: [Layer], index: Size) -> Bool {
-  require index < layers.size
-
-  [index - 1, index + 1].any(beside => {
-    layers.get(beside) is some(heir) and (layers[index].snow != Snow {} or heir.snow == Snow {})
-  })
-}
-
-// Every layer but the removed one is still there, with its description and all of its snow.
-pub spec fn keeps_others(before: [Layer], removed: Size, after: [Layer]) -> Bool {
-  after.size == before.size - 1 and every i, kept in after {
-    was = before[if i < removed { i } else { i + 1 }]
-    kept.snow == was.snow and kept.span.top <= was.span.top and was.span.bottom <= kept.span.bottom
-  }
-}
-
 // Moves the floor. Snow that's newly dug is blank, since nobody has looked at it yet. A blank last
 // layer goes if the floor rises to its top.
 pub fn Pit.set_depth(edit self, depth: Thickness) {
   claim succeeds
     == ((every layer in old @layers {
-      layer.span.top < depth or is_filled_in(layer, depth, old @depth)
+      layer.span.top < depth or is_blank_between_floors(layer, depth, old @depth)
     })
       and (every reading in @readings { reading.depth <= depth })
       and (every sample in @samples { sample.span.bottom <= depth }))
@@ -405,21 +306,6 @@ pub fn Pit.set_depth(edit self, depth: Thickness) {
   }
 
   @depth = depth
-}
-
-// Every layer that wasn't filled in is still there, with its description, and begins where it did.
-pub spec fn keeps_tops(before: Pit, after: Pit) -> Bool {
-  every i, was in before.layers {
-    is_filled_in(was, after.depth, before.depth)
-      or (after.layers.get(i) is some(now)
-        and now.snow == was.snow
-        and now.span.top == was.span.top)
-  }
-}
-
-// Whether the layer is blank, and is all that lies between the new floor and the old one.
-pub spec fn is_filled_in(layer: Layer, new_floor: Thickness, old_floor: Thickness) -> Bool {
-  layer.snow == Snow {} and layer.span.top == new_floor and layer.span.bottom == old_floor
 }
 
 // Returns the reading's index.
@@ -570,14 +456,6 @@ pub proof fn straddler_is_in_no_layer(
 }
 
 // No two layers share any snow, however far apart they are in the list.
-pub proof fn layers_never_overlap(pit: Pit, upper: Size, lower: Size) {
-  require upper < lower < pit.layers.size
-
-  claim pit.layers[upper].span.bottom <= pit.layers[lower].span.top
-
-  if upper + 1 < lower { layers_never_overlap(pit, upper, lower - 1) }
-}
-
 pub spec fn is_in_order(layers: [Layer]) -> Bool {
   every upper in 0..layers.size {
     every lower in upper + 1..layers.size { layers[upper].span.bottom <= layers[lower].span.top }
