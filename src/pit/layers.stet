@@ -73,86 +73,86 @@ pub fn Pit.change_layer(edit self, index: Size, layer: Layer) -> Size {
   claim if fails { self == old self }
 
   proof layers_are_in_order(self)
-  span = layer.span
-  was = @layers[index]
-  @check_room(index, span)
-  if not was.snow.is_blank() { return @replace_layer(index, layer) }
-
-  // The blank snow grows to hold the new layer, which is then cut from it.
-  reach = Span { top: min(span.top, was.span.top), bottom: max(span.bottom, was.span.bottom) }
-  _ = @replace_layer(index, Layer { span: reach })
-  proof layers_are_in_order(self)
-  @add_layer(layer)
+  @check_room(index, layer.span)
+  was = replace(edit @layers[index], layer)
+  close_up_below(edit @layers, index, was)
+  close_up_above(edit @layers, index, was)
 }
 
-// Fails unless the layer can be given this span.
+// Mends the wall below a layer that has just replaced `was`.
+fn close_up_below(edit layers: List<Layer>, index: Size, was: Layer) {
+  bottom = layers[index].span.bottom
+  if was.snow.is_blank() and bottom < was.span.bottom {
+    layers.insert(index + 1, Layer { span: Span { top: bottom, bottom: was.span.bottom } })
+  } else if layers.get(index + 1)?.span.bottom == some(bottom) {
+    _ = layers.remove(index + 1)
+  } else if index + 1 < layers.size {
+    layers[index + 1].span.top = bottom
+  }
+}
+
+// Does the same above the layer, and returns its new index.
+fn close_up_above(edit layers: List<Layer>, index: Size, was: Layer) -> Size {
+  top = layers[index].span.top
+  if was.snow.is_blank() and was.span.top < top {
+    layers.insert(index, Layer { span: Span { top: was.span.top, bottom: top } })
+    index + 1
+  } else if layers.get(index - 1)?.span.top == some(top) {
+    _ = layers.remove(index - 1)
+    index - 1
+  } else {
+    if index > 0 { layers[index - 1].span.bottom = top }
+    index
+  }
+}
+
+// Fails with the first rule that the layer would break if it had this span.
 fn Pit.check_room(self, index: Size, span: Span) {
   require index < @layers.size
 
   claim succeeds == has_room_for(self, index, span)
 
   proof layers_are_in_order(self)
-  was = @layers[index]
-  above = @layers.get(index - 1)
-  below = @layers.get(index + 1)
   if span.bottom > @depth { fail Conflict.below_floor }
-  if not was.snow.is_blank() {
-    if above is none and span.top > 0 { fail Conflict.gap_at_surface }
-    if below is none and span.bottom < @depth { fail Conflict.gap_at_floor }
-  }
-
-  if above is some(upper) and span.top <= upper.span.top {
-    is_taken_in = span.top == upper.span.top and span.contains(upper.span)
-    if not (is_taken_in and upper.snow.is_blank()) { fail Conflict.erases_layer(index - 1) }
-  }
-
-  if below is some(lower) and span.bottom >= lower.span.bottom {
-    is_taken_in = span.bottom == lower.span.bottom and span.contains(lower.span)
-    if not (is_taken_in and lower.snow.is_blank()) { fail Conflict.erases_layer(index + 1) }
-  }
-
-  // If it moves clear of its old place and into one neighbour, the other stretches after it.
-  if was.snow.is_blank() { return }
-  (some(upper), some(lower)) = (above, below) else return
-  if span.top > was.span.bottom and lower.snow.is_blank() and not upper.snow.is_blank() {
-    fail Conflict.covers_blank(index - 1)
-  }
-
-  if span.bottom < was.span.top and upper.snow.is_blank() and not lower.snow.is_blank() {
-    fail Conflict.covers_blank(index + 1)
-  }
+  if @gap_left(index, span) is some(gap) { fail gap }
+  if @erased_neighbour(index, span) is some(erased) { fail Conflict.erases_layer(erased) }
+  if @neighbour_over_blank(index, span) is some(stretched) { fail Conflict.covers_blank(stretched) }
 }
 
-// Moves the neighbours' edges to meet the new layer, drops any that has nothing left, and returns
-// the layer's new index.
-fn Pit.replace_layer(edit self, index: Size, layer: Layer) -> Size {
-  require index < @layers.size
-  proved require if @layers.get(index - 1) is some(above) {
-    above.span.top <= layer.span.top
-  } else {
-    layer.span.top == 0
+// A described layer can't leave the surface or the floor, since it has no neighbour there to follow
+// it.
+fn Pit.gap_left(self, index: Size, span: Span) -> Conflict? {
+  if @layers[index].snow.is_blank() { return none }
+  if index == 0 and span.top > 0 { return :gap_at_surface }
+  if index == @layers.size - 1 and span.bottom < @depth { return :gap_at_floor }
+  none
+}
+
+// A layer can't reach a neighbour's far edge, unless it takes in just the whole of a blank one.
+fn Pit.erased_neighbour(self, index: Size, span: Span) -> Size? {
+  if @layers.get(index - 1) is some(above) and span.top <= above.span.top {
+    if span.top < above.span.top or not above.is_blank_inside(span) { return index - 1 }
   }
 
-  proved require if @layers.get(index + 1) is some(below) {
-    layer.span.bottom <= below.span.bottom
-  } else {
-    layer.span.bottom == @depth
+  if @layers.get(index + 1) is some(below) and span.bottom >= below.span.bottom {
+    if span.bottom > below.span.bottom or not below.is_blank_inside(span) { return index + 1 }
   }
 
-  @layers[index] = layer
-  if @layers.get(index + 1)?.span.bottom == some(layer.span.bottom) {
-    _ = @layers.remove(index + 1)
-  } else if index + 1 < @layers.size {
-    @layers[index + 1].span.top = layer.span.bottom
-  }
+  none
+}
 
-  if @layers.get(index - 1)?.span.top == some(layer.span.top) {
-    _ = @layers.remove(index - 1)
-    return index - 1
-  }
+fn Layer.is_blank_inside(self, outer: Span) -> Bool { @snow.is_blank() and outer.contains(@span) }
 
-  if index > 0 { @layers[index - 1].span.bottom = layer.span.top }
-  index
+// If a described layer moves clear of its old place and into one neighbour, the other stretches
+// after it. That one can't be described if the snow that it would cover is blank.
+fn Pit.neighbour_over_blank(self, index: Size, span: Span) -> Size? {
+  was = @layers[index]
+  if was.snow.is_blank() { return none }
+  is_blank_above = (try @layers.get(index - 1)).snow.is_blank()
+  is_blank_below = (try @layers.get(index + 1)).snow.is_blank()
+  if span.top > was.span.bottom and is_blank_below and not is_blank_above { return index - 1 }
+  if span.bottom < was.span.top and is_blank_above and not is_blank_below { return index + 1 }
+  none
 }
 
 // Gives a layer's place to a neighbour, and returns that neighbour's new index. It's the one above,
