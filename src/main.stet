@@ -12,6 +12,7 @@ import ./export
 import ./grid
 import ./measure { Datum, Thickness }
 import ./sheet_file { SheetFile }
+import ./sheet_json
 import ./view
 
 // Records the layers, temperatures and density samples of a snow pit, and keeps them in FILE.
@@ -117,7 +118,7 @@ fn main() -> u8 {
   // However it ended, the pit may be filled in by tomorrow, so the sheet has to go somewhere.
   if state.stage is :recording(app) {
     state.file.keep(app.sheet) catch e {
-      Console.print(sheet_file.to_json(app.sheet))
+      Console.print(sheet_json.encode(app.sheet))
       return io.report(1, "snowpit: can't save the sheet, so it's printed above: {e}")
     }
   }

@@ -109,7 +109,7 @@ test "of two copies that change one file at once, one saves and the other prints
 }
 
 fn write_sheet(depth: Thickness) {
-  write_file("pit.json", sheet_file.to_json(Sheet { pit: Pit(depth) }))
+  write_file("pit.json", sheet_json.encode(Sheet { pit: Pit(depth) }))
 }
 
 test "whichever sync fails, the sheet survives a power cut or is printed" with scenarios {
@@ -282,7 +282,7 @@ test "whatever happens, a sheet is soon in its file, or NOT SAVED says how to re
           foreign = none
         }
         :replace | :cut_short => {
-          other = sheet_file.to_json(Sheet { pit: Pit(50) })
+          other = sheet_json.encode(Sheet { pit: Pit(50) })
           text = if event is :replace { other[..] } else { other.first_bytes(40) }
           write_file("pit.json", text)
           foreign = text

@@ -1,8 +1,8 @@
 // Keeps a sheet in a JSON file.
 import io
-import json
 import ./pit { Pit }
 import ./sheet { Sheet }
+import ./sheet_json { Stored }
 
 pub type SheetFile {
   path: Path,
@@ -20,15 +20,7 @@ ChangedElsewhere is Shown {
   fn text(self) -> LogLine { "another program has changed the file" }
 }
 
-// A sheet that breaks a pit's rules is refused, and so is one with an unknown field, which the next
-// save would drop.
-pub fn read(path: Path) -> Sheet { sorted(json.decode_saved<Sheet>(io.read(path))) }
-
-// A file that was edited by hand may list its samples in any order.
-fn sorted(take sheet: Sheet) -> Sheet {
-  sheet.pit.sort_samples()
-  sheet
-}
+pub fn read(path: Path) -> Sheet { sheet_json.decode(io.read(path)).sheet() }
 
 // Returns the file and its sheet, which is none if the file doesn't exist yet.
 pub fn open(path: Path) -> (SheetFile, Sheet?) {
@@ -57,14 +49,14 @@ fn SheetFile.overwrite(edit self, sheet: Sheet) {
   path = copy @path
   io.update(path, wait: 1s, contents => {
     if contents is some(bytes) {
-      found = sorted(decode_own(bytes))
+      found = decode_own(bytes).sheet()
       is_ours = @held?.pit == some(found.pit) or @attempted == some(found.pit)
       if not is_ours { fail ChangedElsewhere {} }
       @held = found
     }
 
     @attempted = sheet.pit
-    to_json(sheet).into_bytes()
+    sheet_json.encode(sheet).into_bytes()
   })
 }
 
@@ -74,9 +66,9 @@ fn SheetFile.save_ruler(edit self, sheet: Sheet) {
   path = copy @path
   io.update(path, wait: 1s, contents => {
     found = decode_own(contents else fail ChangedElsewhere {})
-    if sorted(found).pit != sheet.pit { fail ChangedElsewhere {} }
+    if (copy found).sheet().pit != sheet.pit { fail ChangedElsewhere {} }
     @attempted = sheet.pit
-    to_json(Sheet { ..found, datum: sheet.datum }).into_bytes()
+    found.encode_with(sheet.datum).into_bytes()
   }) catch e {
     // An update can fail before it finds that the file is gone, as when its folder has gone too.
     if e is io.Error(error) and io.stat(path) is not none { fail error }
@@ -84,8 +76,8 @@ fn SheetFile.save_ruler(edit self, sheet: Sheet) {
 }
 
 // The file had a sheet when it was last opened or saved, so anything else is another program's.
-fn decode_own(bytes: [u8]) -> Sheet {
-  json.decode_saved<Sheet>(bytes) catch _ { fail ChangedElsewhere {} }
+fn decode_own(bytes: [u8]) -> Stored {
+  sheet_json.decode(bytes) catch _ { fail ChangedElsewhere {} }
 }
 
 // Leaves the sheet in the file, or fails. Another program may have replaced or removed the file
@@ -100,5 +92,3 @@ fn has_pit(path: Path, recorded: Pit) -> Bool {
   (_, found) = open(path) catch _ { return false }
   found?.pit == some(recorded)
 }
-
-pub fn to_json(sheet: Sheet) -> Text { json.pretty(json.encode(sheet)) + "\n" }

@@ -1,3 +1,4 @@
+import json
 import system { FakeDisk }
 import ./measure
 import ./pit { Layer, Pit }
@@ -170,12 +171,12 @@ fn meet(fate: Fate, original: Sheet) {
     :recorded_in => {
       var deeper = copy original
       deeper.pit.set_depth(deeper.pit.depth + 1)
-      io.save(shared_path, to_json(deeper))
+      io.save(shared_path, sheet_json.encode(deeper))
     }
     :removed => io.remove(shared_path)
     :folder_removed => io.remove_tree("pits")
-    :started_anew => io.save(shared_path, to_json(Sheet { pit: Pit(9) }))
-    :put_back => io.save(shared_path, to_json(original))
+    :started_anew => io.save(shared_path, sheet_json.encode(Sheet { pit: Pit(9) }))
+    :put_back => io.save(shared_path, sheet_json.encode(original))
     :spoiled => io.save(shared_path, "shopping list")
   }
 }
@@ -200,7 +201,7 @@ test "whatever becomes of its file, looking never fails, and changes nothing but
 test "a copy that looked at an old sheet can't record over a newer one" {
   io.save("pit.json", example)
   var (looker, seen) = reopen()
-  newer = to_json(Sheet { pit: Pit(9) })
+  newer = sheet_json.encode(Sheet { pit: Pit(9) })
   io.save("pit.json", newer)
   seen.switch_datum()
   looker.save(seen)
