@@ -50,10 +50,10 @@ type State { stage: Stage, file: SheetFile }
 // Recording goes on after a failure, with a warning, and the save is tried again. A sheet that's
 // saved is checked as often, since there may be no terminal left to warn on at the end.
 fn autosave(edit app: App, edit file: SheetFile) {
-  has_new_change = app.save_problem.is_empty() and not file.holds(app.sheet)
+  has_new_change = app.save_problem.is_empty() and file.is_behind(app.sheet)
   if ui.every("save", if has_new_change { save_delay } else { check_delay }) {
     app.save_problem.clear()
-    file.keep(app.sheet) catch e { app.save_problem = "{e}" }
+    file.save(app.sheet) catch e { app.save_problem = "{e}" }
   }
 }
 
@@ -117,7 +117,7 @@ fn main() -> u8 {
 
   // However it ended, the pit may be filled in by tomorrow, so the sheet has to go somewhere.
   if state.stage is :recording(app) {
-    state.file.keep(app.sheet) catch e {
+    state.file.save(app.sheet) catch e {
       Console.print(sheet_json.encode(app.sheet))
       return io.report(1, "snowpit: can't save the sheet, so it's printed above: {e}")
     }

@@ -1,17 +1,25 @@
-// Keeps a sheet in a JSON file.
+// Keeps a sheet in its file, which other copies of the program may have open too.
 import io
 import ./pit { Pit }
 import ./sheet { Sheet }
 import ./sheet_json { Stored }
 
+type Role =
+  // This copy has changed no record. It saves just the ruler, and doesn't mind what becomes of the
+  // file.
+  | looking
+  // A save has found a record changed. From then on, even after undo, this copy's sheet has to be
+  // in the file.
+  | recording
+
 pub type SheetFile {
   path: Path,
-  // The sheet as it was when it was last opened or saved.
-  held: Sheet?,
-  // A save that failed may still have reached the file.
-  attempted: Pit? = none,
-  // False for as long as the sheet has only been looked at, on either ruler.
-  has_recorded: Bool = false,
+  role: Role,
+  // What a change is measured from: the sheet that was opened, or that a save last dealt with. The
+  // file may have changed or gone since, and a copy that's looking may not have written it at all.
+  baseline: Sheet?,
+  // The records of a write that failed, and may have reached the file anyway.
+  unconfirmed: Pit? = none,
 }
 
 pub type ChangedElsewhere {}
@@ -25,70 +33,83 @@ pub fn read(path: Path) -> Sheet { sheet_json.decode(io.read(path)).sheet() }
 // Returns the file and its sheet, which is none if the file doesn't exist yet.
 pub fn open(path: Path) -> (SheetFile, Sheet?) {
   sheet = read(path) catch io.Error { reason: :missing, .. } {
-    return (SheetFile { path, held: none }, none)
+    return (SheetFile { path, role: :looking, baseline: none }, none)
   }
 
-  (SheetFile { path, held: sheet }, sheet)
+  (SheetFile { path, role: :looking, baseline: sheet }, sheet)
 }
 
-pub fn SheetFile.holds(self, sheet: Sheet) -> Bool {
-  @attempted is none and @held is some(held) and held == sheet
+// Whether the sheet has a change that no save has dealt with. This doesn't look at the file.
+pub fn SheetFile.is_behind(self, sheet: Sheet) -> Bool {
+  baseline = @baseline else return true
+  baseline != sheet or @unconfirmed is not none
 }
 
-// Replaces the whole file or none of it, and never overwrites someone else's records. That's a
-// failure, unless the ruler is all that there is to save.
+// Does whatever this copy's role calls for, which may be nothing. If it's recording, its records
+// are then in the file, or this fails. The whole file is replaced, or none of it.
 pub fn SheetFile.save(edit self, sheet: Sheet) {
-  if @held?.pit != some(sheet.pit) { @has_recorded = true }
-  if @has_recorded { @overwrite(sheet) } else { @save_ruler(sheet) }
-  @held = sheet
-  @attempted = none
+  if not @is_behind(sheet) and not @has_lost(sheet.pit) { return }
+  if @baseline?.pit != some(sheet.pit) { @role = :recording }
+  match @role {
+    :looking => @remember_ruler(sheet)
+    :recording => @write_sheet(sheet)
+  }
+
+  @baseline = sheet
+  @unconfirmed = none
 }
 
-// Only the pits are compared, since another copy that has switched the ruler has recorded nothing.
-fn SheetFile.overwrite(edit self, sheet: Sheet) {
+// Whether the file has been replaced or removed since this copy recorded in it. One that can't be
+// read counts too, and the write that follows says why.
+fn SheetFile.has_lost(self, recorded: Pit) -> Bool {
+  if @role is :looking { return false }
+  found = read(@path) catch _ { return true }
+  found.pit != recorded
+}
+
+// Makes the file if it's missing, and never overwrites someone else's records.
+fn SheetFile.write_sheet(edit self, sheet: Sheet) {
   path = copy @path
   io.update(path, wait: 1s, contents => {
     if contents is some(bytes) {
-      found = decode_own(bytes).sheet()
-      is_ours = @held?.pit == some(found.pit) or @attempted == some(found.pit)
-      if not is_ours { fail ChangedElsewhere {} }
-      @held = found
+      found = (sheet_json.decode(bytes) catch _ { fail ChangedElsewhere {} }).sheet()
+      if not @is_own(found.pit) { fail ChangedElsewhere {} }
+
+      // What was found may be the unconfirmed write, and stays ours if this one fails too.
+      @baseline = found
     }
 
-    @attempted = sheet.pit
+    @unconfirmed = sheet.pit
     sheet_json.encode(sheet).into_bytes()
   })
 }
 
-// Leaves the records as the file lists them. If it's gone, or has other records by now, the ruler
-// just isn't remembered.
-fn SheetFile.save_ruler(edit self, sheet: Sheet) {
+// Only pits are compared, since another copy that has switched the ruler has recorded nothing.
+fn SheetFile.is_own(self, found: Pit) -> Bool {
+  @baseline?.pit == some(found) or @unconfirmed == some(found)
+}
+
+// This is no fault. It's just that io.update writes the file unless its function fails.
+type NothingToWrite {}
+
+// If the file is gone, or has other records by now, the ruler just isn't remembered.
+fn SheetFile.remember_ruler(edit self, sheet: Sheet) {
   path = copy @path
   io.update(path, wait: 1s, contents => {
-    found = decode_own(contents else fail ChangedElsewhere {})
-    if (copy found).sheet().pit != sheet.pit { fail ChangedElsewhere {} }
-    @attempted = sheet.pit
+    found = stored_with(sheet.pit, contents) else fail NothingToWrite {}
+    @unconfirmed = sheet.pit
     found.encode_with(sheet.datum).into_bytes()
   }) catch e {
-    // An update can fail before it finds that the file is gone, as when its folder has gone too.
-    if e is io.Error(error) and io.stat(path) is not none { fail error }
+    match e {
+      NothingToWrite(_) => {}
+      // An update can fail before it finds that the file is gone, as when its folder has gone too.
+      io.Error(error) => if io.stat(path) is not none { fail error }
+    }
   }
 }
 
-// The file had a sheet when it was last opened or saved, so anything else is another program's.
-fn decode_own(bytes: [u8]) -> Stored {
-  sheet_json.decode(bytes) catch _ { fail ChangedElsewhere {} }
-}
-
-// Leaves the sheet in the file, or fails. Another program may have replaced or removed the file
-// since the last save, so it's read again, unless the sheet was only looked at.
-pub fn SheetFile.keep(edit self, sheet: Sheet) {
-  if @holds(sheet) and (not @has_recorded or has_pit(@path, sheet.pit)) { return }
-  @save(sheet)
-}
-
-// If the file can't be read, the save that follows says why.
-fn has_pit(path: Path, recorded: Pit) -> Bool {
-  (_, found) = open(path) catch _ { return false }
-  found?.pit == some(recorded)
+// Returns what the file says, if it's a sheet with just these records.
+fn stored_with(records: Pit, contents: [u8]?) -> Stored? {
+  found = sheet_json.decode(try contents) catch _ { return none }
+  if (copy found).sheet().pit == records { found } else { none }
 }

@@ -28,7 +28,7 @@ test "a sheet is the same after it's saved and opened again" {
 
   var file = open("second.json").0
   file.save(sheet)
-  expect file.holds(sheet) and open("second.json").1 == sheet
+  expect not file.is_behind(sheet) and open("second.json").1 == sheet
 }
 
 test "any sheet is the same after it's saved and opened again" (model: Wall, described: Snow) {
@@ -46,7 +46,7 @@ test "a file that another program has filled with something else is left alone" 
   other = each("", "shopping list", example)
   io.save("pit.json", other)
   expect file.save(Sheet { pit: Pit(10) }) fails ChangedElsewhere {}
-  expect file.keep(sheet) fails ChangedElsewhere {}
+  expect file.save(sheet) fails ChangedElsewhere {}
   expect io.read_text("pit.json") == other
 }
 
@@ -99,16 +99,16 @@ test "samples open in the order of their tops, and the file keeps its own until 
   var (recorder, recorded) = reopen()
   var (looker, seen) = reopen()
   expect seen.pit.samples.map(sample => sample.volume.units / 10) == places
-  looker.keep(seen)
+  looker.save(seen)
   expect io.read_text("pit.json") == text
 
   seen.switch_datum()
-  looker.keep(seen)
+  looker.save(seen)
   expect json.decode<Sheet>(io.read("pit.json"))
     == Sheet { ..json.decode<Sheet>(text), datum: :floor }
 
   recorded.pit.set_depth(10)
-  recorder.keep(recorded)
+  recorder.save(recorded)
   expect json.decode<Sheet>(io.read("pit.json")) == recorded
 }
 
@@ -147,13 +147,13 @@ test "a copy that records nothing never costs either copy a save" (turns: List<T
         recorded.switch_datum()
         recorder.save(recorded)
       }
-      :recorder_quits => recorder.keep(recorded)
+      :recorder_quits => recorder.save(recorded)
       :looker_opens => { (looker, seen) = reopen() }
       :looker_switches => {
         seen.switch_datum()
         looker.save(seen)
       }
-      :looker_quits => looker.keep(seen)
+      :looker_quits => looker.save(seen)
     }
 
     expect reopen().1.pit == recorded.pit
@@ -192,8 +192,8 @@ test "whatever becomes of its file, looking never fails, and changes nothing but
     meet(fate, seen)
     before = copy Fs.files
     if switches { seen.switch_datum() }
-    looker.keep(seen)
-    expect looker.holds(seen) and Fs.files.size == before.size
+    looker.save(seen)
+    expect not looker.is_behind(seen) and Fs.files.size == before.size
     if fate is :put_back { expect read(shared_path) == seen } else { expect Fs.files == before }
   }
 }
@@ -207,6 +207,8 @@ test "a copy that looked at an old sheet can't record over a newer one" {
   looker.save(seen)
   seen.pit.set_depth(60)
   expect looker.save(seen) fails ChangedElsewhere {}
-  expect looker.keep(seen) fails ChangedElsewhere {}
+
+  // Trying again makes no difference.
+  expect looker.save(seen) fails ChangedElsewhere {}
   expect io.read_text("pit.json") == newer
 }
