@@ -86,7 +86,7 @@ fn print_table(path: Path, table: export.Table, step: Thickness, from: Datum?) -
   0
 }
 
-fn main() -> u8 {
+pub fn main() -> u8 {
   options = cli.read<Options>("snowpit") catch e { return cli.report(e) }
   if options.csv is some(table) {
     return print_table(

@@ -1,33 +1,21 @@
 // These tests run the real main on a simulated machine, where waiting takes no time.
 import json
 import sim
-import extra/tui
 import server/scenarios {
   CommandResult, HostProcess, becomes_true, read_file, run_command, start_command, write_file,
+}
+import ./features/driver { down, up }
+import ./features/machine {
+  on_machine, press, quit, record, saved, screen, start, start_looking, start_recording, words_on,
+  write_sheet,
 }
 import ./features/pits { crusted_pit, half_described_pit }
 import ./measure { Datum, Thickness }
 import ./pit { Pit }
 import ./sheet { Sheet }
 
-fn screen(program: HostProcess) -> Text {
-  var pane = tui.Pane.new(80, 24, 0)
-  _ = pane.push(program.terminal_output().bytes)
-  pane.frame(0).text()
-}
-
-// Types the keys, and waits for the screen to show the text.
-fn press(program: HostProcess, keys: Str, expected: Str) {
-  program.type_text(keys)
-  expect becomes_true(5s, () => screen(program).contains(expected))
-}
-
-fn start() -> HostProcess { start_command("pit.json", has_terminal: true) }
-
-fn saved(name: Str = "pit.json") -> Sheet? { json.try_decode<Sheet>(try read_file(name)) }
-
 test "a sheet is saved as it changes, and carries on after a power cut" with scenarios {
-  scenarios.run(main, autostart: false, () => {
+  on_machine(() => {
     press(start(), "120\ra\r20\rrg\rp\rh", "100–120")
     scenarios.wait(1s)
     scenarios.power_loss()
@@ -41,7 +29,7 @@ test "a sheet is saved as it changes, and carries on after a power cut" with sce
 
 test "the last change is saved on quitting, and on Ctrl-C" with scenarios {
   (key, exit_code) = each(("q", 0), ("\x03", 130))
-  scenarios.run(main, autostart: false, () => {
+  on_machine(() => {
     program = start()
     program.type_text("120\r{key}")
     expect program.wait_for_exit(1s) == exit_code and saved()?.pit.depth == 120
@@ -51,7 +39,7 @@ test "the last change is saved on quitting, and on Ctrl-C" with scenarios {
 test "the last change is saved when the terminal hangs up or the program is stopped"
     with scenarios {
   is_hangup = each(false, true)
-  scenarios.run(main, autostart: false, () => {
+  on_machine(() => {
     program = start()
     press(program, "", "Pit depth")
     program.type_text("120\r")
@@ -62,7 +50,7 @@ test "the last change is saved when the terminal hangs up or the program is stop
 }
 
 test "Esc on a new file's first form quits, and makes no file" with scenarios {
-  scenarios.run(main, autostart: false, () => {
+  on_machine(() => {
     program = start()
     press(program, "12", "Pit depth")
     program.type_text("\x1b")
@@ -71,7 +59,7 @@ test "Esc on a new file's first form quits, and makes no file" with scenarios {
 }
 
 test "Esc cancels a form even if the next key arrives with it" with scenarios {
-  scenarios.run(main, autostart: false, () => {
+  on_machine(() => {
     program = start()
     press(program, "100\r3a10\r3\r100\r30\re", "Esc cancel")
     program.type_text("\x1ba50\r\r\r25\rq")
@@ -82,7 +70,7 @@ test "Esc cancels a form even if the next key arrives with it" with scenarios {
 }
 
 test "a full disk is reported until there's room again" with scenarios {
-  scenarios.run(main, autostart: false, () => {
+  on_machine(() => {
     program = start()
     scenarios.set_disk_fault(:full)
     press(program, "120\r", "NOT SAVED")
@@ -93,7 +81,7 @@ test "a full disk is reported until there's room again" with scenarios {
 }
 
 test "of two copies that change one file at once, one saves and the other prints" with scenarios {
-  scenarios.run(main, autostart: false, () => {
+  on_machine(() => {
     (first, second) = (start(), start())
     press(first, "100", "Pit depth")
     press(second, "200", "Pit depth")
@@ -108,16 +96,10 @@ test "of two copies that change one file at once, one saves and the other prints
   })
 }
 
-fn write_sheet(depth: Thickness) {
-  write_file("pit.json", sheet_json.encode(Sheet { pit: Pit(depth) }))
-}
-
 test "whichever sync fails, the sheet survives a power cut or is printed" with scenarios {
   good_syncs = each(0..4)
-  scenarios.run(main, autostart: false, () => {
-    write_sheet(120)
-    program = start()
-    press(program, "", "120 cm deep")
+  on_machine(() => {
+    program = start_looking()
     scenarios.set_disk_fault(:error_after(good_syncs), optional: good_syncs >= 2)
     program.type_text("d130\rq")
     exit_code = program.wait_for_exit(5s)
@@ -134,10 +116,8 @@ test "whichever sync fails, the sheet survives a power cut or is printed" with s
 test "a power cut at any point in a save leaves the old sheet or the new one" with scenarios {
   last_operation = 40
   operation = each(1..=last_operation)
-  scenarios.run(main, autostart: false, () => {
-    write_sheet(120)
-    program = start()
-    press(program, "", "120 cm deep")
+  on_machine(() => {
+    program = start_looking()
     (_, cut) = sim.pause_at_file_operation(
       operation,
       1m,
@@ -154,40 +134,31 @@ test "a power cut at any point in a save leaves the old sheet or the new one" wi
     expect saved()?.pit.depth == 130 or (cut is not none and saved()?.pit.depth == 120)
 
     resumed = start()
-    resumed.type_text("d140\rq")
-    expect resumed.wait_for_exit(5s) == 0 and saved()?.pit.depth == 140
+    expect quit(resumed, "d140\r") == 0 and saved()?.pit.depth == 140
   })
 }
 
 test "quitting prints a sheet that another program has replaced since it was saved" with scenarios {
-  scenarios.run(main, autostart: false, () => {
-    program = start()
-    press(program, "120\r", "120 cm deep")
-    expect becomes_true(1s, () => saved()?.pit.depth == 120)
+  on_machine(() => {
+    program = start_recording()
     write_sheet(50)
-    program.type_text("q")
-    expect program.wait_for_exit(5s) == 1 and saved()?.pit.depth == 50
+    expect quit(program) == 1 and saved()?.pit.depth == 50
     expect program.terminal_output().contains("\"depth_cm\": 120")
   })
 }
 
 test "quitting puts back a file that was removed after it was saved" with scenarios {
-  scenarios.run(main, autostart: false, () => {
-    program = start()
-    press(program, "120\r", "120 cm deep")
-    expect becomes_true(1s, () => saved()?.pit.depth == 120)
+  on_machine(() => {
+    program = start_recording()
     scenarios.remove_file("pit.json")
-    program.type_text("q")
-    expect program.wait_for_exit(5s) == 0 and saved()?.pit.depth == 120
+    expect quit(program) == 0 and saved()?.pit.depth == 120
   })
 }
 
 test "a file that's replaced while the sheet is idle is reported before the terminal closes"
     with scenarios {
-  scenarios.run(main, autostart: false, () => {
-    program = start()
-    press(program, "120\r", "120 cm deep")
-    expect becomes_true(1s, () => saved()?.pit.depth == 120)
+  on_machine(() => {
+    program = start_recording()
     write_sheet(50)
     press(program, "", "NOT SAVED")
     expect saved()?.pit.depth == 50
@@ -196,9 +167,8 @@ test "a file that's replaced while the sheet is idle is reported before the term
 
 test "a file that's removed while the sheet is idle is back before the battery dies"
     with scenarios {
-  scenarios.run(main, autostart: false, () => {
-    press(start(), "120\r", "120 cm deep")
-    expect becomes_true(1s, () => saved()?.pit.depth == 120)
+  on_machine(() => {
+    _ = start_recording()
     scenarios.remove_file("pit.json")
     scenarios.wait(5s)
     scenarios.power_loss()
@@ -211,8 +181,7 @@ const replaced = "another program has changed the file"
 // Does as the warning says, and puts what's printed in rescued.json.
 fn rescue(program: HostProcess, reason: Str) {
   press(program, "", "NOT SAVED (q prints the sheet): {reason}")
-  program.type_text("q")
-  expect program.wait_for_exit(5s) == 1
+  expect quit(program) == 1
   output = program.terminal_output()
   (some(first), some(last)) =
     (output.find('{'), output.find_last('}')) else panic("nothing was printed")
@@ -220,9 +189,9 @@ fn rescue(program: HostProcess, reason: Str) {
 }
 
 test "NOT SAVED says how to rescue the pit, and the printed sheet opens" with scenarios {
-  scenarios.run(main, autostart: false, () => {
-    program = start()
-    press(program, "120\ra\r20\rrg\rp\r", "RG P")
+  on_machine(() => {
+    program = start_recording()
+    press(program, "a\r20\rrg\rp\r", "RG P")
     expect becomes_true(1s, () => saved()?.pit.layers.size == 2)
     recorded = saved()
     write_sheet(50)
@@ -230,16 +199,15 @@ test "NOT SAVED says how to rescue the pit, and the printed sheet opens" with sc
 
     rescue(program, replaced)
     expect read_file("pit.json") == other and saved("rescued.json") == recorded
-    press(start_command("rescued.json", has_terminal: true), "", "RG P")
+    press(start(file: "rescued.json"), "", "RG P")
   })
 }
 
 test "a sheet with every kind of record is rescued from a full disk" with scenarios {
   keys = "120\ra\r20\rrg\rp\r2a5\r-7.25\r3a18\r3.5\r100\r31.25\rh"
-  scenarios.run(main, autostart: false, () => {
-    with_room = start_command("kept.json", has_terminal: true)
-    with_room.type_text("{keys}q")
-    expect with_room.wait_for_exit(5s) == 0 and saved("kept.json")?.pit.samples.size == 1
+  on_machine(() => {
+    with_room = start(file: "kept.json")
+    expect quit(with_room, keys) == 0 and saved("kept.json")?.pit.samples.size == 1
 
     program = start()
     scenarios.set_disk_fault(:full)
@@ -255,10 +223,8 @@ type Event = dig | undo | switch_ruler | pause(tenths: u8) | remove | replace | 
 test "whatever happens, a sheet is soon in its file, or NOT SAVED says how to rescue it" (
   events: List<Event>,
 ) with scenarios {
-  scenarios.run(main, autostart: false, () => {
-    program = start()
-    press(program, "120\r", "120 cm deep")
-    expect becomes_true(1s, () => saved()?.pit.depth == 120)
+  on_machine(() => {
+    program = start_recording()
 
     // `foreign` is what another program last left in the file, if that's still there.
     var depth = 120, datum = Datum.surface, foreign: Text? = none
@@ -305,62 +271,50 @@ test "whatever happens, a sheet is soon in its file, or NOT SAVED says how to re
 
 test "undoing a change that couldn't be saved doesn't make the sheet count as saved"
     with scenarios {
-  scenarios.run(main, autostart: false, () => {
-    write_sheet(120)
-    program = start()
-    press(program, "", "120 cm deep")
+  on_machine(() => {
+    program = start_looking()
     write_sheet(50)
     press(program, "d130\r", "NOT SAVED")
-    program.type_text("uq")
-    expect program.wait_for_exit(5s) == 1 and saved()?.pit.depth == 50
+    expect quit(program, "u") == 1 and saved()?.pit.depth == 50
     expect program.terminal_output().contains("\"depth_cm\": 120")
   })
 }
 
 test "undo takes back a record and not a switch of the ruler, in the file too" with scenarios {
-  scenarios.run(main, autostart: false, () => {
+  on_machine(() => {
     record(half_described_pit)
     recorded = saved() else panic("it was recorded")
     program = start()
     press(program, "2a10\r-5\rhu", "Undone.")
     expect screen(program).contains("Height from the floor")
     expect screen(program).contains("Press a to add the first.")
-    program.type_text("q")
-    expect program.wait_for_exit(5s) == 0 and saved() == Sheet { ..recorded, datum: :floor }
+    expect quit(program) == 0 and saved() == Sheet { ..recorded, datum: :floor }
   })
 }
 
 test "a copy that only looked at the sheet quits quietly after another changes it" with scenarios {
-  scenarios.run(main, autostart: false, () => {
-    write_sheet(120)
-    program = start()
-    press(program, "", "120 cm deep")
+  on_machine(() => {
+    program = start_looking()
     write_sheet(50)
-    program.type_text("2q")
-    expect program.wait_for_exit(5s) == 0 and saved()?.pit.depth == 50
+    expect quit(program, "2") == 0 and saved()?.pit.depth == 50
   })
 }
 
 test "recording is still saved after a second copy looks at the heights" with scenarios {
-  scenarios.run(main, autostart: false, () => {
-    recorder = start()
-    press(recorder, "120\r", "120 cm deep")
-    expect becomes_true(1s, () => saved()?.pit.depth == 120)
+  on_machine(() => {
+    recorder = start_recording()
     looker = start()
     press(looker, "h", "Height from the floor")
     expect becomes_true(1s, () => saved()?.datum == some(:floor))
 
     recorder.type_text("d130\r")
     expect becomes_true(1s, () => saved()?.pit.depth == 130)
-    for program in [looker, recorder] {
-      program.type_text("q")
-      expect program.wait_for_exit(5s) == 0 and saved()?.pit.depth == 130
-    }
+    for program in [looker, recorder] { expect quit(program) == 0 and saved()?.pit.depth == 130 }
   })
 }
 
 test "a file that isn't a sheet is left alone" with scenarios {
-  scenarios.run(main, autostart: false, () => {
+  on_machine(() => {
     write_file("pit.json", "shopping list")
     result = run_command("pit.json")
     expect result.exit_code == 1 and result.stderr.contains("can't open the sheet")
@@ -369,18 +323,11 @@ test "a file that isn't a sheet is left alone" with scenarios {
 }
 
 test "it says so if there's no terminal" with scenarios {
-  scenarios.run(main, autostart: false, () => {
+  on_machine(() => {
     result = run_command("pit.json")
     expect result.exit_code == 1 and result.stderr.contains("can't use the terminal")
     expect read_file("pit.json") is none
   })
-}
-
-// Types the keys into pit.json, and quits.
-fn record(keys: Str) {
-  program = start()
-  program.type_text("{keys}q")
-  expect program.wait_for_exit(5s) == 0
 }
 
 // Its last layer is blank, and its second sample reaches from the first layer to the third.
@@ -402,7 +349,7 @@ const layers_header = "layer,top_depth_cm,bottom_depth_cm,grain,hardness,{profil
 const grid_header = "top_depth_cm,bottom_depth_cm,{profile_columns}"
 
 test "the layers are printed with their profile, and what isn't known is empty" with scenarios {
-  scenarios.run(main, autostart: false, () => {
+  on_machine(() => {
     record(partly_known_pit)
     press(start(), "", "117.6 mm so far (7 cm unknown, 12 cm sampled, 26 cm inferred)")
     expect_table("--csv layers", [
@@ -416,7 +363,7 @@ test "the layers are printed with their profile, and what isn't known is empty" 
 }
 
 test "the grid is printed in steps of 10 cm, or of the size that's asked for" with scenarios {
-  scenarios.run(main, autostart: false, () => {
+  on_machine(() => {
     record(partly_known_pit)
     expect_table("--csv grid", [
       grid_header,
@@ -436,7 +383,7 @@ test "the grid is printed in steps of 10 cm, or of the size that's asked for" wi
 }
 
 test "from the floor, the grid's short row is at the surface" with scenarios {
-  scenarios.run(main, autostart: false, () => {
+  on_machine(() => {
     record(partly_known_pit)
     expect_table("--csv grid --step 20 --from floor", [
       "top_height_cm,bottom_height_cm,{profile_columns}",
@@ -448,7 +395,7 @@ test "from the floor, the grid's short row is at the surface" with scenarios {
 }
 
 test "printed water is exact, where the Water line is rounded" with scenarios {
-  scenarios.run(main, autostart: false, () => {
+  on_machine(() => {
     record("10\ra\r5\rrg\rp\ra\r\rfc\r4f\r3a1\r3\r99\r30\ra3\r3\r100\r25.25\r")
     press(start(), "", "16.9 mm so far")
     expect_table("--csv grid --step 3.5", [
@@ -482,7 +429,7 @@ test "temperatures are printed on the ruler that the file remembers, or the one 
     "15,-22.50,,",
   ]
 
-  scenarios.run(main, autostart: false, () => {
+  on_machine(() => {
     record(partly_known_pit)
     expect_table("--csv temps", depths)
     expect_table("--csv temps --from floor", heights)
@@ -495,7 +442,7 @@ test "temperatures are printed on the ruler that the file remembers, or the one 
 const samples_header = "top_depth_cm,bottom_depth_cm,volume_cm3,mass_g,density_kg_m3,layer"
 
 test "a printed sample has its layer, or is called mixed" with scenarios {
-  scenarios.run(main, autostart: false, () => {
+  on_machine(() => {
     record(partly_known_pit)
     record("h")
     expect_table("--csv samples --from surface", [
@@ -521,7 +468,7 @@ test "samples are printed from the surface down, whatever their order in the fil
     }}
     """
 
-  scenarios.run(main, autostart: false, () => {
+  on_machine(() => {
     write_file("pit.json", sheet)
     expect_table("--csv samples", [
       samples_header,
@@ -533,7 +480,7 @@ test "samples are printed from the surface down, whatever their order in the fil
 }
 
 test "a pit with nothing recorded prints no records" with scenarios {
-  scenarios.run(main, autostart: false, () => {
+  on_machine(() => {
     record("30\r")
     expect_table("--csv temps", ["depth_cm,celsius,gradient_c_per_m,steep"])
     expect_table("--csv samples", [samples_header])
@@ -543,7 +490,7 @@ test "a pit with nothing recorded prints no records" with scenarios {
 
 test "a file that's missing or isn't a sheet prints nothing, and is left alone" with scenarios {
   contents: Text? = each(none, "", "shopping list")
-  scenarios.run(main, autostart: false, () => {
+  on_machine(() => {
     if contents is some(text) { write_file("pit.json", text) }
     for table in export.Table.all {
       result = run_command("--csv {table.name} pit.json")
@@ -553,7 +500,7 @@ test "a file that's missing or isn't a sheet prints nothing, and is left alone" 
   })
 }
 
-test "a wrong option exits with 2, and only says why" with scenarios {
+test "a wrong option exits with 2 and only says why, before the file is looked at" with scenarios {
   mistakes = [
     ("--csv water", "--csv has to be one of"),
     ("--csv grid --step 0", "--step must be more than 0 and at most 500000"),
@@ -565,19 +512,30 @@ test "a wrong option exits with 2, and only says why" with scenarios {
     ("--step 10", "--step needs --csv grid"),
     ("--csv grid --from top", "--from has to be one of"),
     ("--from floor", "--from needs --csv"),
+    ("--cutter 0", "--cutter must be more than 0 and at most 500000"),
+    ("--cutter -3", "--cutter must be more than 0 and at most 500000"),
+    ("--cutter 500000.1", "--cutter must be more than 0 and at most 500000"),
+    ("--cutter 0.25", "--cutter has to be a number with at most 1 decimal"),
+    ("--cutter wide", "--cutter has to be a number"),
+    ("--cutter 3 --csv layers", "--cutter can't be used with --csv"),
   ]
 
-  scenarios.run(main, autostart: false, () => {
-    record(partly_known_pit)
-    for (options, reason) in mistakes {
-      result = run_command("{options} pit.json")
-      expect result.exit_code == 2 and result.stdout.is_empty() and result.stderr.contains(reason)
+  on_machine(() => {
+    record(crusted_pit)
+    write_file("list.txt", "shopping list")
+    for name in ["pit.json", "list.txt", "missing.json"] {
+      before = read_file(name)
+      for (options, reason) in mistakes {
+        result = run_command("{options} {name}")
+        expect result.exit_code == 2 and result.stdout.is_empty() and result.stderr.contains(reason)
+        expect read_file(name) == before
+      }
     }
   })
 }
 
 test "a command line with no FILE exits with 2, and prints nothing" with scenarios {
-  scenarios.run(main, autostart: false, () => {
+  on_machine(() => {
     result = run_command(each("--csv layers", ""))
     expect result.exit_code == 2 and result.stdout.is_empty()
   })
@@ -588,10 +546,8 @@ test "a table is printed whole while the sheet is being saved, and costs it noth
   last_operation = 40
   operation = each(1..=last_operation)
   header = "depth_cm,celsius,gradient_c_per_m,steep\n"
-  scenarios.run(main, autostart: false, () => {
-    write_sheet(120)
-    program = start()
-    press(program, "", "120 cm deep")
+  on_machine(() => {
+    program = start_looking()
     (_, paused) = sim.pause_at_file_operation(
       operation,
       1m,
@@ -607,27 +563,17 @@ test "a table is printed whole while the sheet is being saved, and costs it noth
 
     // So no operation was left out.
     if operation == last_operation { expect paused is none }
-    program.type_text("q")
-    expect program.wait_for_exit(5s) == 0
+    expect quit(program) == 0
     expect run_command("--csv temps pit.json").stdout == header + "5,-7.00,,\n"
   })
 }
 
 test "the help shows how to print a table" with scenarios {
-  scenarios.run(main, autostart: false, () => {
+  on_machine(() => {
     result = run_command("--help")
     expect result.exit_code == 0 and result.stdout.contains("snowpit --csv grid --step 5 pit.json")
     expect result.stdout.contains("layers, grid, temps, samples")
   })
-}
-
-fn start_with_cutter(height: Str) -> HostProcess {
-  start_command("--cutter {height} pit.json", has_terminal: true)
-}
-
-// Returns the screen, with each run of spaces made into one.
-fn words_on(program: HostProcess) -> Text {
-  screen(program).lines().map(line => line.words().list().join(" ")).join("\n")
 }
 
 // Types the keys, and waits for the To sample line to say just this.
@@ -651,10 +597,10 @@ fn expect_needed(program: HostProcess, keys: Str, rows: [Str]) {
 test "a cutter leaves thinner layers off the list on either ruler, and the water as it was"
     with scenarios {
   water = "79.1 mm so far (38 cm unknown, 6 cm sampled, 16 cm inferred)"
-  scenarios.run(main, autostart: false, () => {
+  on_machine(() => {
     record(crusted_pit)
     press(start(), "", water)
-    program = start_with_cutter("3")
+    program = start("--cutter 3")
     press(program, "", water)
     expect_list(program, "", "3 layers: #3, 5, 6")
     expect_needed(program, "4", [
@@ -674,55 +620,53 @@ test "a cutter leaves thinner layers off the list on either ruler, and the water
 test "a layer that's as thick as the cutter is listed, and so is a blank one of any thickness"
     with scenarios {
   (options, finding) = each(
-    ("--cutter 3.1 ", "2 layers: #5, 6"),
-    ("--cutter 1 ", "5 layers: #2, 3, 4, 5, 6"),
+    ("--cutter 3.1", "2 layers: #5, 6"),
+    ("--cutter 1", "5 layers: #2, 3, 4, 5, 6"),
     ("", "5 layers: #2, 3, 4, 5, 6"),
-    ("--cutter 0.1 ", "5 layers: #2, 3, 4, 5, 6"),
-    ("--cutter 500000 ", "1 layer: #6"),
+    ("--cutter 0.1", "5 layers: #2, 3, 4, 5, 6"),
+    ("--cutter 500000", "1 layer: #6"),
   )
 
-  scenarios.run(main, autostart: false, () => {
+  on_machine(() => {
     record(crusted_pit)
-    expect_list(start_command("{options}pit.json", has_terminal: true), "", finding)
+    expect_list(start(options), "", finding)
   })
 }
 
 test "a sample from the Needed table is saved, and the cutter isn't" with scenarios {
-  scenarios.run(main, autostart: false, () => {
+  on_machine(() => {
     record(crusted_pit)
-    program = start_with_cutter("3")
+    program = start("--cutter 3")
     press(program, "4a", "New sample")
     expect ["Top 21 ", "Cutter height 3 ", "Volume 100 "].all(
       offer => words_on(program).contains(offer)
     )
     expect_list(program, "\r\r\r28\r", "2 layers: #5, 6")
-    program.type_text("q")
-    expect program.wait_for_exit(5s) == 0
+    expect quit(program) == 0
     expect_list(start(), "", "4 layers: #2, 4, 5, 6")
   })
 }
 
 test "with a cutter, the list follows each entry, deletion and undo" with scenarios {
-  down = "\x1b[B"
-  scenarios.run(main, autostart: false, () => {
+  on_machine(() => {
     record(crusted_pit + each("", "h"))
-    program = start_with_cutter("3")
+    program = start("--cutter 3")
     edge = if saved()?.datum == some(:floor) { "33" } else { "" }
     expect_list(program, "{down.repeat(3)}e{edge}\r3\r\r\r", "4 layers: #3, 4, 5, 6")
     expect_list(program, "u", "3 layers: #3, 5, 6")
     expect_list(program, "{down.repeat(2)}e\r\rif\r\r", "2 layers: #3, 5")
 
     // Layer 4 takes the place of the one below it.
-    expect_list(program, "\x1b[Ax", "2 layers: #3, 4")
+    expect_list(program, "{up}x", "2 layers: #3, 4")
     expect_list(program, "u", "2 layers: #3, 5")
   })
 }
 
 test "a sample that's smaller than the cutter can be recorded in a layer that's left off"
     with scenarios {
-  scenarios.run(main, autostart: false, () => {
+  on_machine(() => {
     record(crusted_pit)
-    program = start_with_cutter("3")
+    program = start("--cutter 3")
     press(program, "3a24.5\r2\r50\r20\r", "400.0 kg/m³, from layer 4.")
     press(program, "1", "Thick")
     expect words_on(program).contains("4 24–26.9 2.9 MF K 400.0\n")
@@ -733,41 +677,16 @@ test "a sample that's smaller than the cutter can be recorded in a layer that's 
 test "a long list counts just the layers that the cutter fits in, in a new file too"
     with scenarios {
   finding = "30 layers: #2, 4, 6, 8, 10, 12, 14, 16, 18, 20, 22, 24 and 18 more"
-  scenarios.run(main, autostart: false, () => {
-    program = start_with_cutter("3")
+  on_machine(() => {
+    program = start("--cutter 3")
     expect_list(program, "300\r" + "a\r1\rif\ri\ra\r9\rrg\rp\r".repeat(30), finding)
-    program.type_text("q")
-    expect program.wait_for_exit(5s) == 0
-    expect_list(start_with_cutter("3"), "", finding)
-  })
-}
-
-test "a wrong cutter exits with 2 and only says why, before the file is looked at" with scenarios {
-  mistakes = [
-    ("--cutter 0", "--cutter must be more than 0 and at most 500000"),
-    ("--cutter -3", "--cutter must be more than 0 and at most 500000"),
-    ("--cutter 500000.1", "--cutter must be more than 0 and at most 500000"),
-    ("--cutter 0.25", "--cutter has to be a number with at most 1 decimal"),
-    ("--cutter wide", "--cutter has to be a number"),
-    ("--cutter 3 --csv layers", "--cutter can't be used with --csv"),
-  ]
-
-  scenarios.run(main, autostart: false, () => {
-    record(crusted_pit)
-    write_file("list.txt", "shopping list")
-    for name in ["pit.json", "list.txt", "missing.json"] {
-      before = read_file(name)
-      for (options, reason) in mistakes {
-        result = run_command("{options} {name}")
-        expect result.exit_code == 2 and result.stdout.is_empty() and result.stderr.contains(reason)
-        expect read_file(name) == before
-      }
-    }
+    expect quit(program) == 0
+    expect_list(start("--cutter 3"), "", finding)
   })
 }
 
 test "the help describes the cutter" with scenarios {
-  scenarios.run(main, autostart: false, () => {
+  on_machine(() => {
     help = run_command("--help").stdout
     expect help.contains("--cutter CM") and help.contains("your cutter's height")
   })
@@ -780,9 +699,9 @@ fn expect_offers(program: HostProcess, keys: Str, offers: [Str]) {
 }
 
 test "my own cutter is offered after I've borrowed another" with scenarios {
-  scenarios.run(main, autostart: false, () => {
+  on_machine(() => {
     record(crusted_pit)
-    program = start_with_cutter("3")
+    program = start("--cutter 3")
     expect_offers(program, "3a24.5\r2\r50\r20\r4a", ["Top 21", "Cutter height 3", "Volume 100"])
     expect_list(program, "\r\r\r28\r1", "2 layers: #5, 6")
     expect becomes_true(5s, () => words_on(program).contains("3 21–24 3 FC 4F 280.0\n"))
@@ -790,14 +709,14 @@ test "my own cutter is offered after I've borrowed another" with scenarios {
 }
 
 test "a cutter that has taken no sample is offered with no volume" with scenarios {
-  scenarios.run(main, autostart: false, () => {
+  on_machine(() => {
     record(crusted_pit)
-    expect_offers(start_with_cutter("2"), "4a", ["Top 21.5", "Cutter height 2", "Volume"])
+    expect_offers(start("--cutter 2"), "4a", ["Top 21.5", "Cutter height 2", "Volume"])
   })
 }
 
 test "a layer that's thinner than the offered height is offered its own edge" with scenarios {
-  scenarios.run(main, autostart: false, () => {
+  on_machine(() => {
     record(crusted_pit)
     program = start()
     expect_offers(program, "4a", ["Top 20", "Cutter height 3", "Volume 100"])
@@ -806,17 +725,17 @@ test "a layer that's thinner than the offered height is offered its own edge" wi
 }
 
 test "an offered sample that would pass the floor is refused" with scenarios {
-  scenarios.run(main, autostart: false, () => {
+  on_machine(() => {
     record(crusted_pit)
-    program = start_with_cutter("3")
-    expect_offers(program, "4\x1b[B\x1b[Ba", ["Top 58"])
+    program = start("--cutter 3")
+    expect_offers(program, "4{down}{down}a", ["Top 58"])
     press(program, "\r\r\r20\r", "Cutter height can be at most 2 cm there.")
   })
 }
 
 test "h in a copy that's only looking doesn't bring back a renamed file" with scenarios {
   pause = each(0s, 5s)
-  scenarios.run(main, autostart: false, () => {
+  on_machine(() => {
     record(crusted_pit)
     looker = start()
     press(looker, "", "60 cm deep")
@@ -828,18 +747,16 @@ test "h in a copy that's only looking doesn't bring back a renamed file" with sc
     looker.type_text("h")
     scenarios.wait(pause)
     expect not screen(looker).contains("NOT SAVED")
-    looker.type_text("q")
-    expect looker.wait_for_exit(5s) == 0 and read_file("pit.json") is none
+    expect quit(looker) == 0 and read_file("pit.json") is none
 
-    recorder.type_text("50\r2a0\r-5\rq")
-    expect recorder.wait_for_exit(5s) == 0
+    expect quit(recorder, "50\r2a0\r-5\r") == 0
     expect saved()?.pit.depth == 50 and saved()?.pit.readings.size == 1
   })
 }
 
 test "a copy saves while others switch the ruler at the same moment" with scenarios {
   position = each(0..3)
-  scenarios.run(main, autostart: false, () => {
+  on_machine(() => {
     write_sheet(120)
     copies = [start(), start(), start()]
     for program in copies { press(program, "", "120 cm deep") }
@@ -866,7 +783,7 @@ fn write_pit_with_late_sample() -> Text {
 
 test "a sample that's added by hand takes its place by depth, and isn't offered as the deepest"
     with scenarios {
-  scenarios.run(main, autostart: false, () => {
+  on_machine(() => {
     edited = write_pit_with_late_sample()
     record("")
     expect read_file("pit.json") == edited
@@ -881,13 +798,12 @@ test "a sample that's added by hand takes its place by depth, and isn't offered 
 
     press(program, "1", "Thick")
     expect words_on(program).contains("5 26.9–58 31.1 DH F 200.0\n")
-    program.type_text("q")
-    expect program.wait_for_exit(5s) == 0 and saved()?.pit.samples.size == 4
+    expect quit(program) == 0 and saved()?.pit.samples.size == 4
   })
 }
 
 test "switching the ruler leaves the samples in the order that the file has them" with scenarios {
-  scenarios.run(main, autostart: false, () => {
+  on_machine(() => {
     edited = json.decode<Sheet>(write_pit_with_late_sample())
     record("h")
     expect saved() == Sheet { ..edited, datum: :floor }

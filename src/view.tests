@@ -1,35 +1,9 @@
 // A Session runs the view with no terminal.
+import ./features/driver {
+  Answer, Driver, Step, down, escape, opened, screen_after, select_row, sheet_after, up,
+}
 import ./features/pits {
   crusted_pit, four_temperatures, full_sheet, half_described_pit, three_layers, two_samples,
-}
-
-const up = "\x1b[A"
-const down = "\x1b[B"
-const escape = "\x1b"
-
-type Driver { stage: Stage = Stage.new(), session: ui.Session = ui.Session.new((80, 24)) }
-
-// Types the keys, and returns the text on the screen, with each run of spaces made into one.
-fn Driver.press(edit self, keys: Str) -> Text {
-  @session.send_keys(keys, uses_alt: false)
-  frame = @session.render((edit provider) => with ui.View = edit provider { show(edit @stage) })
-  frame.text().lines().map(line => line.words().list().join(" ")).join("\n")
-}
-
-fn Driver.sheet(self) -> Sheet {
-  :recording(app) = @stage else panic("the pit has no depth yet")
-  app.sheet
-}
-
-fn sheet_after(keys: Str) -> Sheet {
-  var driver = Driver {}
-  _ = driver.press(keys)
-  driver.sheet()
-}
-
-fn screen_after(keys: Str) -> Text {
-  var driver = Driver {}
-  driver.press(keys)
 }
 
 test "a new sheet asks for the pit's depth" {
@@ -285,9 +259,6 @@ test "accepting any record's form as it stands changes nothing, on either ruler"
   expect not driver.press(accept).contains("Esc cancel") and driver.sheet() == before
 }
 
-// Selects a row of a table, counting from 0.
-fn select_row(tab: Int, row: Int) -> Text { "{tab}{up.repeat(3)}{down.repeat(row)}" }
-
 test "x deletes the selected temperature or sample, and no other record" {
   row = each(0..3)
   start = full_sheet + each("", "h")
@@ -329,8 +300,8 @@ test "each refusal says why, and leaves nothing to undo" {
     ("d97.9\r", "That would leave a sample below the floor."),
   )
 
-  start = sheet_after("{full_sheet}a95\r\r\r30\r")
-  var driver = Driver { stage: :recording(App(start)) }
+  var driver = opened("{full_sheet}a95\r\r\r30\r")
+  start = driver.sheet()
   expect driver.press(keys).contains(reason) and driver.sheet() == start
   _ = driver.press(escape)
   expect driver.press("u").contains("nothing to undo")
@@ -368,48 +339,10 @@ test "e and x do nothing in an empty table" {
   expect not screen.contains("Esc cancel") and not screen.contains("Deleted")
 }
 
-// The answers are few and close together, so that records often meet.
-table Answer | text: Str {
-  offered    | ""
-  zero       | "0"
-  least      | "0.1"
-  small      | "3"
-  boundary   | "30"
-  floor      | "100"
-  most       | "500000"
-  cold       | "-9"
-  coldest    | "-273.15"
-  grain      | "fc"
-  hardness   | "k"
-}
-
-type Step = key(u8) | fill(opens: u8, Answer, Answer, Answer, Answer)
-
-fn Step.keys(self) -> Text {
-  singles = ["1", "2", "3", "4", up, down, "x", "u", "h", "p", "+", "-", "\t", "\x1b[C", "\x1b[F"]
-  match self {
-    :key(choice) => singles[choice % singles.size]
-    :fill(opens, _, _, _, _) => ["a", "e", "d"][opens % 3]
-  }
-}
-
-// Takes a step, and cancels any form that it leaves open.
-fn Driver.take_step(edit self, step: Step) -> Text {
-  var screen = @press(step.keys())
-  :fill(_, first, second, third, fourth) = step else return screen
-  for answer in [first, second, third, fourth] {
-    if screen.contains("Esc cancel") { screen = @press("{answer.text}\r") }
-  }
-
-  @press(escape)
-}
-
 // A panic in the view would fail this too.
 test "whatever is typed, undo leads back to the pit that it began with" (steps: List<Step>) {
-  var driver = Driver {}
-  _ = driver.press(full_sheet)
+  var driver = opened(full_sheet)
   start = driver.sheet()
-  driver = Driver { stage: :recording(App(start)) }
   taken = steps.first_items(25)
   for step in taken { _ = driver.take_step(step) }
 
@@ -449,26 +382,21 @@ test "each tab keeps its own selection" {
   expect screen_after("{full_sheet}1{up}\x1b[C{up}{up}\x1b[De").contains("Layer 2")
 }
 
-// Opens the sheet that the keys record, with a cutter that's this high.
-fn with_cutter(keys: Str, height: Thickness) -> Driver {
-  Driver { stage: :recording(App(sheet_after(keys), height)) }
-}
-
 test "a sample that takes what's offered has the cutter's height, and needs its volume" {
-  var driver = with_cutter(full_sheet, 2)
+  var driver = opened(full_sheet, 2)
   expect driver.press("3a50\r\r\r10\r").contains("Volume is needed.")
   expect driver.press("50\r\r").contains("50–52 10/50 200.0 3")
 }
 
 test "typing another height keeps the volume that was offered" {
-  var driver = with_cutter(crusted_pit, 3)
+  var driver = opened(crusted_pit, 3)
   screen = driver.press("3a40\r6\r\r25\r")
   expect screen.contains("40–46 25/100 250.0 5\n") and screen.contains("250.0 kg/m³, from layer 5.")
   expect screen.contains("To sample 2 layers: #3, 6\n")
 }
 
 test "To sample doesn't say none while a layer that's left off has unknown snow" {
-  var driver = with_cutter("{three_layers}3a10\r3\r100\r30\ra60\r\r\r25\r", 3)
+  var driver = opened("{three_layers}3a10\r3\r100\r30\ra60\r\r\r25\r", 3)
   unknown = driver.press("4")
   expect unknown.contains("(1 cm unknown,")
   expect unknown.contains("To sample only layers that are thinner than the cutter\n")
@@ -495,9 +423,7 @@ test "outside the Needed table, a cutter changes just the To sample line and a n
   height: Thickness,
   steps: List<Step>,
 ) {
-  start = sheet_after(full_sheet)
-  var without = Driver { stage: :recording(App(start)) }
-  var driver = Driver { stage: :recording(App(start, height)) }
+  var without = opened(full_sheet), driver = opened(full_sheet, height)
   for drawn in steps.first_items(15) {
     // These two keys can lead to the Needed table.
     if ["4", "\x1b[C"].has(drawn.keys()) { continue }
@@ -509,18 +435,6 @@ test "outside the Needed table, a cutter changes just the To sample line and a n
       == expected.lines().filter(line => not line.starts_with("To sample "))
     expect driver.sheet() == without.sheet()
   }
-}
-
-// Opens the sheet that the keys record, with nothing to undo.
-fn opened(keys: Str) -> Driver { Driver { stage: :recording(App(sheet_after(keys))) } }
-
-fn Driver.layers(self) -> Text {
-  rows = @sheet().pit.layers.map(layer => {
-    snow = "{layer.snow.grain?.code else "?"} {layer.snow.hardness?.code else "?"}"
-    "{plain(layer.span.top)}–{plain(layer.span.bottom)} {snow}"
-  })
-
-  rows.join(", ")
 }
 
 test "describing the bottom of a blank layer leaves its top blank, on either ruler" {
