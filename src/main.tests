@@ -1,62 +1,13 @@
-// These tests run the real main on a simulated machine, where waiting takes no time.
+// The command line, and the terminal that the program needs. See features/ for the rest.
 import json
 import sim
 import server/scenarios {
-  CommandResult, HostProcess, becomes_true, read_file, run_command, start_command, write_file,
+  CommandResult, HostProcess, becomes_true, read_file, run_command, write_file,
 }
-import ./features/driver { down, up }
-import ./features/machine {
-  on_machine, press, quit, record, saved, screen, start, start_looking, start_recording, words_on,
-  write_sheet,
-}
-import ./features/pits { crusted_pit, half_described_pit }
-import ./measure { Datum, Thickness }
-import ./pit { Pit }
 import ./sheet { Sheet }
-
-test "a sheet is saved as it changes, and carries on after a power cut" with scenarios {
-  on_machine(() => {
-    press(start(), "120\ra\r20\rrg\rp\rh", "100–120")
-    scenarios.wait(1s)
-    scenarios.power_loss()
-
-    resumed = start()
-    press(resumed, "", "100–120")
-    resumed.type_text("q")
-    expect resumed.wait_for_exit(1s) == 0
-  })
-}
-
-test "the last change is saved on quitting, and on Ctrl-C" with scenarios {
-  (key, exit_code) = each(("q", 0), ("\x03", 130))
-  on_machine(() => {
-    program = start()
-    program.type_text("120\r{key}")
-    expect program.wait_for_exit(1s) == exit_code and saved()?.pit.depth == 120
-  })
-}
-
-test "the last change is saved when the terminal hangs up or the program is stopped"
-    with scenarios {
-  is_hangup = each(false, true)
-  on_machine(() => {
-    program = start()
-    press(program, "", "Pit depth")
-    program.type_text("120\r")
-    scenarios.wait(10ms)
-    program.signal(if is_hangup { :hup } else { :term })
-    expect becomes_true(1s, () => saved()?.pit.depth == 120)
-  })
-}
-
-test "Esc on a new file's first form quits, and makes no file" with scenarios {
-  on_machine(() => {
-    program = start()
-    press(program, "12", "Pit depth")
-    program.type_text("\x1b")
-    expect program.wait_for_exit(5s) == 0 and read_file("pit.json") is none
-  })
-}
+import ./features/driver { down, up }
+import ./features/machine { on_machine, press, quit, record, saved, start, start_looking, words_on }
+import ./features/pits { crusted_pit }
 
 test "Esc cancels a form even if the next key arrives with it" with scenarios {
   on_machine(() => {
@@ -66,250 +17,6 @@ test "Esc cancels a form even if the next key arrives with it" with scenarios {
     expect program.wait_for_exit(1s) == 0
     sheet = saved() else panic("it exited with 0")
     expect sheet.pit.samples.map(sample => sample.mass) == [30, 25]
-  })
-}
-
-test "a full disk is reported until there's room again" with scenarios {
-  on_machine(() => {
-    program = start()
-    scenarios.set_disk_fault(:full)
-    press(program, "120\r", "NOT SAVED")
-    scenarios.set_disk_fault(:ok)
-    expect becomes_true(5s, () => not screen(program).contains("NOT SAVED"))
-    expect saved()?.pit.depth == 120
-  })
-}
-
-test "of two copies that change one file at once, one saves and the other prints" with scenarios {
-  on_machine(() => {
-    (first, second) = (start(), start())
-    press(first, "100", "Pit depth")
-    press(second, "200", "Pit depth")
-    first.type_text("\rq")
-    second.type_text("\rq")
-    first_code = first.wait_for_exit(5s)
-    second_code = second.wait_for_exit(5s)
-    (kept, printed, loser) = if first_code == 0 { (100, 200, second) } else { (200, 100, first) }
-    expect [(some(0), some(1)), (some(1), some(0))].has((first_code, second_code))
-    expect saved()?.pit.depth.units == kept * 10
-    expect loser.terminal_output().contains("\"depth_cm\": {printed}")
-  })
-}
-
-test "whichever sync fails, the sheet survives a power cut or is printed" with scenarios {
-  good_syncs = each(0..4)
-  on_machine(() => {
-    program = start_looking()
-    scenarios.set_disk_fault(:error_after(good_syncs), optional: good_syncs >= 2)
-    program.type_text("d130\rq")
-    exit_code = program.wait_for_exit(5s)
-    scenarios.power_loss()
-    if good_syncs >= 2 {
-      expect exit_code == 0 and saved()?.pit.depth == 130
-    } else {
-      expect exit_code == 1 and program.terminal_output().contains("\"depth_cm\": 130")
-      expect saved()?.pit.depth == 120 or saved()?.pit.depth == 130
-    }
-  })
-}
-
-test "a power cut at any point in a save leaves the old sheet or the new one" with scenarios {
-  last_operation = 40
-  operation = each(1..=last_operation)
-  on_machine(() => {
-    program = start_looking()
-    (_, cut) = sim.pause_at_file_operation(
-      operation,
-      1m,
-      () => {
-        program.type_text("d130\r")
-        scenarios.wait(1s)
-      },
-      _ => scenarios.power_loss(),
-    )
-
-    // So no operation was left out.
-    if operation == last_operation { expect cut is none }
-    if cut is none { scenarios.power_loss() }
-    expect saved()?.pit.depth == 130 or (cut is not none and saved()?.pit.depth == 120)
-
-    resumed = start()
-    expect quit(resumed, "d140\r") == 0 and saved()?.pit.depth == 140
-  })
-}
-
-test "quitting prints a sheet that another program has replaced since it was saved" with scenarios {
-  on_machine(() => {
-    program = start_recording()
-    write_sheet(50)
-    expect quit(program) == 1 and saved()?.pit.depth == 50
-    expect program.terminal_output().contains("\"depth_cm\": 120")
-  })
-}
-
-test "quitting puts back a file that was removed after it was saved" with scenarios {
-  on_machine(() => {
-    program = start_recording()
-    scenarios.remove_file("pit.json")
-    expect quit(program) == 0 and saved()?.pit.depth == 120
-  })
-}
-
-test "a file that's replaced while the sheet is idle is reported before the terminal closes"
-    with scenarios {
-  on_machine(() => {
-    program = start_recording()
-    write_sheet(50)
-    press(program, "", "NOT SAVED")
-    expect saved()?.pit.depth == 50
-  })
-}
-
-test "a file that's removed while the sheet is idle is back before the battery dies"
-    with scenarios {
-  on_machine(() => {
-    _ = start_recording()
-    scenarios.remove_file("pit.json")
-    scenarios.wait(5s)
-    scenarios.power_loss()
-    expect saved()?.pit.depth == 120
-  })
-}
-
-const replaced = "another program has changed the file"
-
-// Does as the warning says, and puts what's printed in rescued.json.
-fn rescue(program: HostProcess, reason: Str) {
-  press(program, "", "NOT SAVED (q prints the sheet): {reason}")
-  expect quit(program) == 1
-  output = program.terminal_output()
-  (some(first), some(last)) =
-    (output.find('{'), output.find_last('}')) else panic("nothing was printed")
-  write_file("rescued.json", output[first..last + 1])
-}
-
-test "NOT SAVED says how to rescue the pit, and the printed sheet opens" with scenarios {
-  on_machine(() => {
-    program = start_recording()
-    press(program, "a\r20\rrg\rp\r", "RG P")
-    expect becomes_true(1s, () => saved()?.pit.layers.size == 2)
-    recorded = saved()
-    write_sheet(50)
-    other = read_file("pit.json")
-
-    rescue(program, replaced)
-    expect read_file("pit.json") == other and saved("rescued.json") == recorded
-    press(start(file: "rescued.json"), "", "RG P")
-  })
-}
-
-test "a sheet with every kind of record is rescued from a full disk" with scenarios {
-  keys = "120\ra\r20\rrg\rp\r2a5\r-7.25\r3a18\r3.5\r100\r31.25\rh"
-  on_machine(() => {
-    with_room = start(file: "kept.json")
-    expect quit(with_room, keys) == 0 and saved("kept.json")?.pit.samples.size == 1
-
-    program = start()
-    scenarios.set_disk_fault(:full)
-    program.type_text(keys)
-    rescue(program, `"pit.json": `)
-    expect saved("rescued.json") == saved("kept.json")
-  })
-}
-
-// What may happen to an open sheet, and to its file.
-type Event = dig | undo | switch_ruler | pause(tenths: u8) | remove | replace | cut_short
-
-test "whatever happens, a sheet is soon in its file, or NOT SAVED says how to rescue it" (
-  events: List<Event>,
-) with scenarios {
-  on_machine(() => {
-    program = start_recording()
-
-    // `foreign` is what another program last left in the file, if that's still there.
-    var depth = 120, datum = Datum.surface, foreign: Text? = none
-    for event in events.first_items(8) {
-      match event {
-        :dig => {
-          depth += 1
-          press(program, "d{depth}\r", "{depth} cm deep")
-        }
-        :undo => {
-          depth = max(depth - 1, 120)
-          press(program, "u", "{depth} cm deep")
-        }
-        :switch_ruler => {
-          datum = datum.other()
-          program.type_text("h")
-        }
-        :pause(tenths) => scenarios.wait(100ms * Int(tenths % 30))
-        :remove => {
-          if read_file("pit.json") is not none { scenarios.remove_file("pit.json") }
-          foreign = none
-        }
-        :replace | :cut_short => {
-          other = sheet_json.encode(Sheet { pit: Pit(50) })
-          text = if event is :replace { other[..] } else { other.first_bytes(40) }
-          write_file("pit.json", text)
-          foreign = text
-        }
-      }
-    }
-
-    scenarios.wait(5s)
-    expect screen(program).contains("NOT SAVED") == (foreign is not none)
-    if foreign is not none {
-      rescue(program, replaced)
-      expect read_file("pit.json") == foreign
-      expect saved("rescued.json") == Sheet { datum, pit: Pit(measure.Cm(depth)) }
-    } else {
-      scenarios.power_loss()
-      expect saved()?.pit.depth.units == depth * 10
-    }
-  })
-}
-
-test "undoing a change that couldn't be saved doesn't make the sheet count as saved"
-    with scenarios {
-  on_machine(() => {
-    program = start_looking()
-    write_sheet(50)
-    press(program, "d130\r", "NOT SAVED")
-    expect quit(program, "u") == 1 and saved()?.pit.depth == 50
-    expect program.terminal_output().contains("\"depth_cm\": 120")
-  })
-}
-
-test "undo takes back a record and not a switch of the ruler, in the file too" with scenarios {
-  on_machine(() => {
-    record(half_described_pit)
-    recorded = saved() else panic("it was recorded")
-    program = start()
-    press(program, "2a10\r-5\rhu", "Undone.")
-    expect screen(program).contains("Height from the floor")
-    expect screen(program).contains("Press a to add the first.")
-    expect quit(program) == 0 and saved() == Sheet { ..recorded, datum: :floor }
-  })
-}
-
-test "a copy that only looked at the sheet quits quietly after another changes it" with scenarios {
-  on_machine(() => {
-    program = start_looking()
-    write_sheet(50)
-    expect quit(program, "2") == 0 and saved()?.pit.depth == 50
-  })
-}
-
-test "recording is still saved after a second copy looks at the heights" with scenarios {
-  on_machine(() => {
-    recorder = start_recording()
-    looker = start()
-    press(looker, "h", "Height from the floor")
-    expect becomes_true(1s, () => saved()?.datum == some(:floor))
-
-    recorder.type_text("d130\r")
-    expect becomes_true(1s, () => saved()?.pit.depth == 130)
-    for program in [looker, recorder] { expect quit(program) == 0 and saved()?.pit.depth == 130 }
   })
 }
 
@@ -730,42 +437,6 @@ test "an offered sample that would pass the floor is refused" with scenarios {
     program = start("--cutter 3")
     expect_offers(program, "4{down}{down}a", ["Top 58"])
     press(program, "\r\r\r20\r", "Cutter height can be at most 2 cm there.")
-  })
-}
-
-test "h in a copy that's only looking doesn't bring back a renamed file" with scenarios {
-  pause = each(0s, 5s)
-  on_machine(() => {
-    record(crusted_pit)
-    looker = start()
-    press(looker, "", "60 cm deep")
-    write_file("day1.json", read_file("pit.json") else panic("it was recorded"))
-    scenarios.remove_file("pit.json")
-    recorder = start()
-    press(recorder, "", "Pit depth")
-
-    looker.type_text("h")
-    scenarios.wait(pause)
-    expect not screen(looker).contains("NOT SAVED")
-    expect quit(looker) == 0 and read_file("pit.json") is none
-
-    expect quit(recorder, "50\r2a0\r-5\r") == 0
-    expect saved()?.pit.depth == 50 and saved()?.pit.readings.size == 1
-  })
-}
-
-test "a copy saves while others switch the ruler at the same moment" with scenarios {
-  position = each(0..3)
-  on_machine(() => {
-    write_sheet(120)
-    copies = [start(), start(), start()]
-    for program in copies { press(program, "", "120 cm deep") }
-    for index, program in copies {
-      program.type_text(if index == position { "d130\rq" } else { "hq" })
-    }
-
-    for program in copies { expect program.wait_for_exit(5s) == 0 }
-    expect saved()?.pit.depth == 130
   })
 }
 

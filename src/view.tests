@@ -1,4 +1,4 @@
-// A Session runs the view with no terminal.
+// The keys, the forms and the layout. What they record is tested by topic, in features/.
 import ./features/driver {
   Answer, Driver, Step, down, escape, opened, screen_after, select_row, sheet_after, up,
 }
