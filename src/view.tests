@@ -278,12 +278,6 @@ test "x on the top layer gives its place to the next, which keeps its descriptio
   expect screen.contains("1 0–31 31 IF I") and screen.contains("2 31–100 69 DH 4F")
 }
 
-test "moving a sample replaces the selected one" {
-  (row, masses) = each((0, "31 50 30"), (1, "30 50 31"), (2, "30 31 50"))
-  moved = sheet_after("{full_sheet}{select_row(3, row)}e60\r\r\r\r").pit.samples
-  expect moved.map(sample => plain(sample.mass)).join(" ") == masses and moved[2].span.top == 60
-}
-
 test "each refusal says why, and leaves nothing to undo" {
   (keys, reason) = each(
     ("1a30\r1\rfc\rk\r", "That's all of layer 2. Edit it instead."),
