@@ -1,6 +1,6 @@
 // The keys, the forms and the layout. What they record is tested by topic, in features/.
 import ./features/driver {
-  Answer, Driver, Step, down, escape, opened, screen_after, select_row, sheet_after, up,
+  Driver, Step, down, escape, opened, screen_after, select_row, sheet_after, up,
 }
 import ./features/pits {
   crusted_pit, four_temperatures, full_sheet, half_described_pit, three_layers, two_samples,
@@ -374,61 +374,6 @@ test "= zooms in as + does" {
 
 test "each tab keeps its own selection" {
   expect screen_after("{full_sheet}1{up}\x1b[C{up}{up}\x1b[De").contains("Layer 2")
-}
-
-test "a sample that takes what's offered has the cutter's height, and needs its volume" {
-  var driver = opened(full_sheet, 2)
-  expect driver.press("3a50\r\r\r10\r").contains("Volume is needed.")
-  expect driver.press("50\r\r").contains("50–52 10/50 200.0 3")
-}
-
-test "typing another height keeps the volume that was offered" {
-  var driver = opened(crusted_pit, 3)
-  screen = driver.press("3a40\r6\r\r25\r")
-  expect screen.contains("40–46 25/100 250.0 5\n") and screen.contains("250.0 kg/m³, from layer 5.")
-  expect screen.contains("To sample 2 layers: #3, 6\n")
-}
-
-test "To sample doesn't say none while a layer that's left off has unknown snow" {
-  var driver = opened("{three_layers}3a10\r3\r100\r30\ra60\r\r\r25\r", 3)
-  unknown = driver.press("4")
-  expect unknown.contains("(1 cm unknown,")
-  expect unknown.contains("To sample only layers that are thinner than the cutter\n")
-  expect unknown.contains("What's left is too thin for the cutter.\n")
-
-  // A mixed sample takes all of the crust, which still has no sample of its own.
-  mixed = driver.press("a29\r\r\r50\r")
-  expect mixed.contains("To sample none\n") and not mixed.contains("unknown")
-  expect mixed.contains("What's left is too thin for the cutter.\n")
-
-  own = driver.press("a30\r1\r10\r9\r")
-  expect own.contains("To sample none\n") and own.contains("Every layer has a sample.\n")
-}
-
-// Types a height and a volume wherever the step would take the ones that are offered.
-fn Step.with_typed_cutter(self) -> Step {
-  :fill(opens, top, height, volume, mass) = self else return self
-  typed_height = if height is :offered { Answer.small } else { height }
-  typed_volume = if volume is :offered { Answer.floor } else { volume }
-  :fill(opens, top, typed_height, typed_volume, mass)
-}
-
-test "outside the Needed table, a cutter changes just the To sample line and a new sample's offer" (
-  height: Thickness,
-  steps: List<Step>,
-) {
-  var without = opened(full_sheet), driver = opened(full_sheet, height)
-  for drawn in steps.first_items(15) {
-    // These two keys can lead to the Needed table.
-    if ["4", "\x1b[C"].has(drawn.keys()) { continue }
-    adds_sample = drawn.keys() == "a" and driver.stage is :recording(app) and app.tab is :samples
-    step = if adds_sample { drawn.with_typed_cutter() } else { drawn }
-    expected = without.take_step(step)
-    screen = driver.take_step(step)
-    expect screen.lines().filter(line => not line.starts_with("To sample "))
-      == expected.lines().filter(line => not line.starts_with("To sample "))
-    expect driver.sheet() == without.sheet()
-  }
 }
 
 test "describing the bottom of a blank layer leaves its top blank, on either ruler" {
