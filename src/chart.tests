@@ -91,9 +91,9 @@ fn step_rows(model: Wall) -> List<Text> {
 
 test "any wall's steep snow and samples are marked in their own rows" (model: Wall) {
   for step, row in step_rows(model) {
-    takers = model.cuts.filter(cut => cut.stretch().has(step))
-    has_mixed = takers.any(cut => model.sources(cut).size > 1)
-    has_own = takers.any(cut => model.sources(cut).size == 1)
+    takers = model.takers(step)
+    has_mixed = takers.any(cut => model.is_mixed(cut))
+    has_own = takers.any(cut => not model.is_mixed(cut))
     expect row.contains("!") == model.is_steep(step) and row.contains("×") == has_mixed
 
     // A mixed sample's mark may cover a layer's own.

@@ -1,6 +1,6 @@
 // The findings are compared with the plain model, on a screen that's wide enough for any of them.
 // Those on narrower screens are then compared with these.
-import ./wall { Cut, Stretch, Wall, every_step, steps }
+import ./wall { Stretch, Wall, cm_text, every_step, rounded, tenths_text, whole }
 
 const wide = 200
 
@@ -36,8 +36,7 @@ test "the Steep line has every run of steep snow, and no other" (model: Wall) {
 fn check_to_sample_line(model: Wall) {
   numbers = model.listed().map(number => "{number}")
   expect finding(model, "To sample") == match numbers.size {
-    0 if every_step().any(step => model.is_unknown(step)) =>
-      "only layers that are thinner than the cutter"
+    0 if model.tally(whole).unknown > 0 => "only layers that are thinner than the cutter"
     0 => "none"
     1 => "1 layer: #{numbers[0]}"
     count => "{count} layers: #{numbers.join(", ")}"
@@ -58,39 +57,23 @@ test "the To sample line leaves off just the described layers that are thinner t
 }
 
 test "the Water line says how much snow was counted in each way" (model: Wall) {
-  untaken = every_step().filter(step => not model.cuts.any(cut => cut.stretch().has(step)))
-  unknown = every_step().count(step => model.is_unknown(step))
-  sampled = wall.cm_text(steps - untaken.size)
-  parts = "{sampled} cm sampled, {wall.cm_text(untaken.size - unknown)} cm inferred"
+  tally = model.tally(whole)
+  parts = "{cm_text(tally.sampled)} cm sampled, {cm_text(tally.inferred)} cm inferred"
   found = finding(model, "Water")
   if model.cuts.is_empty() {
     expect found == "not known until there's a sample"
-  } else if unknown == 0 {
+  } else if tally.unknown == 0 {
     expect found.ends_with(" mm ({parts})")
   } else {
-    expect found.ends_with(" mm so far ({wall.cm_text(unknown)} cm unknown, {parts})")
+    expect found.ends_with(" mm so far ({cm_text(tally.unknown)} cm unknown, {parts})")
   }
-}
-
-// The mean of the samples' densities in tenths of a kg/m³, or 0 if there are no samples.
-fn mean_tenths(cuts: [Cut]) -> F64 {
-  if cuts.is_empty() { 0.0 } else { (F64(10 * cuts.sum(cut => cut.kg)) / F64(cuts.size)).round() }
 }
 
 test "the Water line's amount is what the steps hold, to a tenth of a millimetre" (model: Wall) {
   if model.cuts.is_empty() { return }
-  var tenths = 0.0
-  for index, layer in model.layers() {
-    for step in layer.steps() {
-      takers = model.cuts.filter(cut => cut.stretch().has(step))
-      tenths += mean_tenths(
-        if takers.is_empty() { model.credited_samples(index + 1) } else { takers }
-      )
-    }
-  }
 
   // A step of snow at 20 kg/m³ holds 0.1 mm.
-  amount = (tenths / 200.0).round() / 10.0
+  amount = tenths_text(rounded(model.tally(whole).density_sum, 200)).without_trailing_zeros()
   expect finding(model, "Water").starts_with("{amount} mm ")
 }
 

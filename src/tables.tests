@@ -1,6 +1,6 @@
 // Each table is compared with the plain model, on either ruler.
 import ./app { Tab }
-import ./wall { Stretch, Wall, cm_text }
+import ./wall { Wall, chill_text, cm_text, tenths_text }
 
 fn rows_of(model: Wall, tab: Tab) -> List<Row> {
   var shown = model.app()
@@ -20,38 +20,16 @@ test "a layer's row has its place, its own samples' density, and a mark if it's 
   rows = rows_of(model, :layers)
   expect rows.size == model.layers().size
   for index, row in rows {
-    own = model.credited_samples(index + 1)
-    mean = if own.is_empty() {
-      "–"
-    } else {
-      ((F64(10 * own.sum(cut => cut.kg)) / F64(own.size)).round() / 10.0).to_fixed(1)
-    }
-
-    is_steep = model.layers()[index].steps().any(step => model.is_steep(step))
+    mean = model.layer_density(index + 1).map(tenths => tenths_text(tenths)) else "–"
+    is_steep = model.has_steep_snow(model.layers()[index]) == some(true)
     expect row.cells[..3] == layer_cells(model, index + 1) and row.cells[5] == mean
     expect row.cells[4].ends_with("!") == is_steep and (row.color == :red) == is_steep
   }
 }
 
 test "a layer's temperature is on the line between the readings around its middle" (model: Wall) {
-  readings = model.readings()
   for index, row in rows_of(model, :layers) {
-    layer = model.layers()[index]
-    middle = F64(layer.top + layer.bottom) / 2.0
-    shown = row.cells[4].trim_chars(ascii_set(" !"))
-    above = readings.last_where(reading => F64(reading.0) <= middle)
-    below = readings.first_where(reading => F64(reading.0) >= middle)
-    (some(upper), some(lower)) = (above, below) else {
-      expect shown.is_empty()
-      continue
-    }
-
-    share = if upper == lower { 0.0 } else { (middle - F64(upper.0)) / F64(lower.0 - upper.0) }
-    exact = -(F64(upper.1) + share * F64(lower.1 - upper.1)) / 100.0
-    celsius = shown.to_float() else panic("there's a reading on each side")
-
-    // It's shown to the nearest tenth of a degree.
-    expect (celsius - exact).abs() < 0.050001
+    expect row.cells[4].trim_chars(ascii_set(" !")) == model.middle_celsius(model.layers()[index])
   }
 }
 
@@ -60,7 +38,7 @@ test "a temperature's row has its place, and a mark if the snow below is steep" 
   expect rows.size == model.readings().size
   for index, (edge, chill) in model.readings() {
     row = rows[index]
-    celsius = if chill == 0 { "0.00" } else { "-0.{chill.zero_pad(2)}" }
+    celsius = chill_text(chill)
     is_steep = model.is_steep(edge)
     expect row.cells[0] == model.position(edge) and row.cells[1] == celsius
     expect row.cells[3] == if is_steep { "! steep" } else { "" }
@@ -71,7 +49,7 @@ test "a temperature's row has its place, and a mark if the snow below is steep" 
 test "a sample's row has its place, and every layer that it has snow from" (model: Wall) {
   expect rows_of(model, :samples) == model.samples().map(cut => {
     sources = model.sources(cut)
-    is_mixed = sources.size > 1
+    is_mixed = model.is_mixed(cut)
     source = if is_mixed {
       "mixed {sources[0]}–{sources[sources.size - 1]}"
     } else {

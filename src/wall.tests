@@ -50,6 +50,8 @@ pub fn Stretch.has(self, step: Int) -> Bool { @top <= step < @bottom }
 
 pub fn Stretch.steps(self) -> List<Int> { every_step().filter(step => @has(step)) }
 
+pub const whole = Stretch { top: 0, bottom: steps }
+
 pub fn every_step() -> List<Int> { List.filled_by(steps, step => step) }
 
 pub fn Wall.layers(self) -> List<Stretch> {
@@ -78,6 +80,10 @@ pub fn Wall.sources(self, cut: Cut) -> List<Int> {
   numbers
 }
 
+pub fn Wall.is_mixed(self, cut: Cut) -> Bool { @sources(cut).size > 1 }
+
+pub fn Wall.takers(self, step: Int) -> List<Cut> { @cuts.filter(cut => cut.stretch().has(step)) }
+
 pub fn Wall.own_samples(self, number: Int) -> List<Cut> {
   @cuts.filter(cut => @sources(cut) == [number])
 }
@@ -86,15 +92,46 @@ pub fn Wall.description(self, number: Int) -> Description {
   @descriptions[(number - 1) % @descriptions.size]
 }
 
-// The samples that give a layer its density.
-pub fn Wall.credited_samples(self, number: Int) -> List<Cut> {
-  if @description(number) is :blank { [] } else { @own_samples(number) }
+// To the nearest whole number, with a tie going up.
+pub fn rounded(total: Int, count: Int) -> Int {
+  total / count + if 2 * (total % count) >= count { 1 } else { 0 }
+}
+
+// This and the other densities are in tenths of a kg/m³.
+fn mean_density(cuts: [Cut]) -> Int? {
+  if cuts.is_empty() { none } else { rounded(10 * cuts.sum(cut => cut.kg), cuts.size) }
+}
+
+pub fn Wall.layer_density(self, number: Int) -> Int? {
+  if @description(number) is :blank { none } else { mean_density(@own_samples(number)) }
+}
+
+// The density that a step counts at, or none if it's unknown.
+fn Wall.step_density(self, step: Int) -> Int? {
+  mean_density(@takers(step))
+    else @layer_density(1 + @layers().count(layer => layer.bottom <= step))
+}
+
+// How many of a stretch's steps count in each way, and the sum of their densities.
+pub data Tally { sampled: Int, mixed: Int, inferred: Int, unknown: Int, density_sum: Int }
+
+pub fn Wall.tally(self, stretch: Stretch) -> Tally {
+  inside = stretch.steps()
+  known = inside.filter_map(step => @step_density(step))
+  sampled = inside.count(step => not @takers(step).is_empty())
+  Tally {
+    sampled,
+    mixed: inside.count(step => @takers(step).any(cut => @is_mixed(cut))),
+    inferred: known.size - sampled,
+    unknown: inside.size - known.size,
+    density_sum: known.sum(),
+  }
 }
 
 pub fn Wall.unsampled(self) -> List<Int> {
   List
     .filled_by(@layers().size, index => index + 1)
-    .filter(number => @credited_samples(number).is_empty())
+    .filter(number => @layer_density(number) is none)
 }
 
 pub fn Wall.is_left_off(self, number: Int) -> Bool {
@@ -104,17 +141,42 @@ pub fn Wall.is_left_off(self, number: Int) -> Bool {
 
 pub fn Wall.listed(self) -> List<Int> { @unsampled().filter(number => not @is_left_off(number)) }
 
-pub fn Wall.is_unknown(self, step: Int) -> Bool {
-  not @cuts.any(cut => cut.stretch().has(step))
-    and @unsampled().any(number => @layers()[number - 1].has(step))
-}
-
 pub fn Wall.is_steep(self, step: Int) -> Bool {
   readings = @readings()
   upper = readings.last_where(reading => reading.0 <= step) else return false
   lower = readings.first_where(reading => reading.0 > step) else return false
   (upper.1 - lower.1).abs() >= 5 * (lower.0 - upper.0)
 }
+
+// It's none if no steep snow was found, but the readings don't take in all of the stretch.
+pub fn Wall.has_steep_snow(self, stretch: Stretch) -> Bool? {
+  if stretch.steps().any(step => @is_steep(step)) { return true }
+  is_between = @chills.any(reading => reading.0 <= stretch.top)
+    and @chills.any(reading => reading.0 >= stretch.bottom)
+  if is_between { false } else { none }
+}
+
+// The temperature on the line between the readings around the middle, or "" if there's no such
+// line.
+pub fn Wall.middle_celsius(self, stretch: Stretch) -> Text {
+  middle = stretch.top + stretch.bottom  // in half steps
+  upper = @readings().last_where(reading => 2 * reading.0 <= middle) else return ""
+  lower = @readings().first_where(reading => 2 * reading.0 >= middle) else return ""
+  apart = 2 * (lower.0 - upper.0)
+  tenths = if apart == 0 {
+    rounded(upper.1, 10)
+  } else {
+    rounded(upper.1 * apart + (lower.1 - upper.1) * (middle - 2 * upper.0), 10 * apart)
+  }
+
+  if tenths == 0 { "0.0" } else { "-{tenths_text(tenths)}" }
+}
+
+pub fn chill_text(chill: Chill) -> Text {
+  if chill == 0 { "0.00" } else { "-0.{chill.zero_pad(2)}" }
+}
+
+pub fn tenths_text(tenths: Int) -> Text { "{tenths / 10}.{tenths % 10}" }
 
 pub fn cm_text(length: Int) -> Text {
   if length % 2 == 0 { "{length / 2}" } else { "{length / 2}.5" }
