@@ -112,7 +112,7 @@ test "each number on the ruler is at its own place" {
 }
 
 test "a mixed sample that shares a cell with a layer's own is the one that's drawn" {
-  (own, mixed) = (Cut { first: 3, last: 4, kg: 300 }, Cut { first: 3, last: 5, kg: 300 })
+  (own, mixed) = (Cut { first: 3, last: 4, tenths: 3000 }, Cut { first: 3, last: 5, tenths: 3000 })
   cuts: List<Cut> = each([own, mixed], [mixed, own])
   rows = step_rows(Wall { datum: :surface, boundaries: [5], chills: [], cuts })
   expect rows[3..6].all(row => row.contains("×") and not row.contains("■"))

@@ -75,7 +75,7 @@ test "the grid's rows start at the ruler's zero, and each has the water in its s
 }
 
 // Most of these cut through the model's steps.
-type StepMm = Int where 1 <= it <= 110
+type StepMm = Int where 1 <= it <= 5 * wall.steps + 10
 
 test "the printed rows add up to the pit's own water and thicknesses" (model: Wall, step: StepMm) {
   rows = rows_of(model, each(:layers, :grid), Cm.units(step))
@@ -116,6 +116,6 @@ test "a sample's row has its place, and every layer that it has snow from" (mode
     sources = model.sources(cut)
     (first, last) = (sources[0], sources[sources.size - 1])
     source = if first == last { "{first}" } else { "mixed {first}-{last}" }
-    "{edges(model, cut.stretch())},1000,{cut.kg},{cut.kg}.0,{source}"
+    "{edges(model, cut.stretch())},1000,{cut.grams_text()},{tenths_text(cut.tenths)},{source}"
   })
 }

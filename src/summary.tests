@@ -53,7 +53,7 @@ test "the To sample line leaves off just the described layers that are thinner t
   check_to_sample_line(model)
 
   // With no blank layer, the list is often empty.
-  check_to_sample_line(Wall { ..model, descriptions: [:both; 5] })
+  check_to_sample_line(Wall { ..model, descriptions: [:both; wall.steps] })
 }
 
 test "the Water line says how much snow was counted in each way" (model: Wall) {

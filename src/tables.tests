@@ -57,7 +57,12 @@ test "a sample's row has its place, and every layer that it has snow from" (mode
     }
 
     Row {
-      cells: [model.range(cut.stretch()), "{cut.kg}/1000", "{cut.kg}.0", source],
+      cells: [
+        model.range(cut.stretch()),
+        "{cut.grams_text()}/1000",
+        tenths_text(cut.tenths),
+        source,
+      ],
       color: if is_mixed { :yellow } else { :usual },
     }
   })

@@ -2,17 +2,17 @@
 // model works in whole steps down the wall, and calls none of the program's own calculations.
 import ./app { App }
 import ./density { Grams, Sample }
-import ./measure { Cm, Datum, Length, Span, Thickness }
+import ./measure { Cm, Datum, Span, Thickness }
 import ./pit { Layer, Pit }
 import ./sheet { Sheet }
 import ./snow { Snow }
 import ./temperature { Celsius, Reading }
 
 // A step is 0.5 cm. There are few of them, so that records often meet.
-pub const steps = 20
+pub const steps = 30
 
 pub type Edge = Int where 0 <= it <= steps
-type Step = Int where 0 <= it < steps
+pub type Step = Int where 0 <= it < steps
 
 // Hundredths of a degree below zero. Five in one step is just steep.
 pub type Chill = Int where 0 <= it <= 40
@@ -20,8 +20,8 @@ pub type Chill = Int where 0 <= it <= 40
 // In millimetres, so that a layer can be just too thin. The highest fits in no layer.
 type CutterHeight = Int where 1 <= it <= 5 * steps + 1
 
-// `kg` is the sample's density in kg/m³.
-pub data Cut { first: Step, last: Step, kg: Int } where 1 <= kg <= 1000
+// `tenths` is the sample's density, in tenths of a kg/m³.
+pub data Cut { first: Step, last: Step, tenths: Int } where 1 <= tenths <= 10_000
 
 pub data Stretch { top: Int, bottom: Int }
 
@@ -35,8 +35,8 @@ pub table Description | snow: Snow {
 pub data Wall {
   datum: Datum,
   boundaries: List<Edge>,
-  // The layers take these in turn.
-  descriptions: [Description; 5] = [:blank; 5],
+  // There's one for each layer, from the top, and the rest aren't used.
+  descriptions: [Description; steps] = [:blank; steps],
   chills: List<(Edge, Chill)>,
   cuts: List<Cut>,
   cutter: CutterHeight? = none,
@@ -88,9 +88,7 @@ pub fn Wall.own_samples(self, number: Int) -> List<Cut> {
   @cuts.filter(cut => @sources(cut) == [number])
 }
 
-pub fn Wall.description(self, number: Int) -> Description {
-  @descriptions[(number - 1) % @descriptions.size]
-}
+pub fn Wall.description(self, number: Int) -> Description { @descriptions[number - 1] }
 
 // To the nearest whole number, with a tie going up.
 pub fn rounded(total: Int, count: Int) -> Int {
@@ -99,7 +97,7 @@ pub fn rounded(total: Int, count: Int) -> Int {
 
 // This and the other densities are in tenths of a kg/m³.
 fn mean_density(cuts: [Cut]) -> Int? {
-  if cuts.is_empty() { none } else { rounded(10 * cuts.sum(cut => cut.kg), cuts.size) }
+  if cuts.is_empty() { none } else { rounded(cuts.sum(cut => cut.tenths), cuts.size) }
 }
 
 pub fn Wall.layer_density(self, number: Int) -> Int? {
@@ -176,6 +174,9 @@ pub fn chill_text(chill: Chill) -> Text {
   if chill == 0 { "0.00" } else { "-0.{chill.zero_pad(2)}" }
 }
 
+// In a cutter of 1000 cm³, a sample weighs as many grams as its density.
+pub fn Cut.grams_text(self) -> Text { tenths_text(@tenths).without_trailing_zeros() }
+
 pub fn tenths_text(tenths: Int) -> Text { "{tenths / 10}.{tenths % 10}" }
 
 pub fn cm_text(length: Int) -> Text {
@@ -194,28 +195,28 @@ pub fn Wall.range(self, stretch: Stretch) -> Text {
 
 // Enters the wall in the real program.
 pub fn Wall.app(self) -> App {
-  var entered = Pit.new(depth_of(steps))
+  App(Sheet { datum: @datum, pit: @pit() }, @cutter.map(height => Thickness(Cm.units(height))))
+}
+
+// The water's model holds for a step of any size, though the rest is only right for the usual one.
+pub fn Wall.pit(self, step: Thickness = 0.5) -> Pit {
+  var entered = Pit.new(step * steps)
   for index, layer in @layers() {
-    _ = entered.add_layer(Layer { span: span_of(layer), snow: @description(index + 1).snow })
+    _ = entered.add_layer(Layer { span: layer.span(step), snow: @description(index + 1).snow })
   }
 
   for (edge, chill) in @readings().reversed() {
-    _ = entered.add_reading(Reading { depth: depth_of(edge), celsius: Celsius.units(-chill) })
+    _ = entered.add_reading(Reading { depth: step * edge, celsius: Celsius.units(-chill) })
   }
 
   for cut in @cuts {
-    _ = entered.add_sample(Sample {
-      span: span_of(cut.stretch()),
-      volume: 1000,
-      mass: Grams(cut.kg),
-    })
+    mass = Grams.units(10 * cut.tenths)
+    _ = entered.add_sample(Sample { span: cut.stretch().span(step), volume: 1000, mass })
   }
 
-  App(Sheet { datum: @datum, pit: entered }, @cutter.map(height => Thickness(Cm.units(height))))
+  entered
 }
 
-fn depth_of(edge: Int) -> Length { Cm.units(5 * edge) }
-
-fn span_of(stretch: Stretch) -> Span {
-  Span { top: depth_of(stretch.top), bottom: depth_of(stretch.bottom) }
+pub fn Stretch.span(self, step: Thickness) -> Span {
+  Span { top: step * @top, bottom: step * @bottom }
 }

@@ -1,7 +1,7 @@
 import ./density { Mass }
 import ./pit { Layer }
 import ./snow { Snow }
-import ./wall { Wall }
+import ./wall { Step, Stretch, Wall, whole }
 
 fn describe(edit made: Pit, index: Size, snow: Snow) {
   _ = made.change_layer(index, Layer { ..made.layers[index], snow })
@@ -61,7 +61,7 @@ test "snow is mixed if any sample that took it straddles layers, wherever a stre
 }
 
 test "digging adds no water, and all the new snow is unknown" (dug: Wall, lowest: Snow) {
-  var made = copy dug.app().sheet.pit
+  var made = dug.pit()
   describe(edit made, made.layers.size - 1, lowest)
   before = of_pit(made)
   extra: Cm = each(0.1, 100)
@@ -69,80 +69,29 @@ test "digging adds no water, and all the new snow is unknown" (dug: Wall, lowest
   expect of_pit(made) == Water { ..before, unknown: before.unknown + extra }
 }
 
-// The model's pit is 30 mm deep, so that boundaries and the edges of samples often meet.
-const model_depth = 30
-type Mark = Int where 0 <= it < model_depth
-type Tenths = Int where 1 <= it <= 10_000
-data Cut { first: Mark, last: Mark, tenths: Tenths }
-
-fn Cut.marks(self) -> (Mark, Mark) { (min(@first, @last), max(@first, @last)) }
-
-fn rounded_mean(cuts: [Cut]) -> Int {
-  (F64(cuts.sum(cut => cut.tenths)) / F64(cuts.size)).round().to_int() else panic("no cuts")
-}
-
-// Looks at each millimetre by itself. A layer is blank if it has one of `blanks`.
-fn model(
-  boundaries: [Mark],
-  blanks: [Mark],
-  cuts: [Cut],
-  start: Int = 0,
-  end: Int = model_depth,
-) -> Water {
-  var water = Water {}
-  for mark in start..end {
-    here = cuts.filter(cut => cut.marks().0 <= mark <= cut.marks().1)
-    same_layer = cuts.filter(cut => {
-      not boundaries.any(top => min(mark, cut.marks().0) < top <= max(mark, cut.marks().1))
-    })
-
-    is_blank = blanks.any(blank => {
-      not boundaries.any(top => min(mark, blank) < top <= max(mark, blank))
-    })
-
-    if here.any(cut => boundaries.any(top => cut.marks().0 < top <= cut.marks().1)) {
-      water.mixed += 0.1
-    }
-
-    if not here.is_empty() {
-      water.sampled += 0.1
-      water.amount += Millimetres.units(rounded_mean(here))
-    } else if not is_blank and not same_layer.is_empty() {
-      water.inferred += 0.1
-      water.amount += Millimetres.units(rounded_mean(same_layer))
-    } else {
-      water.unknown += 0.1
-    }
+// What the plain model gives, if each of its steps is a millimetre.
+fn counted(model: Wall, stretch: Stretch) -> Water {
+  tally = model.tally(stretch)
+  Water {
+    amount: Millimetres.units(tally.density_sum),
+    sampled: Cm.units(tally.sampled),
+    mixed: Cm.units(tally.mixed),
+    inferred: Cm.units(tally.inferred),
+    unknown: Cm.units(tally.unknown),
   }
-
-  water
 }
 
 test "the total, and any stretch's, agree with counting each millimetre" (
-  boundaries: List<Mark>,
-  blanks: List<Mark>,
-  cuts: List<Cut>,
-  one_end: Mark,
-  other_end: Mark,
+  model: Wall,
+  one_end: Step,
+  other_end: Step,
 ) {
-  // In a 100 cm³ cutter, each hundredth of a gram is a tenth of a kg/m³.
-  samples = cuts.map(cut => {
-    (first, last) = cut.marks()
-    (Length(Cm.units(first)), Length(Cm.units(last + 1)), Mass(density.Grams.units(cut.tenths)))
-  })
+  described = Wall { ..model, descriptions: [:both; wall.steps] }
+  expect of_pit(described.pit(step: 0.1)) == counted(described, whole)
 
-  tops = boundaries.sorted().map(top => Length(Cm.units(top)))
-  var made = pit_with(Cm.units(model_depth), tops, samples)
-  expect of_pit(made) == model(boundaries, [], cuts)
+  made = model.pit(step: 0.1)
+  expect of_pit(made) == counted(model, whole)
 
-  for blank in blanks {
-    index = made.layers.count(layer => layer.span.bottom.units <= blank)
-    describe(edit made, index, Snow {})
-  }
-
-  expect of_pit(made) == model(boundaries, blanks, cuts)
-
-  (start, end) = (min(one_end, other_end), max(one_end, other_end) + 1)
-  expect SlicedPit(made).water_in(Span { top: Cm.units(start), bottom: Cm.units(end) })
-    == model(boundaries, blanks, cuts, start, end)
+  stretch = Stretch { top: min(one_end, other_end), bottom: max(one_end, other_end) + 1 }
+  expect SlicedPit(made).water_in(stretch.span(step: 0.1)) == counted(model, stretch)
 }
