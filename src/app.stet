@@ -6,9 +6,8 @@ import ./form { Form }
 import ./measure { Length, Span, Thickness }
 import ./pit { Conflict, Layer, Pit }
 import ./profile { Profile }
+import ./sampling { ToSample }
 import ./sheet { Sheet }
-import ./snow { Snow }
-import ./water
 import ./window
 
 // On a usual terminal, this much of the wall gives each millimetre a row of its own.
@@ -38,6 +37,7 @@ pub type App {
   pub readonly profile: Profile,
   // The height of the cutter, if it was given. It's no part of the sheet, so it isn't saved.
   pub readonly cutter: Thickness?,
+  pub readonly to_sample: ToSample,
   pub tab: Tab = :layers,
   selected_rows: Map<Tab, Size> = Map(),
   magnification: Int = 1,
@@ -51,7 +51,10 @@ pub type App {
   earlier_pits: List<Frozen<Pit>> = [],
 }
   // What's shown is never left over from before a change.
-  claim Profile.new(@sheet.pit) returns _ and @profile == Profile.new(@sheet.pit)
+  claim Profile.new(@sheet.pit) returns _
+    and @profile == Profile.new(@sheet.pit)
+    and ToSample.new(@sheet.pit, @profile, @cutter) returns _
+    and @to_sample == ToSample.new(@sheet.pit, @profile, @cutter)
   // The Samples table is in the order of the tops, so its last row is the deepest sample.
   claim @sheet.pit.has_sorted_samples()
   claim every earlier in @earlier_pits { earlier.value.has_sorted_samples() }
@@ -71,7 +74,8 @@ pub fn App.new(take sheet: Sheet, cutter: Thickness? = none) -> App {
 
   claim result.sheet == sheet and result.cutter == cutter
 
-  App { profile: Profile(sheet.pit), sheet, cutter }
+  joined = Profile(sheet.pit)
+  App { to_sample: ToSample(sheet.pit, joined, cutter), profile: joined, sheet, cutter }
 }
 
 pub fn App.switch_datum(edit self) {
@@ -81,54 +85,12 @@ pub fn App.switch_datum(edit self) {
   @sheet.switch_datum()
 }
 
-// Returns the indexes of the layers to list. One that the cutter can't fit in is left off, unless
-// it still has to be described.
-pub fn App.layers_to_sample(self) -> List<Size> {
-  claim every index in result { index < @sheet.pit.layers.size }
-  claim every i, layer in @sheet.pit.layers {
-    result.has(i)
-      == (layer.snow == Snow {}
-        or (@profile.layers[i].density is none
-          and layer.span.bottom - layer.span.top >= (@cutter else 0.1)))
-  }
-
-  unsampled = @profile.unsampled_layers()
-  height = @cutter else return unsampled
-  unsampled.filter(index => {
-    layer = @sheet.pit.layers[index]
-    layer.snow.is_blank() or layer.span.thickness() >= height
-  })
-}
-
-// If the cutter can take any stretch of a layer that has no sample of its own, that layer is
-// listed.
-pub proof fn layer_that_can_be_cut_is_listed(app: App, index: Size, cut: Span) {
-  require index < app.sheet.pit.layers.size
-  require app.cutter is none or app.cutter == some(cut.thickness())
-  require app.sheet.pit.layers[index].span.contains(cut)
-  require every sample in app.sheet.pit.samples {
-    not app.sheet.pit.layers[index].span.contains(sample.span)
-  }
-
-  claim if app.layers_to_sample() returns listed { listed.has(index) }
-}
-
-// An empty list isn't enough, since a layer that was left off it may have snow that's unknown.
-pub fn App.is_sampling_done(self) -> Bool {
-  claim result == (water.of_pit(@sheet.pit).unknown == 0 and @layers_to_sample().is_empty())
-  claim if @profile.unsampled_layers().is_empty() { result } by {
-    profile.unknown_snow_leaves_a_layer_to_sample(@sheet.pit)
-  }
-
-  @layers_to_sample().is_empty() and @profile.water.unknown == 0
-}
-
 pub fn App.row_count(self) -> Size {
   match @tab {
     :layers => @sheet.pit.layers.size
     :temperatures => @sheet.pit.readings.size
     :samples => @sheet.pit.samples.size
-    :to_sample => @layers_to_sample().size
+    :to_sample => @to_sample.layers.size
   }
 }
 
@@ -150,7 +112,7 @@ pub fn App.selected_span(self) -> Span? {
     :layers => @sheet.pit.layers[@selected()].span
     :temperatures => none
     :samples => @sheet.pit.samples[@selected()].span
-    :to_sample => @sheet.pit.layers[@layers_to_sample()[@selected()]].span
+    :to_sample => @sheet.pit.layers[@to_sample.layers[@selected()]].span
   }
 }
 
@@ -353,4 +315,5 @@ fn App.set_pit(edit self, take changed: Pit) {
 
   @sheet.pit = changed
   @profile = Profile(@sheet.pit)
+  @to_sample = ToSample(@sheet.pit, @profile, @cutter)
 }

@@ -2,7 +2,6 @@
 import ./density { Density }
 import ./measure { Span }
 import ./pit { Origin, Pit }
-import ./snow { Snow }
 import ./temperature { Gradient, RoughCelsius }
 import ./water { Water }
 
@@ -48,38 +47,17 @@ pub fn is_steep_within(gradients: [Gradient], span: Span) -> Bool {
   gradients.any(gradient => gradient.is_steep() and gradient.span.overlaps(span))
 }
 
-// Returns the indexes of the layers that have no density, for want of a sample or a description.
-pub fn Profile.unsampled_layers(self) -> List<Size> {
+// Each of these lacks either a sample of its own or a description.
+pub fn Profile.layers_without_density(self) -> List<Size> {
   claim every index in result { index < @layers.size }
   claim every i in 0..@layers.size { result.has(i) == (@layers[i].density is none) }
 
-  var unsampled = List<Size>()
+  var indexes = List<Size>()
   for index, facts in @layers {
-    if facts.density is none { unsampled.push(index) }
+    if facts.density is none { indexes.push(index) }
   }
 
-  unsampled
-}
-
-// A layer stays on the list until it's described and a sample has been cut entirely inside it.
-pub proof fn only_own_sample_will_do(pit: Pit, index: Size) {
-  require index < pit.layers.size
-
-  claim Profile.new(pit).unsampled_layers().has(index) == {
-    layer = pit.layers[index]
-    layer.snow == Snow {} or every sample in pit.samples {
-      sample.span.top < layer.span.top or sample.span.bottom > layer.span.bottom
-    }
-  }
-}
-
-// The list is never empty while any snow is unknown.
-pub proof fn unknown_snow_leaves_a_layer_to_sample(pit: Pit) {
-  claim if Profile.new(pit).unsampled_layers().is_empty() {
-    Profile.new(pit).water.unknown == 0
-  } by {
-    water.finished_pit_has_no_unknown_snow(pit)
-  }
+  indexes
 }
 
 // Returns the stretches of the wall that are steep, with those that touch joined into one.

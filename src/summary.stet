@@ -3,6 +3,7 @@ import extra/term_ui as ui
 import extra/tui { Run, Style }
 import ./app { App }
 import ./measure { plain }
+import ./sampling { ToSample }
 import ./temperature { steep_gradient }
 import ./water { Water }
 
@@ -15,7 +16,7 @@ pub fn show(app: App) {
     room = columns - title_width
     water_line(app.profile.water, room)
     steep_line(app, room)
-    to_sample_line(app, room)
+    to_sample_line(app.to_sample, room)
   })
 }
 
@@ -45,10 +46,10 @@ fn steep_line(app: App, room: Int) {
   }
 }
 
-fn to_sample_line(app: App, room: Int) {
-  if app.is_sampling_done() { return line("To sample", "none", room) }
-  numbers = app.layers_to_sample().map(index => "{index + 1}")
-  finding = if numbers.is_empty() {
+fn to_sample_line(to_sample: ToSample, room: Int) {
+  if to_sample.progress.is_done() { return line("To sample", "none", room) }
+  numbers = to_sample.layers.map(index => "{index + 1}")
+  finding = if to_sample.progress is :too_thin(_) {
     "only layers that are thinner than the cutter"
   } else {
     list_to_fit("{numbers.size.with_noun("layer", "layers")}: #", numbers, "", room)

@@ -34,7 +34,7 @@ pub fn of_tab(app: App) -> Table {
     )
     :to_sample => (
       [("#", :right), ("cm", :left), ("Thick", :right), ("So far", :left)],
-      app.layers_to_sample().map(index => to_sample_row(app, index)),
+      app.to_sample.layers.map(index => to_sample_row(app, index)),
     )
   }
 
@@ -45,15 +45,16 @@ pub fn of_tab(app: App) -> Table {
     Column { title, align, width: max(widest, title.char_count()) }
   })
 
-  if_empty = if app.tab is not :to_sample {
-    "Press a to add the first."
-  } else if app.profile.unsampled_layers().is_empty() {
-    "Every layer has a sample."
-  } else {
-    "What's left is too thin for the cutter."
-  }
+  Table { name: app.tab.name, columns, rows, if_empty: text_if_empty(app) }
+}
 
-  Table { name: app.tab.name, columns, rows, if_empty }
+fn text_if_empty(app: App) -> Text {
+  if app.tab is not :to_sample { return "Press a to add the first." }
+  match app.to_sample.progress {
+    :layers_listed => ""
+    :too_thin(_) => "What's left is too thin for the cutter."
+    :all_sampled => "Every layer has a sample."
+  }
 }
 
 // This includes a gap after each column, the last of which holds the scrollbar.
