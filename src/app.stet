@@ -252,21 +252,24 @@ pub fn App.delete(edit self) {
   proof pit.layers_are_in_order(@sheet.pit)
   if @row_count() == 0 { return }
   var changed = copy @sheet.pit
-  @notice = "Deleted. Press u to undo."
-  match @tab {
+  deleted = "Deleted. Press u to undo."
+  @notice = match @tab {
     :layers => {
-      heir = changed.remove_layer(@selected()) catch conflict {
-        @notice = entry.explain(conflict).message
-        return
-      }
-
+      heir = changed.remove_layer(@selected())
       @select(heir)
-      @notice.add(" Layer {heir + 1} now covers {@sheet.span_text(changed.layers[heir].span)} cm.")
+      "{deleted} Layer {heir + 1} now covers {@sheet.span_text(changed.layers[heir].span)} cm."
     }
-    :temperatures => changed.remove_reading(@selected())
-    :samples => changed.remove_sample(@selected())
-    :to_sample =>
-      @notice = "A layer leaves this list once it has a description and a sample of its own."
+    :temperatures => {
+      changed.remove_reading(@selected())
+      deleted
+    }
+    :samples => {
+      changed.remove_sample(@selected())
+      deleted
+    }
+    :to_sample => "A layer leaves this list once it has a description and a sample of its own."
+  } catch conflict {
+    entry.explain(conflict).message
   }
 
   @record(changed)

@@ -106,6 +106,12 @@ test "x deletes the selected temperature or sample, and no other record" {
   expect fewer_samples.samples == cuts and fewer_samples.readings == before.readings
 }
 
+test "x says Deleted only if a record was" {
+  (tab, is_deleted) = each(("1", true), ("2", true), ("3", true), ("4", false))
+  expect screen_after("{full_sheet}{tab}x").contains("Deleted. Press u to undo.") == is_deleted
+  expect not screen_after("100\rx").contains("Deleted")
+}
+
 test "Delete does what x does" {
   expect sheet_after("{full_sheet}\x1b[3~") == sheet_after("{full_sheet}x")
 }
