@@ -1,17 +1,15 @@
 // Joins a pit's series, which were taken at different depths, into one profile.
-import ./density { Density }
+import ./density
 import ./measure { Span }
 import ./pit { Origin, Pit }
-import ./temperature { Gradient, RoughCelsius }
-import ./water { Water }
-
-// What the other series say about one layer.
-pub data LayerFacts { celsius: RoughCelsius?, has_steep_gradient: Bool, density: Density? }
+import ./section { Section }
+import ./temperature { Gradient }
+import ./water { SlicedPit, Water }
 
 // `layers` lines up with the pit's layers, `origins` with its samples, and `gradients` with all but
 // the last of its readings.
 pub data Profile {
-  layers: List<LayerFacts>,
+  layers: List<Section>,
   origins: List<Origin>,
   gradients: List<Gradient>,
   water: Water,
@@ -23,28 +21,26 @@ pub fn Profile.new(pit: Pit) -> Profile {
   claim result.water == water.of_pit(pit)
   claim result.gradients == temperature.gradients(pit.readings)
   claim every i, facts in result.layers {
-    facts.has_steep_gradient == is_steep_within(result.gradients, pit.layers[i].span)
+    section.describes(facts, pit, pit.layers[i].span)
       and facts.density == density.of_layer(pit.samples, pit.layers[i].span, pit.layers[i].snow)
   }
 
-  gradients = temperature.gradients(pit.readings)
-  layers = pit.layers.map(layer => LayerFacts {
-    celsius: temperature.at_middle(pit.readings, layer.span),
-    has_steep_gradient: is_steep_within(gradients, layer.span),
-    density: density.of_layer(pit.samples, layer.span, layer.snow),
-  })
-
-  origins = pit.samples.map(sample => pit.origin(sample))
-  Profile { layers, origins, gradients, water: water.of_pit(pit) }
-}
-
-pub fn is_steep_within(gradients: [Gradient], span: Span) -> Bool {
-  claim result == any gradient in gradients {
-    gradient.is_steep()
-      and max(gradient.span.top, span.top) < min(gradient.span.bottom, span.bottom)
+  // A layer is marked as steep exactly when one of the gradients that are marked reaches it.
+  claim every i, facts in result.layers {
+    span = pit.layers[i].span
+    (facts.is_steep == some(true)) == any gradient in result.gradients {
+      gradient.is_steep()
+        and max(gradient.span.top, span.top) < min(gradient.span.bottom, span.bottom)
+    }
   }
 
-  gradients.any(gradient => gradient.is_steep() and gradient.span.overlaps(span))
+  sliced = SlicedPit(pit)
+  Profile {
+    layers: List.filled_by(pit.layers.size, index => section.of_layer(sliced, index)),
+    origins: pit.samples.map(sample => pit.origin(sample)),
+    gradients: temperature.gradients(pit.readings),
+    water: sliced.total(),
+  }
 }
 
 // Each of these lacks either a sample of its own or a description.

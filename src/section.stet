@@ -1,9 +1,9 @@
-// What the joined profile says about one stretch of the wall, whichever layers that's in.
+// What all of a pit's records say about one stretch of the wall: a layer, on the screen or in the
+// CSV, or a row of the grid.
 import ./density { Density, KgPerCubicMetre }
 import ./grid
 import ./measure { Datum, Span, Thickness }
 import ./pit { Pit }
-import ./profile { Profile }
 import ./temperature { RoughCelsius }
 import ./water { SlicedPit, Water }
 
@@ -38,7 +38,10 @@ pub fn of_layer(sliced: SlicedPit, index: Size) -> Section {
   require index < sliced.pit.layers.size
 
   claim describes(result, sliced.pit, sliced.pit.layers[index].span)
-  claim result.density == Profile.new(sliced.pit).layers[index].density
+  claim {
+    layer = sliced.pit.layers[index]
+    result.density == density.of_layer(sliced.pit.samples, layer.span, layer.snow)
+  }
 
   layer = sliced.pit.layers[index]
   own_density = density.of_layer(sliced.pit.samples, layer.span, layer.snow)

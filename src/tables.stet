@@ -83,6 +83,7 @@ pub fn Table.show(self, selected: Size) -> Size {
 fn layer_row(app: App, index: Size) -> Row {
   layer = app.sheet.pit.layers[index]
   facts = app.profile.layers[index]
+  is_steep = facts.is_steep == some(true)
   grain = layer.snow.grain?.code else unrecorded
   celsius = if facts.celsius is some(known) { known.text() } else { "" }
   Row {
@@ -91,10 +92,10 @@ fn layer_row(app: App, index: Size) -> Row {
       app.sheet.span_text(layer.span),
       plain(layer.span.thickness()),
       "{grain.pad_end(2)} {layer.snow.hardness?.code else unrecorded}",
-      celsius + if facts.has_steep_gradient { "!" } else { " " },
+      celsius + if is_steep { "!" } else { " " },
       if facts.density is some(known) { known.text() } else { "–" },
     ],
-    color: if facts.has_steep_gradient { :red } else { :usual },
+    color: if is_steep { :red } else { :usual },
   }
 }
 

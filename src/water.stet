@@ -23,11 +23,13 @@ pub data Water {
   unknown: Cm = 0,
 }
 
+// Claims use this to name the whole pit's water. Code that has the slices asks them for their
+// total.
 pub fn of_pit(pit: Pit) -> Water {
   claim accounts_for(result, pit.depth)
   claim is_total(result, pit, 0, pit.depth.units)
 
-  SlicedPit(pit).water_in(Span { top: 0, bottom: pit.depth })
+  SlicedPit(pit).total()
 }
 
 // Snow that all counts in the same way. If it's unknown, `density` is 0, so it adds no water.
@@ -46,6 +48,8 @@ pub fn SlicedPit.new(pit: Pit) -> SlicedPit {
 
   SlicedPit { pit, slices }
 }
+
+pub fn SlicedPit.total(self) -> Water { @water_in(Span { top: 0, bottom: @pit.depth }) }
 
 pub fn SlicedPit.water_in(self, span: Span) -> Water {
   require span.bottom <= @pit.depth
